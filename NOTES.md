@@ -1,0 +1,16 @@
+# Notes
+
+## Open questions
+- **May a reading be recorded after the sign-off?** The spec says that any reading voids a confirmation, so it may, and the substation is then open again. If a sign-off is meant to be final, such a reading should be refused instead.
+- **Is the derived Kv rounded before it's judged?** The spec gives no precision, so the verdict is that of the exact value. Rounding first would pass some valves that are just outside their tolerance.
+- **Does the sign-off need a step of its own?** The spec names none, so the second confirmation signs the substation off.
+- **Who makes accounts and enters design values?** The spec doesn't say, so supervisors do. Nobody can join by themselves, or one person could confirm under two names. A supervisor could still do that, by using an invitation that they made.
+
+## Rules that must always hold
+1. A valve is within tolerance exactly when |derived Kv − design Kv| × 1000 ≤ tolerance in permille × design Kv.
+2. A substation is never signed off until two different technicians have confirmed it, each in their own name.
+3. No confirmation stands while a valve is unmeasured or out of tolerance.
+4. A reading voids every confirmation made before it, so my name never stands under figures that I wasn't shown.
+5. A reading that was accepted is never lost or altered.
+6. Once I've ended my other sessions, my lost tablet can do nothing, and the one in my hand still works.
+7. Only a supervisor gets the commissioning record, and only while the substation is signed off.

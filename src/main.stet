@@ -12,13 +12,17 @@ import server/members
 import server/session
 import server/session_sql
 import ./access { Role }
+import ./accounts
 import ./database
 import ./sessions
 
-fn add_routes(edit router: http.Router<Text>) { sessions.add_routes(edit router) }
+fn add_routes(edit router: http.Router<Text>) {
+  accounts.add_routes(edit router)
+  sessions.add_routes(edit router)
+}
 
 // HOSTS lists the names that the server answers to, and DATABASE_URL names the database.
-fn main() {
+pub fn main() {
   system.private_file_modes()
   host = settings.host("HOST") else "127.0.0.1"
   port = settings.port("PORT") else 8080
@@ -33,7 +37,7 @@ fn main() {
   opened.migrate<database.Migrations>()
 
   with Db = opened, session.Sessions = session_sql.in_db() {
-    members.add_admin_from_env("ADMIN_NAME", "ADMIN_PASSWORD", database.accounts, Int(Role.admin))
+    members.add_admin_from_env("ADMIN_NAME", "ADMIN_PASSWORD", database.logins, Int(Role.admin))
     cores.each(config.core_count(port), _ => {
       http.serve(host, port, http_config, access.sign_in, http.json_errors, add_routes)
     })

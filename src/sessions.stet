@@ -1,8 +1,10 @@
 // Signing in on a tablet.
+import json
 import server/http { Anyone, NoLimit, Request, Response }
 import server/members
 import server/verbs { Verbs }
-import ./database { accounts }
+import ./accounts { account_of }
+import ./database { logins }
 
 pub fn add_routes(edit router: http.Router<Text>) {
   router.with(members.slow, group => group.write("POST /login", log_in))
@@ -10,5 +12,15 @@ pub fn add_routes(edit router: http.Router<Text>) {
 
 // The library slows down someone who is guessing passwords.
 fn log_in(_: Anyone<NoLimit>, request: Request) -> Response {
-  members.log_in_by_name(request, accounts)
+  members.log_in(
+    request,
+    members.login_in(request, "name"),
+    logins,
+    (_, member) => signed_in_as(member),
+  )
+}
+
+// The library adds the session's token.
+fn signed_in_as(member: members.Member) -> Response {
+  http.json(200, json.encode(account_of(member)))
 }

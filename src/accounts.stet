@@ -1,0 +1,64 @@
+// Supervisors invite people, who then choose their own passwords. Nobody can join uninvited, since
+// one person with two accounts could sign a substation off alone.
+import json { Json }
+import server/account
+import server/auth
+import server/db { Tx }
+import server/http { Anyone, NoLimit, Request, Response, Staff }
+import server/members
+import server/members_sql
+import server/password_reset
+import server/verbs { Verbs }
+import ./access { Role }
+import ./database { logins }
+
+pub fn add_routes(edit router: http.Router<Text>) {
+  // A code is never stored, so a retry can't be sent the same one. It gets a new one.
+  router.change("POST /accounts", invite, key: :ignored)
+  router.with(members.slow, group => group.write("POST /join", join))
+  router.read("GET /accounts", list_accounts)
+  router.change("POST /accounts/:id/disable", disable)
+  router.change("POST /accounts/:id/enable", enable)
+}
+
+pub data Account is Json { id: Text, name: Text, role: Role, is_invited: Bool, is_disabled: Bool }
+
+pub fn account_of(member: members.Member) -> Account {
+  Account {
+    id: member.id,
+    name: member.name,
+    role: Role.all.get(member.role) else panic("only a Role's number is ever stored"),
+    is_invited: member.invited,
+    is_disabled: member.disabled,
+  }
+}
+
+data Invitation is Json { name: Text, role: Role }
+
+fn invite(supervisor: Staff<Text>, edit tx: Tx, invitation: Invitation) -> Response {
+  (code, permission) = (auth.new_token(), members.as_staff(supervisor))
+  member = password_reset.invite_by_hand(edit tx, invitation.name, code, permission, logins)
+  members.set_role(edit tx, member.id, Int(invitation.role), permission, logins)
+  http.json(201, json.object().put("id", member.id).finish()).with_token("code", code)
+}
+
+data Acceptance is Json { code: Text, password: account.Password }
+
+fn join(_: Anyone<NoLimit>, request: Request, sent: Acceptance) -> Response {
+  password_reset.finish(request, sent.code, sent.password, logins, (_, _) => http.empty(204))
+}
+
+data Accounts is Json { items: List<Account> }
+
+fn list_accounts(_: Staff<Text>) -> Accounts {
+  Accounts { items: members_sql.list().items.map(account_of) }
+}
+
+// An account is never removed, because readings and confirmations carry its name.
+fn disable(supervisor: Staff<Text>, edit tx: Tx, id: Str) {
+  members.disable(edit tx, id, members.as_staff(supervisor), logins)
+}
+
+fn enable(supervisor: Staff<Text>, edit tx: Tx, id: Str) {
+  members.enable(edit tx, id, members.as_staff(supervisor), logins)
+}

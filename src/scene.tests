@@ -1,0 +1,46 @@
+// Helpers for the tests that run the real server beside an empty database, on a simulated network
+// and clock.
+import json
+import keys { FakeKeys }
+import server/db { Schema }
+import server/scenarios { Reply, TestClient, anonymous, as_user }
+import server/test_db
+import ./access { Role }
+import ./database
+import ./main
+
+// The test database accepts any client, so its password is empty.
+pub fn database_keys() -> FakeKeys { FakeKeys.with_keys([("DATABASE_URL", "".bytes)]) }
+
+pub fn password_of(name: Str) -> Text { "{name} turns valves" }
+
+pub fn with_server(scene: fn()) {
+  test_db.run(
+    main.main,
+    database.Migrations.steps,
+    settings: ["ADMIN_NAME=root", "ADMIN_PASSWORD={password_of("root")}"],
+    scene,
+  )
+}
+
+pub fn try_login(name: Str, password: Str) -> Reply {
+  anonymous().post("/login", json.object().put("name", name).put("password", password).finish())
+}
+
+pub fn log_in(name: Str) -> TestClient {
+  as_user(name).with_login(try_login(name, password_of(name)))
+}
+
+pub fn invite(by: TestClient, name: Str, role: Role) -> Reply {
+  by.post("/accounts", json.object().put("name", name).put("role", role.name).finish())
+}
+
+pub fn join(code: Str, password: Str) -> Reply {
+  anonymous().post("/join", json.object().put("code", code).put("password", password).finish())
+}
+
+// Invites someone, and returns them signed in.
+pub fn hire(by: TestClient, name: Str, role: Role = :technician) -> TestClient {
+  expect join(invite(by, name, role).text_at("code"), password_of(name)).status() == 204
+  log_in(name)
+}

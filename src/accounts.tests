@@ -1,13 +1,13 @@
 import keys
 import server/scenarios { anonymous, day, kill, start, wait }
-import ./scene { hire, log_in, password_of, try_login, with_server }
+import ./scene { hire, password_of, signed_in, try_login, with_server }
 
 with scenarios
 with Keys, keys.KeyChecks = scene.database_keys()
 
 test "an invitation works once, and gives its role" {
   with_server(() => {
-    code = scene.invite(log_in("root"), "ann", :technician).text_at("code")
+    code = scene.invite(signed_in("root"), "ann", :technician).text_at("code")
     expect try_login("ann", password_of("ann")).status() == 401
     expect scene.join("a guess", password_of("ann")).status() == 403
     expect scene.join(code, "short").status() == 400
@@ -19,7 +19,7 @@ test "an invitation works once, and gives its role" {
 
 test "an invitation expires after a week" {
   with_server(() => {
-    code = scene.invite(log_in("root"), "ann", :technician).text_at("code")
+    code = scene.invite(signed_in("root"), "ann", :technician).text_at("code")
     kill()
     wait(day * 7 + 1m)
     start([])
@@ -29,7 +29,7 @@ test "an invitation expires after a week" {
 
 test "an invitation can't take over an account, or give a higher role than its maker's" {
   with_server(() => {
-    sue = hire(log_in("root"), "sue", :supervisor)
+    sue = hire(signed_in("root"), "sue", :supervisor)
     ann = hire(sue, "ann")
     expect scene.invite(sue, "Ann", :technician).status() == 409
     expect scene.invite(sue, "eve", :admin).status() == 403
@@ -42,7 +42,7 @@ test "an invitation can't take over an account, or give a higher role than its m
 
 test "someone who is disabled is signed out, and stays out until they're enabled" {
   with_server(() => {
-    root = log_in("root")
+    root = signed_in("root")
     sue = hire(root, "sue", :supervisor)
     listed = sue.get("/accounts")
     (root_id, sue_id) = (listed.text_at("items.0.id"), listed.text_at("items.1.id"))
@@ -55,6 +55,6 @@ test "someone who is disabled is signed out, and stays out until they're enabled
 
     expect root.post("/accounts/{sue_id}/enable", "").status() == 204
     expect sue.get("/accounts").status() == 401
-    expect log_in("sue").get("/accounts").status() == 200
+    expect signed_in("sue").get("/accounts").status() == 200
   })
 }

@@ -27,7 +27,7 @@ pub fn try_login(name: Str, password: Str) -> Reply {
   anonymous().post("/login", json.object().put("name", name).put("password", password).finish())
 }
 
-pub fn log_in(name: Str) -> TestClient {
+pub fn signed_in(name: Str) -> TestClient {
   as_user(name).with_login(try_login(name, password_of(name)))
 }
 
@@ -42,5 +42,5 @@ pub fn join(code: Str, password: Str) -> Reply {
 // Invites someone, and returns them signed in.
 pub fn hire(by: TestClient, name: Str, role: Role = :technician) -> TestClient {
   expect join(invite(by, name, role).text_at("code"), password_of(name)).status() == 204
-  log_in(name)
+  signed_in(name)
 }

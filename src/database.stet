@@ -1,5 +1,6 @@
 // The tables, and the settings of the accounts that are kept in them.
 import server/db
+import server/db_group
 import server/idempotency_sql
 import server/jobs_sql
 import server/members
@@ -23,5 +24,23 @@ pub Migrations is db.Schema {
     idempotency_sql.create_table,
     jobs_sql.create_calls_table,  // Invitations need these two.
     members_sql.create_reset_table,
+    db_group.create_table,
+    db.step(
+      "create_substation",
+      """
+        create table substation (
+          id bigserial primary key,
+          name text not null unique,
+          revision bigint not null default 0);
+        create table valve (
+          id bigserial primary key,
+          substation_id bigint not null references substation,
+          tag text not null,
+          design_kv numeric(9, 3) not null check (design_kv between 0.001 and 100000),
+          tolerance_permille bigint not null check (tolerance_permille between 0 and 1000),
+          unique (substation_id, id),
+          unique (substation_id, tag))
+        """,
+    ),
   ]
 }

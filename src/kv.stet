@@ -5,6 +5,8 @@
 // All of the arithmetic here is on whole numbers.
 must only panic explicitly
 
+import sql { Row }
+
 // With no pressure drop there's no Kv. The upper limits are 100 bar and 10,000 m³/h.
 pub type Pascals = Int where 1 <= it <= 10_000_000
 pub type LitresPerHour = Int where 0 <= it <= 10_000_000
@@ -17,7 +19,7 @@ pub type Permille = Int where 0 <= it <= 1000
 pub type DerivedKv = Decimal(6)
 
 pub data Measurement { pressure_drop_pa: Pascals, flow_lph: LitresPerHour }
-pub data Design { design_kv: DesignKv, tolerance_permille: Permille }
+pub data Design is Row { design_kv: DesignKv, tolerance_permille: Permille }
 
 // The spec's rule for the exact Kv, which is seldom a fraction. The rule says that
 // design × (1000 − tolerance) ≤ 1000 × Kv ≤ design × (1000 + tolerance). No side is negative, so

@@ -14,11 +14,15 @@ import server/session_sql
 import ./access { Role }
 import ./accounts
 import ./database
+import ./overview
 import ./sessions
+import ./setup
 
 fn add_routes(edit router: http.Router<Text>) {
   accounts.add_routes(edit router)
   sessions.add_routes(edit router)
+  setup.add_routes(edit router)
+  overview.add_routes(edit router)
 }
 
 // HOSTS lists the names that the server answers to, and DATABASE_URL names the database.
@@ -33,7 +37,8 @@ pub fn main() {
   session.bearer_only()
   account.reserve_hash_memory()
 
-  var opened = db.open_from_settings(db.all_serializable())
+  // Every change to a substation takes its lock first, in `store.update`.
+  var opened = db.open_from_settings(db.all_read_committed())
   opened.migrate<database.Migrations>()
 
   with Db = opened, session.Sessions = session_sql.in_db() {

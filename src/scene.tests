@@ -44,3 +44,18 @@ pub fn hire(by: TestClient, name: Str, role: Role = :technician) -> TestClient {
   expect join(invite(by, name, role).text_at("code"), password_of(name)).status() == 204
   signed_in(name)
 }
+
+// Returns the new substation's path.
+pub fn add_substation(by: TestClient, name: Str) -> Text {
+  "/substations/{by.post("/substations", json.object().put("name", name).finish()).int_at("id")}"
+}
+
+// The default is within tolerance from 450 to 550 l/h, at 4000 Pa.
+pub fn valve_body(tag: Str, design_kv: Str = "2.5", tolerance: Str = "100") -> Text {
+  "\{\"tag\":{json.quote(tag)},\"design_kv\":{design_kv},\"tolerance_permille\":{tolerance}}"
+}
+
+// Returns the new valve's path.
+pub fn add_valve(by: TestClient, station: Str, tag: Str) -> Text {
+  "{station}/valves/{by.post("{station}/valves", valve_body(tag)).int_at("id")}"
+}

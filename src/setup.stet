@@ -1,0 +1,45 @@
+// Supervisors enter each substation, and its valves' design values.
+import json { Json }
+import maps
+import server/db { Tx }
+import server/http { Created, Staff }
+import server/verbs { Verbs }
+import ./kv { Design, DesignKv, Permille }
+import ./store
+import ./substation { Label, Valve }
+
+pub fn add_routes(edit router: http.Router<Text>) {
+  router.change("POST /substations", add_substation)
+  router.change("POST /substations/:id/valves", add_valve)
+  router.change("PUT /substations/:id/valves/:valve_id", correct_valve)
+  router.change("DELETE /substations/:id/valves/:valve_id", remove_valve)
+}
+
+data NewSubstation is Json { name: Label }
+data Added is Json { id: Int }
+
+fn add_substation(_: Staff<Text>, edit tx: Tx, sent: NewSubstation) -> Created<Added> {
+  Created(Added { id: store.add(edit tx, sent.name) })
+}
+
+data SentValve is Json { tag: Label, design_kv: DesignKv, tolerance_permille: Permille }
+
+fn SentValve.valve(self) -> Valve {
+  Valve {
+    tag: @tag,
+    design: Design { design_kv: @design_kv, tolerance_permille: @tolerance_permille },
+  }
+}
+
+fn add_valve(_: Staff<Text>, edit tx: Tx, id: Int, sent: SentValve) -> Created<Added> {
+  saved = store.update(edit tx, id, station => station.add_valve(sent.valve()))
+  Created(Added { id: maps.last_key(saved.valves) })
+}
+
+fn correct_valve(_: Staff<Text>, edit tx: Tx, id: Int, valve_id: Int, sent: SentValve) {
+  _ = store.update(edit tx, id, station => station.correct_valve(valve_id, sent.valve()))
+}
+
+fn remove_valve(_: Staff<Text>, edit tx: Tx, id: Int, valve_id: Int) {
+  _ = store.update(edit tx, id, station => station.remove_valve(valve_id))
+}

@@ -1,0 +1,78 @@
+import json
+import keys
+import tasks
+import server/scenarios { anonymous }
+import ./scene { hire, signed_in, valve_body, with_server }
+
+with scenarios
+with Keys, keys.KeyChecks = scene.database_keys()
+
+test "technicians pick from the substations that supervisors enter" {
+  with_server(() => {
+    sue = hire(signed_in("root"), "sue", :supervisor)
+    ann = hire(sue, "ann")
+    station = scene.add_substation(sue, "Mill Lane")
+    _ = scene.add_substation(sue, "Harbour")
+    valve = scene.add_valve(sue, station, "BV-1")
+
+    first = ann.get("/substations?limit=1")
+    expect first.text_at("items.0.name") == "Harbour"
+    expect ann.get("/substations?after={first.text_at("next")}").text_at("items.0.name")
+      == "Mill Lane"
+    expect ann.get(station).text_at("valves.0.design_kv") == "2.500"
+    expect anonymous().get(station).status() == 401
+
+    expect ann.post("/substations", `{"name":"Ann's"}`).status() == 403
+    expect ann.put(valve, valve_body("BV-1", tolerance: "1000")).status() == 403
+    expect ann.delete(valve).status() == 403
+  })
+}
+
+test "a valve is corrected or removed only through its own substation" {
+  with_server(() => {
+    root = signed_in("root")
+    (station, other) = (scene.add_substation(root, "A"), scene.add_substation(root, "B"))
+    valve = scene.add_valve(root, station, "BV-1")
+    for wrong in [valve.replace(station, other), valve.replace(station, "/substations/99")] {
+      expect root.put(wrong, valve_body("BV-2")).status() == 404
+      expect root.delete(wrong).status() == 404
+    }
+
+    expect root.put(valve, valve_body("BV-1", "4")).status() == 204
+    expect root.get(station).text_at("valves.0.design_kv") == "4.000"
+    expect root.delete(valve).status() == 204
+    expect root.get(station).int_at("valves.size") == 0
+  })
+}
+
+test "names and tags aren't used twice, even by requests at once" {
+  with_server(() => {
+    root = signed_in("root")
+    station = scene.add_substation(root, "A")
+    expect root.post("/substations", `{"name":"A"}`).text_at("code") == "name_taken"
+
+    statuses = tasks.map_index(2, _ => root.post("{station}/valves", valve_body("BV-1")).status())
+    expect statuses.sorted() == [201, 409]
+    second = scene.add_valve(root, station, "BV-2")
+    expect root.put(second, valve_body("BV-1")).text_at("code") == "tag_taken"
+  })
+}
+
+test "design values and labels that make no sense are refused" {
+  with_server(() => {
+    root = signed_in("root")
+    valves = "{scene.add_substation(root, "A")}/valves"
+    for design_kv in ["0", "-1", "2.5001", "100000.001", "1e30", "null"] {
+      expect root.post(valves, valve_body("BV-1", design_kv)).status() == 400
+    }
+
+    for tolerance in ["-1", "1001", "0.5"] {
+      expect root.post(valves, valve_body("BV-1", "2.5", tolerance)).status() == 400
+    }
+
+    for label in ["", " ", "BV-1 ", "a\nb", "a\rb", "a\u{0}b", "x".repeat(101)] {
+      expect root.post(valves, valve_body(label)).status() == 400
+      expect root.post("/substations", json.object().put("name", label).finish()).status() == 400
+    }
+  })
+}

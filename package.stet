@@ -9,4 +9,5 @@ limits src/main.stet
   // A substation has no owner, so its group's key is an opt-out.
   only src/store may use server/tables, server/db_group
   only src/store may use db.unchecked
+  only src/store may use members_sql.member_names
   nobody may use other opt-outs

@@ -1,8 +1,10 @@
 // Who is calling, and in which role.
+import error
 import json { Json }
 import server/auth
 import server/http
 import server/members_sql
+import server/verbs
 import ./database { logins }
 
 // In order of rank, since the library stores a role as its number. An admin is a supervisor who can
@@ -12,4 +14,17 @@ pub Role is Json
 
 pub fn sign_in(request: http.SignInRequest) -> auth.SignIn<Text> {
   members_sql.identify_caller(request, logins)
+}
+
+// A caller who may measure and confirm. Supervisors may not, since they set the design values. So
+// this asks for the exact role, where a supervisor's route takes `http.Staff`.
+pub check Technician { pub readonly id: Text }
+
+pub Technician is verbs.Caller<Text> {
+  checks = ["technician"]
+
+  fn admit(take by: http.SignedIn<Text>, _given: (), edit _tx: verbs.NoDatabase) -> Technician {
+    if by.role != Int(Role.technician) { fail error.forbidden("Only a technician can do that.") }
+    Technician { id: by.id }
+  }
 }

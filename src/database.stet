@@ -1,6 +1,7 @@
 // The tables, and the settings of the accounts that are kept in them.
 import server/db
 import server/db_group
+import server/db_rules
 import server/idempotency_sql
 import server/jobs_sql
 import server/members
@@ -42,5 +43,31 @@ pub Migrations is db.Schema {
           unique (substation_id, tag))
         """,
     ),
+    db.step(
+      "create_reading",
+      """
+        create table reading (
+          substation_id bigint not null,
+          revision bigint not null,
+          valve_id bigint not null,
+          pressure_drop_pa bigint not null check (pressure_drop_pa between 1 and 10000000),
+          flow_lph bigint not null check (flow_lph between 0 and 10000000),
+          technician_id text not null references st_member,
+          recorded_at timestamptz not null,
+          primary key (substation_id, revision),
+          foreign key (substation_id, valve_id) references valve (substation_id, id));
+        create table latest_reading (
+          substation_id bigint not null,
+          valve_id bigint not null,
+          pressure_drop_pa bigint not null check (pressure_drop_pa between 1 and 10000000),
+          flow_lph bigint not null check (flow_lph between 0 and 10000000),
+          technician_id text not null references st_member,
+          recorded_at timestamptz not null,
+          primary key (substation_id, valve_id),
+          foreign key (substation_id, valve_id) references valve (substation_id, id))
+        """,
+    ),
+    db_rules.on_update("reading_is_never_altered", "reading", "false"),
+    db_rules.on_delete("reading_is_never_deleted", "reading", "false"),
   ]
 }

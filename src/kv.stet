@@ -5,6 +5,7 @@
 // All of the arithmetic here is on whole numbers.
 must only panic explicitly
 
+import json { Json }
 import sql { Row }
 
 // With no pressure drop there's no Kv. The upper limits are 100 bar and 10,000 m³/h.
@@ -18,7 +19,7 @@ pub type Permille = Int where 0 <= it <= 1000
 // Six places are enough to write either end of any tolerance band exactly.
 pub type DerivedKv = Decimal(6)
 
-pub data Measurement { pressure_drop_pa: Pascals, flow_lph: LitresPerHour }
+pub data Measurement is Json, Row { pressure_drop_pa: Pascals, flow_lph: LitresPerHour }
 pub data Design is Row { design_kv: DesignKv, tolerance_permille: Permille }
 
 // The spec's rule for the exact Kv, which is seldom a fraction. The rule says that

@@ -13,6 +13,7 @@ import server/session
 import server/session_sql
 import ./access { Role }
 import ./accounts
+import ./commissioning
 import ./database
 import ./overview
 import ./sessions
@@ -22,6 +23,7 @@ fn add_routes(edit router: http.Router<Text>) {
   accounts.add_routes(edit router)
   sessions.add_routes(edit router)
   setup.add_routes(edit router)
+  commissioning.add_routes(edit router)
   overview.add_routes(edit router)
 }
 

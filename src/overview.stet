@@ -4,12 +4,17 @@ import server/db { Page, Tx }
 import server/http { SignedIn }
 import server/owned
 import server/verbs { Verbs }
-import ./kv { DesignKv, Permille }
-import ./store
+import ./kv { DerivedKv, Design, DesignKv, LitresPerHour, Pascals, Permille }
+import ./store { Names }
+import ./substation { Reading, Substation }
 
 pub fn add_routes(edit router: http.Router<Text>) {
   router.query("GET /substations", list_substations)
-  router.query("GET /substations/:id", show_substation)
+  router.query(
+    "GET /substations/:id",
+    (_: SignedIn<Text>, edit tx: Tx, id: Int) => load(edit tx, id),
+  )
+  router.query("GET /substations/:id/readings", list_readings)
 }
 
 type Paging = owned.Wanted<100>
@@ -18,11 +23,36 @@ fn list_substations(_: SignedIn<Text>, edit tx: Tx, paging: Paging) -> Page<stor
   store.list(edit tx, paging.page())
 }
 
-data ValveView { id: Int, tag: Text, design_kv: DesignKv, tolerance_permille: Permille }
-data Overview is Json { id: Int, name: Text, revision: Int, valves: List<ValveView> }
+fn list_readings(_: SignedIn<Text>, edit tx: Tx, id: Int, paging: Paging) -> Page<store.Logged> {
+  store.log(edit tx, id, paging.page())
+}
 
-fn show_substation(_: SignedIn<Text>, edit tx: Tx, id: Int) -> Overview {
+pub data Overview { id: Int, name: Text, revision: Int, valves: List<ValveView> }
+pub Overview is Json
+
+pub data ValveView {
+  id: Int,
+  tag: Text,
+  design_kv: DesignKv,
+  tolerance_permille: Permille,
+  is_within_tolerance: Bool,
+  reading: ReadingView?,
+}
+
+pub data ReadingView {
+  pressure_drop_pa: Pascals,
+  flow_lph: LitresPerHour,
+  derived_kv: DerivedKv,
+  technician: Text,
+  recorded_at: Moment,
+}
+
+pub fn load(edit tx: Tx, id: Int) -> Overview {
   station = store.load(edit tx, id)
+  overview_of(id, station, store.names_in(edit tx, station))
+}
+
+fn overview_of(id: Int, station: Substation, names: Names) -> Overview {
   Overview {
     id,
     name: station.heading.name,
@@ -32,6 +62,18 @@ fn show_substation(_: SignedIn<Text>, edit tx: Tx, id: Int) -> Overview {
       tag: valve.tag,
       design_kv: valve.design.design_kv,
       tolerance_permille: valve.design.tolerance_permille,
+      is_within_tolerance: station.passes(valve_id, valve),
+      reading: station.readings.get(valve_id).map(reading => view_of(reading, valve.design, names)),
     }),
+  }
+}
+
+fn view_of(reading: Reading, design: Design, names: Names) -> ReadingView {
+  ReadingView {
+    pressure_drop_pa: reading.measured.pressure_drop_pa,
+    flow_lph: reading.measured.flow_lph,
+    derived_kv: kv.derive(reading.measured, design),
+    technician: names.of(reading.technician_id),
+    recorded_at: reading.recorded_at,
   }
 }

@@ -59,3 +59,24 @@ pub fn valve_body(tag: Str, design_kv: Str = "2.5", tolerance: Str = "100") -> T
 pub fn add_valve(by: TestClient, station: Str, tag: Str) -> Text {
   "{station}/valves/{by.post("{station}/valves", valve_body(tag)).int_at("id")}"
 }
+
+// A supervisor, two technicians, and the paths of a substation and its two unmeasured valves.
+pub data Site {
+  sue: TestClient,
+  ann: TestClient,
+  bo: TestClient,
+  station: Text,
+  valves: List<Text>,
+}
+
+pub fn site() -> Site {
+  sue = hire(signed_in("root"), "sue", :supervisor)
+  station = add_substation(sue, "Mill Lane")
+  valves: List<Text> = [add_valve(sue, station, "BV-1"), add_valve(sue, station, "BV-2")]
+  Site { ann: hire(sue, "ann"), bo: hire(sue, "bo"), sue, station, valves }
+}
+
+pub fn measure(by: TestClient, valve: Str, flow_lph: Int) -> Reply {
+  body = json.object().put("pressure_drop_pa", 4000).put("flow_lph", flow_lph).finish()
+  by.post("{valve}/readings", body)
+}

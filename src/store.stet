@@ -4,8 +4,9 @@ import json { Json }
 import sql { Row }
 import server/db { Page, Tx }
 import server/db_group
+import server/members_sql
 import server/tables
-import ./substation { Heading, Substation, Valve }
+import ./substation { Heading, Reading, Substation, Valve }
 
 // Everyone who is signed in works on every substation, so no row has an owner.
 type Substations {}
@@ -13,6 +14,14 @@ Substations is tables.Shared { name = "substation" }
 
 type Valves {}
 Valves is tables.Shared { name = "valve" }
+
+// Every reading is in the log. The latest of each valve is kept apart too, so that a change needn't
+// load the others.
+type ReadingLog {}
+ReadingLog is tables.Shared { name = "reading" }
+
+type LatestReadings {}
+LatestReadings is tables.Shared { name = "latest_reading" }
 
 // Returns the new substation's id.
 pub fn add(edit tx: Tx, name: Str) -> Int {
@@ -30,17 +39,63 @@ pub fn list(edit tx: Tx, wanted: db.PageRequest) -> Page<Listed> {
 }
 
 data ValveRow is Row { id: Int, valve: Valve }
+data ReadingRow is Row { valve_id: Int, reading: Reading }
 
 // For showing a substation. It takes no lock, so call it in a snapshot.
 pub fn load(edit tx: Tx, id: Int) -> Substation {
-  heading = error.found(tx.one<Heading>("select * from {Substations.rows()} where id = {id}"))
+  heading = find_heading(edit tx, id)
   valves = tx.all<ValveRow>("select * from {Valves.rows()} where substation_id = {id} order by id")
-  Substation { heading, valves: Map.of(valves, row => (row.id, copy row.valve)) }
+  readings = tx.all<ReadingRow>("select * from {LatestReadings.rows()} where substation_id = {id}")
+  Substation {
+    heading,
+    valves: Map.of(valves, row => (row.id, copy row.valve)),
+    readings: Map.of(readings, row => (row.valve_id, copy row.reading)),
+  }
+}
+
+fn find_heading(edit tx: Tx, id: Int) -> Heading {
+  error.found(tx.one<Heading>("select * from {Substations.rows()} where id = {id}"))
+}
+
+// The names of the technicians who have worked on a substation.
+pub type Names { by_id: Map<Text, Text> }
+
+pub fn Names.of(self, id: Str) -> Text {
+  @by_id.get(id) else panic("a foreign key keeps each technician's account")
+}
+
+pub fn names_in(edit tx: Tx, station: Substation) -> Names {
+  ids = station.readings.map((_, reading) => copy reading.technician_id)
+  rows = tx.all<members_sql.MemberName>(
+    "select * from {members_sql.member_names()} member where id = any({ids})"
+  )
+  Names { by_id: Map.of(rows, row => (copy row.id, copy row.name)) }
+}
+
+pub data Logged is Json, Row {
+  revision: Int,
+  valve_id: Int,
+  pressure_drop_pa: Int,
+  flow_lph: Int,
+  technician: Text,
+  recorded_at: Moment,
+}
+
+// Returns a page of all the readings at a substation, oldest first.
+pub fn log(edit tx: Tx, id: Int, wanted: db.PageRequest) -> Page<Logged> {
+  _ = find_heading(edit tx, id)
+  rows: sql.Rows<Logged> = """
+    select revision, valve_id, pressure_drop_pa, flow_lph, member.name as technician, recorded_at
+    from {ReadingLog.rows()} join {members_sql.member_names()} member on member.id = technician_id
+    where substation_id = {id}
+    """
+  tx.page<Logged>(rows, "revision", wanted)
 }
 
 fn group_tables(edit station: Substation, edit group: db_group.Tables) {
   group.required_row("substation (id)", edit station.heading)
   group.rows("valve (substation_id, id)", edit station.valves)
+  group.rows("latest_reading (substation_id, valve_id)", edit station.readings)
 }
 
 // Locks a substation, changes it and saves the difference. Returns it as it's now stored.
@@ -52,5 +107,20 @@ pub fn update(
   empty = Substation { heading: Heading { name: "" } }
   (_, saved) =
     db_group.update(edit tx, db_group.key(["{id}"]), empty, group_tables, _ => true, change)
+  saved
+}
+
+data LogRow is Row { substation_id: Int, revision: Int, valve_id: Int, reading: Reading }
+
+// Makes this the valve's latest reading, and adds it to the log.
+pub fn record(edit tx: Tx, id: Int, valve_id: Int, reading: Reading) -> Substation {
+  saved = update(edit tx, id, station => station.record(valve_id, reading))
+  tx.insert(ReadingLog.rows(), LogRow {
+    substation_id: id,
+    revision: saved.heading.revision,
+    valve_id,
+    reading,
+  })
+
   saved
 }

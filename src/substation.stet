@@ -3,7 +3,7 @@ import error
 import maps
 import sql { Row }
 import unicode
-import ./kv { Design }
+import ./kv { Design, Measurement }
 
 const max_valves = 1000
 
@@ -16,11 +16,27 @@ fn is_label(text: Str) -> Bool {
     and not text.chars.any(char => char.is_unsafe_to_print() or char is '\n' | '\t')
 }
 
-// The revision goes up by one whenever the valves change.
+// The revision goes up by one with each reading, and each change to the valves.
 pub data Heading is Row { name: Text, revision: Int = 0 }
 pub data Valve is Row { tag: Text, design: Design }
+pub data Reading is Row { measured: Measurement, technician_id: Text, recorded_at: Moment }
 
-pub data Substation { heading: Heading, valves: Map<Int, Valve> = Map() }
+pub data Substation {
+  heading: Heading,
+  valves: Map<Int, Valve> = Map(),
+  readings: Map<Int, Reading> = Map(),  // Each valve's latest, by the valve's id.
+}
+
+// Whether the valve has been measured, and its latest reading is within tolerance.
+pub fn Substation.passes(self, id: Int, valve: Valve) -> Bool {
+  @readings.get(id) is some(reading) and kv.is_within_tolerance(reading.measured, valve.design)
+}
+
+pub fn Substation.record(edit self, valve_id: Int, reading: Reading) {
+  if not @valves.has(valve_id) { fail error.not_found() }
+  @readings[valve_id] = reading
+  @revise()
+}
 
 pub fn Substation.add_valve(edit self, valve: Valve) {
   if @valves.size >= max_valves {
@@ -43,6 +59,10 @@ pub fn Substation.correct_valve(edit self, id: Int, valve: Valve) {
 }
 
 pub fn Substation.remove_valve(edit self, id: Int) {
+  if @readings.has(id) {
+    fail error.conflict("A valve that has been measured stays in the record.", code: "measured")
+  }
+
   _ = error.found(@valves.swap_remove(id))
   @revise()
 }

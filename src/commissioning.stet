@@ -22,7 +22,7 @@ fn record(
   measured: Measurement,
 ) -> Created<Verdict> {
   reading = Reading { measured, technician_id: technician.id, recorded_at: Clock.now() }
-  saved = store.record(edit tx, id, valve_id, reading)
+  saved = store.update(edit tx, id, :record(valve_id, reading))
   valve = saved.valves.get(valve_id) else panic("a reading is only recorded at a valve")
   Created(Verdict {
     derived_kv: kv.derive(measured, valve.design),

@@ -32,14 +32,14 @@ fn SentValve.valve(self) -> Valve {
 }
 
 fn add_valve(_: Staff<Text>, edit tx: Tx, id: Int, sent: SentValve) -> Created<Added> {
-  saved = store.update(edit tx, id, station => station.add_valve(sent.valve()))
+  saved = store.update(edit tx, id, :add_valve(sent.valve()))
   Created(Added { id: maps.last_key(saved.valves) })
 }
 
 fn correct_valve(_: Staff<Text>, edit tx: Tx, id: Int, valve_id: Int, sent: SentValve) {
-  _ = store.update(edit tx, id, station => station.correct_valve(valve_id, sent.valve()))
+  _ = store.update(edit tx, id, :correct_valve(valve_id, sent.valve()))
 }
 
 fn remove_valve(_: Staff<Text>, edit tx: Tx, id: Int, valve_id: Int) {
-  _ = store.update(edit tx, id, station => station.remove_valve(valve_id))
+  _ = store.update(edit tx, id, :remove_valve(valve_id))
 }

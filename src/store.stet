@@ -6,7 +6,7 @@ import server/db { Page, Tx }
 import server/db_group
 import server/members_sql
 import server/tables
-import ./substation { Heading, Reading, Substation, Valve }
+import ./substation { Change, Heading, Reading, Substation, Valve }
 
 // Everyone who is signed in works on every substation, so no row has an owner.
 type Substations {}
@@ -98,29 +98,24 @@ fn group_tables(edit station: Substation, edit group: db_group.Tables) {
   group.rows("latest_reading (substation_id, valve_id)", edit station.readings)
 }
 
-// Locks a substation, changes it and saves the difference. Returns it as it's now stored.
-pub fn update(
-  edit tx: Tx,
-  id: Int,
-  change: pure fn(edit Substation) fails error.Error,
-) -> Substation {
-  empty = Substation { heading: Heading { name: "" } }
-  (_, saved) =
-    db_group.update(edit tx, db_group.key(["{id}"]), empty, group_tables, _ => true, change)
-  saved
-}
-
 data LogRow is Row { substation_id: Int, revision: Int, valve_id: Int, reading: Reading }
 
-// Makes this the valve's latest reading, and adds it to the log.
-pub fn record(edit tx: Tx, id: Int, valve_id: Int, reading: Reading) -> Substation {
-  saved = update(edit tx, id, station => station.record(valve_id, reading))
-  tx.insert(ReadingLog.rows(), LogRow {
-    substation_id: id,
-    revision: saved.heading.revision,
-    valve_id,
-    reading,
-  })
+// Locks a substation, changes it and saves the difference. Returns it as it's now stored.
+pub fn update(edit tx: Tx, id: Int, change: Change) -> Substation {
+  (key, empty) = (db_group.key(["{id}"]), Substation { heading: Heading { name: "" } })
+  (_, saved) = db_group.update(
+    edit tx,
+    key,
+    empty,
+    group_tables,
+    _ => true,
+    station => { station.apply(change) },
+  )
+
+  if change is :record(valve_id, reading) {
+    revision = saved.heading.revision
+    tx.insert(ReadingLog.rows(), LogRow { substation_id: id, revision, valve_id, reading })
+  }
 
   saved
 }

@@ -32,13 +32,29 @@ pub fn Substation.passes(self, id: Int, valve: Valve) -> Bool {
   @readings.get(id) is some(reading) and kv.is_within_tolerance(reading.measured, valve.design)
 }
 
-pub fn Substation.record(edit self, valve_id: Int, reading: Reading) {
+pub type Change =
+  | add_valve(Valve)
+  | correct_valve(id: Int, valve: Valve)
+  | remove_valve(id: Int)
+  | record(valve_id: Int, reading: Reading)
+
+// The only way that a stored substation changes.
+pub fn Substation.apply(edit self, change: Change) {
+  match change {
+    :add_valve(valve) => @add_valve(valve)
+    :correct_valve(id, valve) => @correct_valve(id, valve)
+    :remove_valve(id) => @remove_valve(id)
+    :record(valve_id, reading) => @record(valve_id, reading)
+  }
+}
+
+fn Substation.record(edit self, valve_id: Int, reading: Reading) {
   if not @valves.has(valve_id) { fail error.not_found() }
   @readings[valve_id] = reading
   @revise()
 }
 
-pub fn Substation.add_valve(edit self, valve: Valve) {
+fn Substation.add_valve(edit self, valve: Valve) {
   if @valves.size >= max_valves {
     fail error.conflict("A substation can have {max_valves} valves at most.", code: "full")
   }
@@ -48,7 +64,7 @@ pub fn Substation.add_valve(edit self, valve: Valve) {
   @revise()
 }
 
-pub fn Substation.correct_valve(edit self, id: Int, valve: Valve) {
+fn Substation.correct_valve(edit self, id: Int, valve: Valve) {
   if error.found(@valves.get(id)) == valve { return }
   if @valves.any((other_id, other) => other_id != id and other.tag == valve.tag) {
     fail tag_taken()
@@ -58,7 +74,7 @@ pub fn Substation.correct_valve(edit self, id: Int, valve: Valve) {
   @revise()
 }
 
-pub fn Substation.remove_valve(edit self, id: Int) {
+fn Substation.remove_valve(edit self, id: Int) {
   if @readings.has(id) {
     fail error.conflict("A valve that has been measured stays in the record.", code: "measured")
   }

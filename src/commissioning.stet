@@ -1,4 +1,4 @@
-// Technicians record what they measure.
+// Technicians record what they measure, and confirm a substation once it's balanced.
 import json { Json }
 import server/db { Tx }
 import server/http { Created }
@@ -10,6 +10,7 @@ import ./substation { Reading }
 
 pub fn add_routes(edit router: http.Router<Text>) {
   router.change("POST /substations/:id/valves/:valve_id/readings", record)
+  router.change("POST /substations/:id/confirmations", confirm)
 }
 
 data Verdict is Json { derived_kv: DerivedKv, is_within_tolerance: Bool }
@@ -28,4 +29,12 @@ fn record(
     derived_kv: kv.derive(measured, valve.design),
     is_within_tolerance: kv.is_within_tolerance(measured, valve.design),
   })
+}
+
+data Seen is Json { revision: Int }
+data Confirmed is Json { is_signed_off: Bool }
+
+fn confirm(technician: Technician, edit tx: Tx, id: Int, seen: Seen) -> Created<Confirmed> {
+  saved = store.update(edit tx, id, :confirm(technician.id, seen.revision, Clock.now()))
+  Created(Confirmed { is_signed_off: saved.is_signed_off() })
 }

@@ -1,7 +1,7 @@
 import keys
 import tasks
 import server/db
-import server/scenarios { kill, start }
+import server/scenarios { TestClient, kill, start }
 import server/test_db
 import ./scene { Site, measure, with_server }
 
@@ -91,5 +91,113 @@ test "a reading can't be altered or deleted, even with its valve" {
     }
 
     expect ann.get("{station}/readings").int_at("items.0.flow_lph") == 900
+  })
+}
+
+fn is_signed_off(viewer: TestClient, station: Str) -> Bool {
+  viewer.get(station).json_at("is_signed_off") == "true"
+}
+
+test "a sign-off takes two different technicians" {
+  with_server(() => {
+    Site { sue, ann, bo, station, .. } = scene.balanced_site()
+    expect scene.confirm(ann, station).body == `{"is_signed_off":false}`
+    expect scene.confirm(scene.signed_in("ann"), station).text_at("code") == "already_confirmed"
+    expect scene.confirm(sue, station).status() == 403
+    expect not is_signed_off(sue, station)
+
+    expect scene.confirm(bo, station).body == `{"is_signed_off":true}`
+    expect scene.confirm(scene.hire(sue, "cy"), station).text_at("code") == "signed_off"
+    shown = sue.get(station)
+    expect shown.json_at("is_signed_off") == "true"
+    expect shown.text_at("confirmations.0.technician") == "ann"
+    expect shown.text_at("confirmations.1.technician") == "bo"
+  })
+}
+
+test "nobody confirms a substation with no valves, an unmeasured one or one out of tolerance" {
+  with_server(() => {
+    Site { sue, ann, station, valves, .. } = scene.site()
+    expect scene.confirm(ann, scene.add_substation(sue, "Empty")).text_at("code") == "not_balanced"
+    _ = measure(ann, valves[0], 500)
+    expect scene.confirm(ann, station).text_at("code") == "not_balanced"
+    _ = measure(ann, valves[1], 449)
+    expect scene.confirm(ann, station).text_at("code") == "not_balanced"
+    _ = measure(ann, valves[1], 450)
+    expect scene.confirm(ann, station).status() == 201
+  })
+}
+
+test "any reading voids the confirmations before it, even the same figures after the sign-off" {
+  with_server(() => {
+    Site { ann, bo, station, valves, .. } = scene.balanced_site()
+    _ = scene.confirm(ann, station)
+    _ = measure(ann, valves[0], 500)
+    expect scene.confirm(bo, station).body == `{"is_signed_off":false}`
+    expect scene.confirm(ann, station).body == `{"is_signed_off":true}`
+
+    _ = measure(bo, valves[1], 500)
+    expect not is_signed_off(ann, station) and ann.get(station).int_at("confirmations.size") == 0
+  })
+}
+
+test "a change to the valves voids confirmations, and a request that changes nothing doesn't" {
+  with_server(() => {
+    Site { sue, ann, bo, station, valves } = scene.balanced_site()
+    keyed = ann.with_header("idempotency-key", "k")
+    _ = measure(keyed, valves[0], 500)
+    for technician in [ann, bo] { _ = scene.confirm(technician, station) }
+
+    expect measure(keyed, valves[0], 500).status() == 201
+    expect measure(ann, valves[0], -1).status() == 400
+    expect sue.put(valves[0], scene.valve_body("BV-1")).status() == 204
+    _ = measure(ann, scene.add_valve(sue, scene.add_substation(sue, "Harbour"), "BV-1"), 500)
+    expect is_signed_off(sue, station)
+
+    if each(true, false) {
+      _ = sue.put(valves[0], scene.valve_body("BV-1", "2.6"))
+    } else {
+      _ = scene.add_valve(sue, station, "BV-3")
+    }
+
+    expect sue.get(station).int_at("confirmations.size") == 0
+  })
+}
+
+test "a reading that came in unseen isn't confirmed" {
+  with_server(() => {
+    Site { ann, bo, station, valves, .. } = scene.balanced_site()
+    seen = ann.get(station).int_at("revision")
+    _ = measure(bo, valves[0], 510)
+    expect scene.confirm_revision(ann, station, seen).text_at("code") == "stale"
+  })
+}
+
+test "when confirmations race a reading, none of them outlasts it" {
+  with_server(() => {
+    Site { ann, bo, station, valves, .. } = scene.balanced_site()
+    seen = ann.get(station).int_at("revision")
+    replies = simulate(only: [:lost_reply], () => tasks.map_index(3, i => match i {
+      0 => scene.confirm_revision(ann, station, seen)
+      1 => measure(bo.with_header("idempotency-key", "k"), valves[0], 510)
+      else => scene.confirm_revision(bo, station, seen)
+    }))
+
+    if replies[1].end is not :status(201) {
+      expect measure(bo.with_header("idempotency-key", "k"), valves[0], 510).status() == 201
+    }
+
+    expect ann.get(station).int_at("confirmations.size") == 0
+  })
+}
+
+test "one technician on two tablets at once counts once, and two technicians at once count twice" {
+  with_server(() => {
+    Site { ann, bo, station, .. } = scene.balanced_site()
+    is_one_person = each(true, false)
+    tablets = [ann, if is_one_person { scene.signed_in("ann") } else { bo }]
+    statuses = tasks.map_index(2, i => scene.confirm(tablets[i], station).status())
+    expect statuses.sorted() == [201, if is_one_person { 409 } else { 201 }]
+    expect is_signed_off(tablets[0], station) == not is_one_person
   })
 }

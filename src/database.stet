@@ -69,5 +69,15 @@ pub Migrations is db.Schema {
     ),
     db_rules.on_update("reading_is_never_altered", "reading", "false"),
     db_rules.on_delete("reading_is_never_deleted", "reading", "false"),
+    db.step(
+      "create_confirmation",
+      """
+        create table confirmation (
+          substation_id bigint not null references substation,
+          technician_id text not null references st_member,
+          confirmed_at timestamptz not null,
+          primary key (substation_id, technician_id))
+        """,
+    ),
   ]
 }

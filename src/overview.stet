@@ -27,8 +27,18 @@ fn list_readings(_: SignedIn<Text>, edit tx: Tx, id: Int, paging: Paging) -> Pag
   store.log(edit tx, id, paging.page())
 }
 
-pub data Overview { id: Int, name: Text, revision: Int, valves: List<ValveView> }
+pub data Overview {
+  id: Int,
+  name: Text,
+  revision: Int,
+  is_signed_off: Bool,
+  confirmations: List<ConfirmationView>,
+  valves: List<ValveView>,
+}
+
 pub Overview is Json
+
+pub data ConfirmationView { technician: Text, confirmed_at: Moment }
 
 pub data ValveView {
   id: Int,
@@ -57,6 +67,11 @@ fn overview_of(id: Int, station: Substation, names: Names) -> Overview {
     id,
     name: station.heading.name,
     revision: station.heading.revision,
+    is_signed_off: station.is_signed_off(),
+    confirmations: station.confirmations.map((technician_id, confirmation) => ConfirmationView {
+      technician: names.of(technician_id),
+      confirmed_at: confirmation.confirmed_at,
+    }),
     valves: station.valves.map((valve_id, valve) => ValveView {
       id: valve_id,
       tag: valve.tag,

@@ -80,3 +80,19 @@ pub fn measure(by: TestClient, valve: Str, flow_lph: Int) -> Reply {
   body = json.object().put("pressure_drop_pa", 4000).put("flow_lph", flow_lph).finish()
   by.post("{valve}/readings", body)
 }
+
+// A site whose valves are both within tolerance, with no confirmation yet.
+pub fn balanced_site() -> Site {
+  made = site()
+  for valve in made.valves { expect measure(made.ann, valve, 500).status() == 201 }
+  made
+}
+
+pub fn confirm_revision(by: TestClient, station: Str, revision: Int) -> Reply {
+  by.post("{station}/confirmations", json.object().put("revision", revision).finish())
+}
+
+// Looks at the substation, and confirms what's there.
+pub fn confirm(by: TestClient, station: Str) -> Reply {
+  confirm_revision(by, station, by.get(station).int_at("revision"))
+}

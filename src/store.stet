@@ -6,7 +6,7 @@ import server/db { Page, Tx }
 import server/db_group
 import server/members_sql
 import server/tables
-import ./substation { Change, Heading, Reading, Substation, Valve }
+import ./substation { Change, Confirmation, Heading, Reading, Substation, Valve }
 
 // Everyone who is signed in works on every substation, so no row has an owner.
 type Substations {}
@@ -22,6 +22,9 @@ ReadingLog is tables.Shared { name = "reading" }
 
 type LatestReadings {}
 LatestReadings is tables.Shared { name = "latest_reading" }
+
+type Confirmations {}
+Confirmations is tables.Shared { name = "confirmation" }
 
 // Returns the new substation's id.
 pub fn add(edit tx: Tx, name: Str) -> Int {
@@ -40,16 +43,22 @@ pub fn list(edit tx: Tx, wanted: db.PageRequest) -> Page<Listed> {
 
 data ValveRow is Row { id: Int, valve: Valve }
 data ReadingRow is Row { valve_id: Int, reading: Reading }
+data ConfirmationRow is Row { technician_id: Text, confirmation: Confirmation }
 
 // For showing a substation. It takes no lock, so call it in a snapshot.
 pub fn load(edit tx: Tx, id: Int) -> Substation {
   heading = find_heading(edit tx, id)
   valves = tx.all<ValveRow>("select * from {Valves.rows()} where substation_id = {id} order by id")
   readings = tx.all<ReadingRow>("select * from {LatestReadings.rows()} where substation_id = {id}")
+  confirmations = tx.all<ConfirmationRow>("""
+    select * from {Confirmations.rows()} where substation_id = {id}
+    order by confirmed_at, technician_id
+    """)
   Substation {
     heading,
     valves: Map.of(valves, row => (row.id, copy row.valve)),
     readings: Map.of(readings, row => (row.valve_id, copy row.reading)),
+    confirmations: Map.of(confirmations, row => (copy row.technician_id, row.confirmation)),
   }
 }
 
@@ -66,6 +75,7 @@ pub fn Names.of(self, id: Str) -> Text {
 
 pub fn names_in(edit tx: Tx, station: Substation) -> Names {
   ids = station.readings.map((_, reading) => copy reading.technician_id)
+    + station.confirmations.keys()
   rows = tx.all<members_sql.MemberName>(
     "select * from {members_sql.member_names()} member where id = any({ids})"
   )
@@ -96,6 +106,7 @@ fn group_tables(edit station: Substation, edit group: db_group.Tables) {
   group.required_row("substation (id)", edit station.heading)
   group.rows("valve (substation_id, id)", edit station.valves)
   group.rows("latest_reading (substation_id, valve_id)", edit station.readings)
+  group.rows_by_text("confirmation (substation_id, technician_id)", edit station.confirmations)
 }
 
 data LogRow is Row { substation_id: Int, revision: Int, valve_id: Int, reading: Reading }
@@ -103,14 +114,9 @@ data LogRow is Row { substation_id: Int, revision: Int, valve_id: Int, reading: 
 // Locks a substation, changes it and saves the difference. Returns it as it's now stored.
 pub fn update(edit tx: Tx, id: Int, change: Change) -> Substation {
   (key, empty) = (db_group.key(["{id}"]), Substation { heading: Heading { name: "" } })
-  (_, saved) = db_group.update(
-    edit tx,
-    key,
-    empty,
-    group_tables,
-    _ => true,
-    station => { station.apply(change) },
-  )
+  (_, saved) = db_group.update(edit tx, key, empty, group_tables, Substation.is_sound, station => {
+    station.apply(change)
+  })
 
   if change is :record(valve_id, reading) {
     revision = saved.heading.revision

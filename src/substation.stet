@@ -20,12 +20,24 @@ fn is_label(text: Str) -> Bool {
 pub data Heading is Row { name: Text, revision: Int = 0 }
 pub data Valve is Row { tag: Text, design: Design }
 pub data Reading is Row { measured: Measurement, technician_id: Text, recorded_at: Moment }
+pub data Confirmation is Row { confirmed_at: Moment }
 
 pub data Substation {
   heading: Heading,
   valves: Map<Int, Valve> = Map(),
-  readings: Map<Int, Reading> = Map(),  // Each valve's latest, by the valve's id.
+  readings: Map<Int, Reading> = Map(),             // Each valve's latest, by the valve's id.
+  confirmations: Map<Text, Confirmation> = Map(),  // Those that stand, by the technician's id.
 }
+
+pub fn Substation.is_signed_off(self) -> Bool { @confirmations.size >= 2 }
+
+// Whether there's something to confirm, and all of it is within tolerance.
+pub fn Substation.is_balanced(self) -> Bool {
+  not @valves.is_empty() and @valves.all((id, valve) => @passes(id, valve))
+}
+
+// This is checked again whenever a substation is saved.
+pub fn Substation.is_sound(self) -> Bool { @confirmations.is_empty() or @is_balanced() }
 
 // Whether the valve has been measured, and its latest reading is within tolerance.
 pub fn Substation.passes(self, id: Int, valve: Valve) -> Bool {
@@ -37,6 +49,7 @@ pub type Change =
   | correct_valve(id: Int, valve: Valve)
   | remove_valve(id: Int)
   | record(valve_id: Int, reading: Reading)
+  | confirm(technician_id: Text, seen_revision: Int, now: Moment)
 
 // The only way that a stored substation changes.
 pub fn Substation.apply(edit self, change: Change) {
@@ -45,6 +58,7 @@ pub fn Substation.apply(edit self, change: Change) {
     :correct_valve(id, valve) => @correct_valve(id, valve)
     :remove_valve(id) => @remove_valve(id)
     :record(valve_id, reading) => @record(valve_id, reading)
+    :confirm(technician_id, seen_revision, now) => @confirm(technician_id, seen_revision, now)
   }
 }
 
@@ -52,6 +66,34 @@ fn Substation.record(edit self, valve_id: Int, reading: Reading) {
   if not @valves.has(valve_id) { fail error.not_found() }
   @readings[valve_id] = reading
   @revise()
+}
+
+// Without the revision, a reading that came in while the technician was looking over the others
+// would be confirmed unseen.
+fn Substation.confirm(edit self, technician_id: Str, seen_revision: Int, now: Moment) {
+  if seen_revision != @heading.revision {
+    fail error.conflict(
+      "The substation has changed since that revision. Look again.",
+      code: "stale",
+    )
+  }
+
+  if @confirmations.has(technician_id) {
+    fail error.conflict("You've confirmed this already.", code: "already_confirmed")
+  }
+
+  if @is_signed_off() {
+    fail error.conflict("It's signed off already.", code: "signed_off")
+  }
+
+  if not @is_balanced() {
+    fail error.conflict(
+      "There have to be valves, each measured and within tolerance.",
+      code: "not_balanced",
+    )
+  }
+
+  @confirmations[technician_id] = Confirmation { confirmed_at: now }
 }
 
 fn Substation.add_valve(edit self, valve: Valve) {
@@ -87,4 +129,8 @@ fn tag_taken() -> error.Error {
   error.conflict("Another valve in this substation has that tag.", code: "tag_taken")
 }
 
-fn Substation.revise(edit self) { @heading.revision += 1 }
+// What was confirmed is no longer what's there, so this voids every confirmation.
+fn Substation.revise(edit self) {
+  @heading.revision += 1
+  @confirmations = Map()
+}

@@ -29,7 +29,21 @@ pub data Substation {
   confirmations: Map<Text, Confirmation> = Map(),  // Those that stand, by the technician's id.
 }
 
-pub fn Substation.is_signed_off(self) -> Bool { @confirmations.size >= 2 }
+pub fn Substation.is_signed_off(self) -> Bool {
+  // One technician alone never signs it off.
+  claim result == any first, _ in @confirmations {
+    any second, _ in @confirmations { first != second }
+  }
+
+  @confirmations.size >= 2
+}
+
+spec fn is_exactly_balanced(station: Substation) -> Bool {
+  station.valves.size > 0 and every id, valve in station.valves {
+    station.readings.get(id) is some(reading)
+      and kv.is_exactly_within(reading.measured, valve.design)
+  }
+}
 
 // Whether there's something to confirm, and all of it is within tolerance.
 pub fn Substation.is_balanced(self) -> Bool {
@@ -53,6 +67,62 @@ pub type Change =
 
 // The only way that a stored substation changes.
 pub fn Substation.apply(edit self, change: Change) {
+  // No confirmation stands over a valve that's unmeasured or out of tolerance.
+  claim if succeeds and (old self).is_sound() and not @confirmations.is_empty() {
+    is_exactly_balanced(self)
+  }
+
+  // A reading at any of its valves is accepted, and voids every confirmation.
+  claim if change is :record(valve_id, reading) {
+    if (old @valves).has(valve_id) {
+      succeeds and @readings.get(valve_id) == some(reading) and @confirmations.is_empty()
+    } else {
+      fails
+    }
+  }
+
+  // A confirmation is accepted just when it's of the current revision, all is in tolerance, and
+  // it's the first or another technician's second.
+  claim if change is :confirm(technician_id, seen_revision, _) {
+    succeeds
+      == (seen_revision == old @heading.revision
+        and is_exactly_balanced(old self)
+        and not (old @confirmations).has(technician_id)
+        and (old @confirmations).size < 2)
+  }
+
+  claim if succeeds and change is :confirm(technician_id, _, _) {
+    @confirmations.has(technician_id) and @confirmations.size == (old @confirmations).size + 1
+  }
+
+  // Nobody's name gets under a substation unless they confirm it themselves.
+  claim every id: Text {
+    if @confirmations.has(id) and not (old @confirmations).has(id) {
+      change is :confirm(technician_id, _, _) and technician_id == id
+    }
+  }
+
+  // One revision is one set of figures, and no confirmation outlasts its revision.
+  claim if succeeds {
+    if @heading.revision == old @heading.revision {
+      identical(@valves, old @valves) and identical(@readings, old @readings)
+    } else {
+      @heading.revision == old @heading.revision + 1 and @confirmations.is_empty()
+    }
+  }
+
+  // A valve's reading only gives way to a new reading at that valve.
+  claim every id: Int {
+    if @readings.get(id) != (old @readings).get(id) {
+      change is :record(valve_id, _) and valve_id == id
+    }
+  }
+
+  // A valve that has been measured can't be made to disappear.
+  claim every id: Int {
+    if (old @valves).has(id) and @readings.has(id) { @valves.has(id) }
+  }
+
   match change {
     :add_valve(valve) => @add_valve(valve)
     :correct_valve(id, valve) => @correct_valve(id, valve)

@@ -16,6 +16,7 @@ import ./accounts
 import ./commissioning
 import ./database
 import ./overview
+import ./record_sheet
 import ./sessions
 import ./setup
 
@@ -25,6 +26,7 @@ fn add_routes(edit router: http.Router<Text>) {
   setup.add_routes(edit router)
   commissioning.add_routes(edit router)
   overview.add_routes(edit router)
+  record_sheet.add_routes(edit router)
 }
 
 // HOSTS lists the names that the server answers to, and DATABASE_URL names the database.

@@ -1,0 +1,68 @@
+// The finished commissioning record, as CSV with one row for each valve.
+import csv
+import error
+import server/db { Tx }
+import server/http { Response, Staff }
+import server/sheets
+import server/verbs { Verbs }
+import ./overview { Overview }
+
+pub fn add_routes(edit router: http.Router<Text>) {
+  router.query("GET /substations/:id/record.csv", download)
+}
+
+fn download(_: Staff<Text>, edit tx: Tx, id: Int) -> Response {
+  claim before sheet_of(station) { station.is_signed_off }
+
+  station = overview.load(edit tx, id)
+  if not station.is_signed_off {
+    fail error.conflict("The substation isn't signed off.", code: "not_signed_off")
+  }
+
+  sheets.download("commissioning-record-{id}.csv", sheet_of(station))
+}
+
+// The formats keep a spreadsheet from taking a tag such as 1-2 for a date.
+table Column          | title: Text           | format: csv.ColumnFormat {
+  substation          | "Substation"          | :words
+  revision            | "Revision"            | :general
+  valve               | "Valve"               | :words
+  design_kv           | "Design Kv (m³/h)"    | :general
+  tolerance           | "Tolerance (‰)"       | :general
+  pressure_drop       | "Pressure drop (Pa)"  | :general
+  flow                | "Flow (l/h)"          | :general
+  derived_kv          | "Derived Kv (m³/h)"   | :general
+  measured_by         | "Measured by"         | :words
+  measured_at         | "Measured at"         | :general
+  first_confirmed_by  | "First confirmed by"  | :words
+  first_confirmed_at  | "First confirmed at"  | :general
+  second_confirmed_by | "Second confirmed by" | :words
+  second_confirmed_at | "Second confirmed at" | :general
+}
+
+fn sheet_of(station: Overview) -> csv.Writer {
+  [first, second] = station.confirmations else panic("a sign-off has two confirmations")
+  var sheet = csv.Writer.for_people(',', Column.all.map(column => column.format))
+  sheet.write_row(Column.all.map(column => column.title))
+  for valve in station.valves {
+    reading = valve.reading else panic("every valve is measured before a sign-off")
+    sheet.write_row(Column.all.map(column => match column {
+      :substation => "{station.name}"
+      :revision => "{station.revision}"
+      :valve => "{valve.tag}"
+      :design_kv => "{valve.design_kv}"
+      :tolerance => "{valve.tolerance_permille}"
+      :pressure_drop => "{reading.pressure_drop_pa}"
+      :flow => "{reading.flow_lph}"
+      :derived_kv => "{reading.derived_kv}"
+      :measured_by => "{reading.technician}"
+      :measured_at => "{reading.recorded_at}"
+      :first_confirmed_by => "{first.technician}"
+      :first_confirmed_at => "{first.confirmed_at}"
+      :second_confirmed_by => "{second.technician}"
+      :second_confirmed_at => "{second.confirmed_at}"
+    }))
+  }
+
+  sheet
+}

@@ -19,6 +19,10 @@ import ./overview
 import ./record_sheet
 import ./sessions
 import ./setup
+import ./store
+
+// So a substation only ever changes by `Substation.apply`, whose claims are then about every route.
+claim never uses Db.write except [store.add, store.update]
 
 fn add_routes(edit router: http.Router<Text>) {
   accounts.add_routes(edit router)

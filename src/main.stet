@@ -31,6 +31,7 @@ fn add_routes(edit router: http.Router<Text>) {
   commissioning.add_routes(edit router)
   overview.add_routes(edit router)
   record_sheet.add_routes(edit router)
+  router.health("/healthz", () => true)
 }
 
 // HOSTS lists the names that the server answers to, and DATABASE_URL names the database.

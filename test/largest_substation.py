@@ -1,0 +1,100 @@
+#!/usr/bin/env python3
+"""Commissions a substation of the largest size, through two copies of the server at once."""
+import csv, io, json, os, subprocess, time, urllib.error, urllib.request
+from concurrent.futures import ThreadPoolExecutor
+
+MAX_VALVES = 1000
+PASSWORD = "a long test password"
+PORTS = [int(os.environ["PORT"]), int(os.environ["PORT"]) + 1]
+opener = urllib.request.build_opener(urllib.request.ProxyHandler({}))
+
+
+def call(status, method, path, token=None, body=None, copy=0):
+    headers = {"content-type": "application/json"}
+    if token:
+        headers["authorization"] = f"Bearer {token}"
+    data = None if body is None else json.dumps(body).encode()
+    url = f"http://127.0.0.1:{PORTS[copy % 2]}{path}"
+    try:
+        reply = opener.open(urllib.request.Request(url, data, headers, method=method), timeout=60)
+    except urllib.error.HTTPError as refusal:
+        reply = refusal
+    text = reply.read().decode("utf-8-sig")
+    assert reply.status == status, (method, path, reply.status, text)
+    return json.loads(text) if "json" in reply.headers.get("content-type", "") else text
+
+
+def wait_until_up(copy):
+    for _ in range(600):
+        try:
+            return call(200, "GET", "/healthz", copy=copy)
+        except OSError:
+            time.sleep(0.1)
+    raise SystemExit("the server didn't start")
+
+
+def log_in(name):
+    return call(200, "POST", "/login", body={"name": name, "password": PASSWORD})["token"]
+
+
+def hire(admin, name):
+    code = call(201, "POST", "/accounts", admin, {"name": name, "role": "technician"})["code"]
+    call(204, "POST", "/join", body={"code": code, "password": PASSWORD})
+    return log_in(name)
+
+
+def commission():
+    admin = log_in("root")
+    technicians = [hire(admin, "ann"), hire(admin, "bo")]
+    station = f"/substations/{call(201, 'POST', '/substations', admin, {'name': '🔧' * 100})['id']}"
+
+    def valve(number):
+        return {"tag": f"{number:🔧>100}", "design_kv": 100000, "tolerance_permille": 0}
+
+    def add_and_measure(number):
+        added = call(201, "POST", f"{station}/valves", admin, valve(number), number)
+        path = f"{station}/valves/{added['id']}/readings"
+        reading = {"pressure_drop_pa": 1000, "flow_lph": 10_000_000}
+        assert call(201, "POST", path, technicians[number % 2], reading, number)["is_within_tolerance"]
+
+    with ThreadPoolExecutor(4) as pool:
+        list(pool.map(add_and_measure, range(MAX_VALVES)))
+    assert call(409, "POST", f"{station}/valves", admin, valve(MAX_VALVES))["code"] == "full"
+
+    # No change was lost between the copies.
+    seen = {"revision": call(200, "GET", station, technicians[0])["revision"]}
+    assert seen["revision"] == 2 * MAX_VALVES
+
+    def confirm(copy):
+        return call(201, "POST", f"{station}/confirmations", technicians[copy], seen, copy)
+
+    with ThreadPoolExecutor(2) as pool:
+        assert sorted(reply["is_signed_off"] for reply in pool.map(confirm, [0, 1])) == [False, True]
+
+    rows = list(csv.DictReader(io.StringIO(call(200, "GET", f"{station}/record.csv", admin))))
+    assert len({row["Valve"] for row in rows}) == len(rows) == MAX_VALVES
+    for row in rows:
+        assert row["Derived Kv (m³/h)"] == "100000.000000"
+        assert {row["First confirmed by"], row["Second confirmed by"]} == {"ann", "bo"}
+
+    # A session that one copy ends is over at the other too.
+    lost, held = technicians[0], log_in("ann")
+    call(200, "GET", "/sessions", lost, copy=1)
+    call(204, "DELETE", "/sessions/others", held, copy=0)
+    call(401, "GET", "/sessions", lost, copy=1)
+    call(200, "GET", "/sessions", held, copy=1)
+
+
+servers = []
+try:
+    for copy, port in enumerate(PORTS):
+        settings = dict(os.environ, PORT=str(port), ADMIN_NAME="root", ADMIN_PASSWORD=PASSWORD)
+        with open(f"server-{copy}.log", "w") as log:
+            servers.append(subprocess.Popen([os.environ["PROGRAM"]], env=settings, stderr=log))
+        wait_until_up(copy)
+    commission()
+finally:
+    for server in servers:
+        server.terminate()
+    for server in servers:
+        server.wait()

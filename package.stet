@@ -5,9 +5,10 @@ limits src/main.stet
   may listen on ($HOST or 127.0.0.1):($PORT or 8080)
   may connect to $DATABASE_URL
   only src/accounts may use password_reset.invite_by_hand
+  only src/accounts, src/store may use server/tables
 
   // A substation has no owner, so its group's key is an opt-out.
-  only src/store may use server/tables, server/db_group
+  only src/store may use server/db_group
   only src/store may use db.unchecked
   only src/store may use members_sql.member_names
   nobody may use other opt-outs

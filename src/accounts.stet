@@ -8,6 +8,7 @@ import server/http { Anyone, NoLimit, Request, Response, Staff }
 import server/members
 import server/members_sql
 import server/password_reset
+import server/tables
 import server/verbs { Verbs }
 import ./access { Role }
 import ./database { logins }
@@ -33,19 +34,38 @@ pub fn account_of(member: members.Member) -> Account {
   }
 }
 
+// Who made each invitation that hasn't been used yet.
+type OpenInvitations {}
+OpenInvitations is tables.Shared { name = "open_invitation" }
+
+pub fn open_invitation(edit tx: Tx, invitee_id: Str, inviter_id: Str) {
+  tx.execute("""
+    insert into {OpenInvitations.rows()} (invitee_id, inviter_id) values ({invitee_id}, {inviter_id})
+    on conflict (invitee_id) do update set inviter_id = excluded.inviter_id
+    """)
+}
+
+pub fn close_invitation(edit tx: Tx, invitee_id: Str) {
+  tx.execute("delete from {OpenInvitations.rows()} where invitee_id = {invitee_id}")
+}
+
 data Invitation is Json { name: Text, role: Role }
 
 fn invite(supervisor: Staff<Text>, edit tx: Tx, invitation: Invitation) -> Response {
   (code, permission) = (auth.new_token(), members.as_staff(supervisor))
   member = password_reset.invite_by_hand(edit tx, invitation.name, code, permission, logins)
   members.set_role(edit tx, member.id, Int(invitation.role), permission, logins)
+  open_invitation(edit tx, member.id, supervisor.id)
   http.json(201, json.object().put("id", member.id).finish()).with_token("code", code)
 }
 
 data Acceptance is Json { code: Text, password: account.Password }
 
 fn join(_: Anyone<NoLimit>, request: Request, sent: Acceptance) -> Response {
-  password_reset.finish(request, sent.code, sent.password, logins, (_, _) => http.empty(204))
+  password_reset.finish(request, sent.code, sent.password, logins, (tx, member) => {
+    close_invitation(edit tx, member.id)
+    http.empty(204)
+  })
 }
 
 data Accounts is Json { items: List<Account> }
@@ -56,7 +76,13 @@ fn list_accounts(_: Staff<Text>) -> Accounts {
 
 // An account is never removed, because readings and confirmations carry its name.
 fn disable(supervisor: Staff<Text>, edit tx: Tx, id: Str) {
-  members.disable(edit tx, id, members.as_staff(supervisor), logins)
+  permission = members.as_staff(supervisor)
+  members.disable(edit tx, id, permission, logins)
+
+  // They've seen the codes that they made, and could come back by one. Ending an invitee's sessions
+  // ends their code.
+  invitees = tx.all<Text>("select invitee_id from {OpenInvitations.rows()} where inviter_id = {id}")
+  for invitee in invitees { members.end_sessions(edit tx, invitee, permission, logins) }
 }
 
 fn enable(supervisor: Staff<Text>, edit tx: Tx, id: Str) {

@@ -58,3 +58,20 @@ test "someone who is disabled is signed out, and stays out until they're enabled
     expect signed_in("sue").get("/accounts").status() == 200
   })
 }
+
+test "a disabled supervisor's unused invitations end, and their staff stay signed in" {
+  with_server(() => {
+    root = signed_in("root")
+    sue = hire(root, "sue", :supervisor)
+    ann = hire(sue, "ann")
+    kept_by_sue = scene.invite(sue, "eve", each(Role.technician, :supervisor)).text_at("code")
+    _ = scene.invite(sue, "bo", :technician)
+    renewed_by_root = scene.invite(root, "bo", :technician).text_at("code")
+
+    sue_id = root.get("/accounts").text_at("items.1.id")
+    expect root.post("/accounts/{sue_id}/disable", "").status() == 204
+    expect scene.join(kept_by_sue, password_of("eve")).status() == 403
+    expect scene.join(renewed_by_root, password_of("bo")).status() == 204
+    expect ann.get("/sessions").status() == 200
+  })
+}

@@ -79,5 +79,13 @@ pub Migrations is db.Schema {
           primary key (substation_id, technician_id))
         """,
     ),
+    db.step(
+      "create_open_invitation",
+      """
+        create table open_invitation (
+          invitee_id text primary key references st_member,
+          inviter_id text not null references st_member)
+        """,
+    ),
   ]
 }

@@ -22,7 +22,12 @@ import ./setup
 import ./store
 
 // So a substation only ever changes by `Substation.apply`, whose claims are then about every route.
-claim never uses Db.write except [store.add, store.update]
+claim never uses Db.write except [
+  store.add,
+  store.update,
+  accounts.open_invitation,
+  accounts.close_invitation,
+]
 
 fn add_routes(edit router: http.Router<Text>) {
   accounts.add_routes(edit router)

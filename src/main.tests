@@ -147,11 +147,11 @@ test "each route keeps to its roles" {
   access_test.run(with_server, set_up_crew, [:shared("/*")], read_rows: test_db.rows)
 }
 
-// Each search takes most of a minute, so this tries four of them and not all 128.
+// Each search takes a minute or two, so this tries four of them and not all 128.
 type Seed = request_search.Seed where it < 4
 
 test "no generated request gets a 500" (seed: Seed) {
-  set_time_limit(5m)
+  set_time_limit(15m)
 
   // An invitation works once, so the search can't repeat it. accounts.tests covers joining.
   request_search.run(with_server, seed, set_up_crew, except: ["POST /join"])

@@ -5,6 +5,7 @@
 - **Is the derived Kv rounded before it's judged?** The spec gives no precision, so the verdict is that of the exact value. Rounding first would pass some valves that are just outside their tolerance.
 - **Does the sign-off need a step of its own?** The spec names none, so the second confirmation signs the substation off.
 - **Who makes accounts and enters design values?** The spec doesn't say, so supervisors do. Nobody can join by themselves, or one person could confirm under two names. A supervisor could still do that, by using an invitation that they made.
+- **What happens when someone forgets their password?** There's no mail, and a reset by a supervisor would let them confirm in a technician's name. So the account is disabled, and the person is invited under a new name. A confirmation under the old name stands, so they shouldn't give that substation its second.
 
 ## Rules that must always hold
 1. A valve is within tolerance exactly when |derived Kv − design Kv| × 1000 ≤ tolerance in permille × design Kv.
@@ -14,3 +15,15 @@
 5. A reading that was accepted is never lost or altered.
 6. Once I've ended my other sessions, my lost tablet can do nothing, and the one in my hand still works.
 7. Only a supervisor gets the commissioning record, and only while the substation is signed off.
+
+## Other rules
+- Everyone who is signed in sees every substation. There are no teams.
+- Adding, correcting or removing a valve voids confirmations, as a reading does. A correction that changes nothing voids nothing, and nor does a request that's refused.
+- A voided confirmation is deleted. Readings have a history, and confirmations and design values don't.
+- A corrected valve keeps its latest reading, which is judged against the new design values.
+- A technician may confirm readings that they took themselves.
+- A disabled technician's readings and confirmations stand.
+- A substation can't be renamed or deleted, and an account can't be deleted or given another role once it's in use.
+- Substations' names, and the tags within one, are unique as they're spelled, so case counts. People's names ignore case.
+- Inviting someone again before they've joined replaces their code. Disabling someone ends the unused invitations that they made.
+- A person has at most 20 sessions, and a further login ends the least recently used.

@@ -1,3 +1,80 @@
 # Valve Commissioning Log
 
-An HTTP service on Postgres, in which technicians record readings at a substation's balancing valves, and two of them sign it off.
+An HTTP service on Postgres. Technicians record the pressure drop and flow at each balancing valve of a district heating substation, and the service derives the valve's Kv and compares it with the design value. Once two different technicians have confirmed that every valve is within tolerance, the substation is signed off, and supervisors can download its record as CSV. NOTES.md has the open questions and the smaller rules.
+
+## Running it
+`stet build` writes the program to tmp/main. It needs Postgres 14 or later, and creates its own tables.
+
+    export ADMIN_NAME=root ADMIN_PASSWORD='choose a long one'
+    DATABASE_URL=postgres://user:password@localhost/valves tmp/main
+
+It listens on 127.0.0.1:8080, unless HOST and PORT say otherwise. When you deploy it, put it behind TLS, and list its names in HOSTS. Any number of copies can share a database.
+
+This commissions a substation, from another shell with the same two `ADMIN_` settings:
+
+```sh
+api() { curl -s "127.0.0.1:8080$2" -H "Authorization: Bearer $1" ${3:+--json "$3"}; }
+field() { python3 -c "import json, sys; print(json.load(sys.stdin)['$1'])"; }
+log_in() { api '' /login "{\"name\": \"$1\", \"password\": \"$2\"}" | field token; }
+hire() {
+  code=$(api "$admin" /accounts "{\"name\": \"$1\", \"role\": \"technician\"}" | field code)
+  api '' /join "{\"code\": \"$code\", \"password\": \"$2\"}" && log_in "$1" "$2"
+}
+
+admin=$(log_in "$ADMIN_NAME" "$ADMIN_PASSWORD")
+ann=$(hire ann 'only Ann knows this') bo=$(hire bo 'only Bo knows this')
+api "$admin" /substations '{"name": "Mill Lane"}'
+api "$admin" /substations/1/valves '{"tag": "BV-1", "design_kv": 2.5, "tolerance_permille": 100}'
+api "$ann" /substations/1/valves/1/readings '{"pressure_drop_pa": 10000, "flow_lph": 800}'
+api "$ann" /substations/1
+api "$ann" /substations/1/confirmations '{"revision": 2}'
+api "$bo" /substations/1/confirmations '{"revision": 2}'
+api "$admin" /substations/1/record.csv
+```
+
+## Routes
+Bodies are JSON, and the token from `/login` goes in `Authorization: Bearer`. A session lasts 12 hours, or 2 if it's idle. The roles are `technician`, `supervisor` and `admin`. An admin is a supervisor who can also disable supervisors. Only technicians measure and confirm.
+
+| Route | Who | Body | What it does |
+|-|-|-|-|
+| `POST /join` | Anyone | `code`, `password` | Accepts an invitation, once and within a week |
+| `POST /login` | Anyone | `name`, `password` | Returns a `token` |
+| `POST /logout` | Signed in | | Ends this session |
+| `POST /password` | Signed in | `old_password`, `password` | Ends all your sessions, and returns a new `token` |
+| `GET /sessions` | Signed in | | Lists your sessions |
+| `DELETE /sessions/others` | Signed in | | Ends all of them but this one, as for a lost tablet |
+| `GET /substations` | Signed in | | Lists them by name |
+| `GET /substations/:id` | Signed in | | Shows its valves, latest readings, confirmations and `revision` |
+| `GET /substations/:id/readings` | Signed in | | Lists every reading, oldest first |
+| `POST /substations/:id/valves/:valve_id/readings` | Technician | `pressure_drop_pa`, `flow_lph` | Records a reading. It voids all confirmations, even after the sign-off |
+| `POST /substations/:id/confirmations` | Technician | `revision` | Confirms the revision that you were shown. The second technician's signs it off |
+| `GET /substations/:id/record.csv` | Supervisor | | Downloads the record, while it's signed off |
+| `POST /substations` | Supervisor | `name` | Adds a substation |
+| `POST /substations/:id/valves` | Supervisor | `tag`, `design_kv`, `tolerance_permille` | Adds a valve |
+| `PUT /substations/:id/valves/:valve_id` | Supervisor | The same | Corrects a valve |
+| `DELETE /substations/:id/valves/:valve_id` | Supervisor | | Removes a valve that has never been measured |
+| `POST /accounts` | Supervisor | `name`, `role` | Returns an invitation's `code`, for a role up to your own |
+| `GET /accounts` | Supervisor | | Lists everyone |
+| `POST /accounts/:id/disable`, `/enable` | Supervisor | | Shuts out someone of a lower role, or lets them back in |
+| `GET /healthz` | Anyone | | Says that the server is up |
+
+- The lists of substations and readings come 100 at a time. Pass a page's `next` as `?after=`.
+- Send an `Idempotency-Key` header with a reading, so that a retry isn't a second reading, which would void confirmations again.
+- A refusal is `{"error": …}`, and a 409 has a `code`. For a confirmation that's `stale`, `already_confirmed`, `signed_off` or `not_balanced`.
+- A pressure drop is 1 to 10,000,000 Pa, and a flow 0 to 10,000,000 l/h. A design Kv is 0.001 to 100,000, with three places at most, and a tolerance 0 to 1000‰. A name or a tag has up to 100 characters, and a substation up to 1,000 valves.
+
+Kv is in m³/h at one bar: (flow in l/h ÷ 1000) ÷ √(pressure drop in Pa ÷ 100,000). It's shown to six places, with the last rounded away from the design value, so checking the printed figure by hand always gives the same verdict as the exact one.
+
+## What's proved, and what's tested
+Proved, for every input:
+- The tolerance verdict is the spec's rule applied to the exact Kv, and the derived figure is less than a millionth from that.
+- A substation counts as signed off just when two different technicians' confirmations stand.
+- A confirmation is accepted just when it names the current revision, there are valves and all are measured and within tolerance, and it's the first or another technician's second. It adds that technician's name and no other.
+- A reading at any of the substation's valves is accepted, and voids every confirmation. Any change to the valves or readings makes a new revision and voids them too.
+- No change can bring about a confirmation that stands over a valve that's unmeasured or out of tolerance, or remove a valve that has been measured.
+
+Those are about a substation as a value. The compiler checks that the program's own writes to the database, apart from the server library's, are all in the functions that src/main.stet lists.
+
+Checked as it runs: each substation that's saved has no confirmation unless all its valves pass, and the database refuses to alter or delete a logged reading.
+
+Only tested: locking, loading and saving, including races, crashes and retries; that the name on a reading or a confirmation is the caller's; roles, accounts and ending sessions; and what the replies and the sheet show, and to whom. The tests also compare the server with a plain model, and run 1,000 valves through two real copies at once.

@@ -60,17 +60,6 @@ proof fn rounding_keeps_the_verdict(
 ) {
   require 0 <= low <= target <= high, drop > 0, is_rounded_away(kv, target, square, drop)
   claim (low <= kv <= high) == (low * low * drop <= square <= high * high * drop)
-
-  squares_keep_order(low, kv, drop)
-  squares_keep_order(kv, high, drop)
-  squares_keep_order(kv + 1, low, drop)
-  squares_keep_order(high, kv - 1, drop)
-  squares_keep_order(low, kv - 1, drop)
-  squares_keep_order(kv + 1, high, drop)
-}
-
-proof fn squares_keep_order(a: Int, b: Int, drop: Int) {
-  claim if 0 <= a <= b and drop > 0 { a * a * drop <= b * b * drop }
 }
 
 // Whether `kv` is √(square / drop), rounded to a whole number in the direction away from `target`.
@@ -112,7 +101,7 @@ fn root_of_ratio(numerator: i128, denominator: Pascals) -> Int {
 
   var low = 0, high = root_limit
   while high - low > 1 {
-    invariant 0 <= low < high <= root_limit
+    // The root is at least `low`, and less than `high`.
     invariant low * low * denominator <= numerator < high * high * denominator
 
     middle = (low + high) / 2

@@ -51,7 +51,12 @@ pub fn Substation.is_balanced(self) -> Bool {
 }
 
 // This is checked again whenever a substation is saved.
-pub fn Substation.is_sound(self) -> Bool { @confirmations.is_empty() or @is_balanced() }
+pub fn Substation.is_sound(self) -> Bool {
+  // `apply` takes this as given, so its claim would say little if this were too strict.
+  claim result == (@confirmations.size == 0 or is_exactly_balanced(self))
+
+  @confirmations.is_empty() or @is_balanced()
+}
 
 // Whether the valve has been measured, and its latest reading is within tolerance.
 pub fn Substation.passes(self, id: Int, valve: Valve) -> Bool {
@@ -64,6 +69,17 @@ pub type Change =
   | remove_valve(id: Int)
   | record(valve_id: Int, reading: Reading)
   | confirm(technician_id: Text, seen_revision: Int, now: Moment)
+
+spec fn is_tag_free(station: Substation, tag: Str, except_at: Int?) -> Bool {
+  every id, valve in station.valves { some(id) == except_at or valve.tag != tag }
+}
+
+// Whether every valve but this one is the same in both, or is in neither.
+spec fn differ_only_at(id: Int, before: Substation, after: Substation) -> Bool {
+  every other: Int {
+    other == id or after.valves.get(other) == before.valves.get(other)
+  }
+}
 
 // The only way that a stored substation changes.
 pub fn Substation.apply(edit self, change: Change) {
@@ -91,9 +107,46 @@ pub fn Substation.apply(edit self, change: Change) {
         and (old @confirmations).size < 2)
   }
 
-  claim if succeeds and change is :confirm(technician_id, _, _) {
-    @confirmations.has(technician_id) and @confirmations.size == (old @confirmations).size + 1
+  claim if succeeds and change is :confirm(technician_id, _, now) {
+    @confirmations.get(technician_id) == some(Confirmation { confirmed_at: now })
+      and @confirmations.size == (old @confirmations).size + 1
   }
+
+  // A new valve is accepted just when there's room and its tag is free. It's kept as it was sent,
+  // beside the others.
+  claim if change is :add_valve(valve) {
+    succeeds == ((old @valves).size < 1000 and is_tag_free(old self, valve.tag, except_at: none))
+  }
+
+  claim if succeeds and change is :add_valve(valve) {
+    any id, added in @valves {
+      added == valve and not (old @valves).has(id) and differ_only_at(id, old self, self)
+    }
+  }
+
+  // A correction is accepted just when the valve is there, and isn't given another's tag. It's kept
+  // as it was sent, and touches no other valve.
+  claim if change is :correct_valve(id, valve) {
+    succeeds
+      == ((old @valves).get(id) is some(was)
+        and (was == valve or is_tag_free(old self, valve.tag, except_at: id)))
+  }
+
+  claim if succeeds and change is :correct_valve(id, valve) {
+    @valves.get(id) == some(valve) and differ_only_at(id, old self, self)
+  }
+
+  // A valve is removed just when it's there and has never been measured, and no other goes with it.
+  claim if change is :remove_valve(id) {
+    succeeds == ((old @valves).has(id) and not (old @readings).has(id))
+  }
+
+  claim if succeeds and change is :remove_valve(id) {
+    not @valves.has(id) and differ_only_at(id, old self, self)
+  }
+
+  // Nothing that a technician does moves the design values that their work is judged by.
+  claim if change is :record(_, _) | :confirm(_, _, _) { identical(@valves, old @valves) }
 
   // Nobody's name gets under a substation unless they confirm it themselves.
   claim every id: Text {
@@ -110,6 +163,24 @@ pub fn Substation.apply(edit self, change: Change) {
       @heading.revision == old @heading.revision + 1 and @confirmations.is_empty()
     }
   }
+
+  // Every reading makes a new revision, even with the same figures. Otherwise it takes a change to
+  // the valves, so no confirmation is voided or made stale for nothing.
+  claim if succeeds {
+    (@heading.revision != old @heading.revision)
+      == (change is :record(_, _) or @valves != old @valves)
+  }
+
+  // Until then, a confirmation stays as it was given.
+  claim every id: Text {
+    if @heading.revision == old @heading.revision and (old @confirmations).get(id) is some(given) {
+      @confirmations.get(id) == some(given)
+    }
+  }
+
+  // A refusal changes nothing, and nothing renames a substation.
+  claim if fails { identical(self, old self) }
+  claim @heading.name == old @heading.name
 
   // A valve's reading only gives way to a new reading at that valve.
   claim every id: Int {

@@ -9,6 +9,9 @@ import ./store
 import ./substation { Reading }
 
 pub fn add_routes(edit router: http.Router<Text>) {
+  // A technician never changes a valve.
+  claim before store.update(_, _, change) { change is :record(_, _) | :confirm(_, _, _) }
+
   router.change("POST /substations/:id/valves/:valve_id/readings", record)
   router.change("POST /substations/:id/confirmations", confirm)
 }
@@ -22,6 +25,22 @@ fn record(
   valve_id: Int,
   measured: Measurement,
 ) -> Created<Verdict> {
+  claim before store.update(_, at, change) {
+    at == id
+      and change is :record(which, reading)
+      and which == valve_id
+      and reading.measured == measured
+  }
+
+  // The verdict that they're told is the exact one, by the design values that it was saved under.
+  claim if succeeds {
+    any store.update(_, _, _) returned saved {
+      saved.valves.get(valve_id) is some(valve)
+        and result.value.is_within_tolerance == kv.is_exactly_within(measured, valve.design)
+        and result.value.derived_kv == kv.derive(measured, valve.design)
+    }
+  }
+
   reading = Reading { measured, technician_id: technician.id, recorded_at: Clock.now() }
   saved = store.update(edit tx, id, :record(valve_id, reading))
   valve = saved.valves.get(valve_id) else panic("a reading is only recorded at a valve")
@@ -35,6 +54,15 @@ data Seen is Json { revision: Int }
 data Confirmed is Json { is_signed_off: Bool }
 
 fn confirm(technician: Technician, edit tx: Tx, id: Int, seen: Seen) -> Created<Confirmed> {
+  // It's the revision that they saw, and not whichever is current.
+  claim before store.update(_, at, change) {
+    at == id and change is :confirm(_, revision, _) and revision == seen.revision
+  }
+
+  claim if succeeds {
+    any store.update(_, _, _) returned saved { result.value.is_signed_off == saved.is_signed_off() }
+  }
+
   saved = store.update(edit tx, id, :confirm(technician.id, seen.revision, Clock.now()))
   Created(Confirmed { is_signed_off: saved.is_signed_off() })
 }

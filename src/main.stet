@@ -29,6 +29,28 @@ claim never uses Db.write except [
   accounts.close_invitation,
 ]
 
+// The name on a reading or a confirmation is that of the technician who sent the request.
+claim before store.update(_, _, change) inside http.run_route {
+  match change {
+    :record(_, reading) => is_sent_by_technician(reading.technician_id)
+    :confirm(technician_id, _, _) => is_sent_by_technician(technician_id)
+    :add_valve(_) | :correct_valve(_, _) | :remove_valve(_) => true
+  }
+}
+
+// Each of these says of its own routes which of them are for supervisors alone.
+claim never uses store.update except [commissioning.add_routes, setup.add_routes]
+claim never uses record_sheet.sheet_of except [record_sheet.add_routes]
+
+// Outside a snapshot, its statements could see one revision's figures and another's confirmations.
+claim before store.load(_, _) inside db.snapshot { true }
+
+spec fn is_sent_by_technician(id: Str) -> Bool {
+  any access.Technician.admit(by, _, _) returned _ {
+    by.id == id and by.role == Int(Role.technician)
+  }
+}
+
 fn add_routes(edit router: http.Router<Text>) {
   accounts.add_routes(edit router)
   sessions.add_routes(edit router)

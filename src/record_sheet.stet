@@ -8,6 +8,8 @@ import server/verbs { Verbs }
 import ./overview { Overview }
 
 pub fn add_routes(edit router: http.Router<Text>) {
+  claim before http.Router.adds(_, route, _) { route.entry is :staff }
+
   router.query("GET /substations/:id/record.csv", download)
 }
 

@@ -9,6 +9,8 @@ import ./store
 import ./substation { Label, Valve }
 
 pub fn add_routes(edit router: http.Router<Text>) {
+  claim before http.Router.adds(_, route, _) { route.entry is :staff }
+
   router.change("POST /substations", add_substation)
   router.change("POST /substations/:id/valves", add_valve)
   router.change("PUT /substations/:id/valves/:valve_id", correct_valve)
@@ -31,15 +33,39 @@ fn SentValve.valve(self) -> Valve {
   }
 }
 
+spec fn is_as_sent(valve: Valve, sent: SentValve) -> Bool {
+  valve.tag == sent.tag
+    and valve.design.design_kv == sent.design_kv
+    and valve.design.tolerance_permille == sent.tolerance_permille
+}
+
 fn add_valve(_: Staff<Text>, edit tx: Tx, id: Int, sent: SentValve) -> Created<Added> {
+  claim before store.update(_, at, change) {
+    at == id and change is :add_valve(valve) and is_as_sent(valve, sent)
+  }
+
+  claim if succeeds { store.update returned _ }
+
   saved = store.update(edit tx, id, :add_valve(sent.valve()))
   Created(Added { id: maps.last_key(saved.valves) })
 }
 
 fn correct_valve(_: Staff<Text>, edit tx: Tx, id: Int, valve_id: Int, sent: SentValve) {
+  claim before store.update(_, at, change) {
+    at == id
+      and change is :correct_valve(which, valve)
+      and which == valve_id
+      and is_as_sent(valve, sent)
+  }
+
+  claim if succeeds { store.update returned _ }
+
   _ = store.update(edit tx, id, :correct_valve(valve_id, sent.valve()))
 }
 
 fn remove_valve(_: Staff<Text>, edit tx: Tx, id: Int, valve_id: Int) {
+  claim before store.update(_, at, change) { at == id and change == :remove_valve(valve_id) }
+  claim if succeeds { store.update returned _ }
+
   _ = store.update(edit tx, id, :remove_valve(valve_id))
 }

@@ -113,15 +113,34 @@ data LogRow is Row { substation_id: Int, revision: Int, valve_id: Int, reading: 
 
 // Locks a substation, changes it and saves the difference. Returns it as it's now stored.
 pub fn update(edit tx: Tx, id: Int, change: Change) -> Substation {
+  // No reading is accepted without being sent to the log.
+  claim if succeeds and change is :record(valve_id, reading) {
+    any add_to_log(_, row) returned _ {
+      row == LogRow { substation_id: id, revision: result.heading.revision, valve_id, reading }
+    }
+  }
+
   (key, empty) = (db_group.key(["{id}"]), Substation { heading: Heading { name: "" } })
   (_, saved) = db_group.update(edit tx, key, empty, group_tables, Substation.is_sound, station => {
+    // What's saved is just what `apply` leaves, so its claims hold of that.
+    claim Substation.apply.calls.size == 1
+    claim before Substation.apply(loaded, applied) {
+      identical(loaded, old station) and applied == change
+    }
+
+    claim if succeeds {
+      any Substation.apply(left, _) returned _ { identical(left, station) }
+    }
+
     station.apply(change)
   })
 
   if change is :record(valve_id, reading) {
     revision = saved.heading.revision
-    tx.insert(ReadingLog.rows(), LogRow { substation_id: id, revision, valve_id, reading })
+    add_to_log(edit tx, LogRow { substation_id: id, revision, valve_id, reading })
   }
 
   saved
 }
+
+fn add_to_log(edit tx: Tx, row: LogRow) { tx.insert(ReadingLog.rows(), row) }

@@ -87,5 +87,26 @@ pub Migrations is db.Schema {
           inviter_id text not null references st_member)
         """,
     ),
+    db.step(
+      "index_reading_by_valve",
+      """
+        create index concurrently if not exists reading_by_valve
+        on reading (substation_id, valve_id, revision)
+        """,
+    ),
+
+    // Older builds keep the rules below too, so a deploy may go back past them.
+    db_rules.always(
+      "latest_reading_is_last_in_log",
+      "valve",
+      """
+        (select (pressure_drop_pa, flow_lph, technician_id, recorded_at) from latest_reading
+          where substation_id = valve.substation_id and valve_id = valve.id)
+        is not distinct from
+        (select (pressure_drop_pa, flow_lph, technician_id, recorded_at) from reading
+          where substation_id = valve.substation_id and valve_id = valve.id
+          order by revision desc limit 1)
+        """,
+    ).ignorable(),
   ]
 }

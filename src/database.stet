@@ -108,5 +108,43 @@ pub Migrations is db.Schema {
           order by revision desc limit 1)
         """,
     ).ignorable(),
+
+    // This is the tolerance rule, squared so that it's exact, and worked out apart from
+    // src/kv.stet.
+    db_rules.always(
+      "confirmed_only_when_balanced",
+      "substation",
+      """
+        case when not exists (select from confirmation where substation_id = substation.id) then true
+        else exists (select from valve where substation_id = substation.id) and not exists (
+          select from valve where substation_id = substation.id and not exists (
+            select from latest_reading
+            where substation_id = substation.id and valve_id = valve.id
+              and 100000::numeric * flow_lph * flow_lph
+                between valve.design_kv * valve.design_kv * pressure_drop_pa
+                  * (1000 - valve.tolerance_permille) * (1000 - valve.tolerance_permille)
+                and valve.design_kv * valve.design_kv * pressure_drop_pa
+                  * (1000 + valve.tolerance_permille) * (1000 + valve.tolerance_permille)))
+        end
+        """,
+    ).ignorable(),
+    db_rules.on_insert(
+      "at_most_two_confirmations",
+      "confirmation",
+      "(select count(*) from confirmation where substation_id = new.substation_id) <= 2",
+    ).ignorable(),
+    db_rules.on_update("confirmation_is_never_altered", "confirmation", "false").ignorable(),
+    db_rules.on_insert(
+      "reading_voids_confirmations",
+      "reading",
+      "not exists (select from confirmation where substation_id = new.substation_id)",
+    ).ignorable(),
+    db_rules.on_update(
+      "correction_voids_confirmations",
+      "valve",
+      "not exists (select from confirmation where substation_id = new.substation_id)",
+    ).ignorable(),
+    db_rules.on_update("revision_never_falls", "substation", "new.revision >= old.revision")
+      .ignorable(),
   ]
 }

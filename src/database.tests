@@ -1,9 +1,13 @@
 // No route can break the database's own rules, so these tests send it plain statements, as a
 // faulty route or another program might.
+import json
 import keys
 import sql
+import tasks
 import server/scenarios
 import server/test_db
+import ./kv
+import ./main
 import ./scene { Site, measure, with_server }
 
 with scenarios
@@ -62,5 +66,107 @@ test "a valve's latest reading is always its last in the log" {
     ]).contains(rule)
 
     expect outcome_of([next_revision(), log_reading(), set_latest()]) == "committed"
+  })
+}
+
+fn confirm_as(name: Str) -> sql.Statement {
+  "insert into confirmation select 1, id, now() from st_member where name = {name}"
+}
+
+fn void() -> sql.Statement { "delete from confirmation" }
+
+test "the database keeps no confirmation over no valves, an unmeasured one or one out of tolerance" {
+  with_server(() => {
+    Site { sue, ann, valves, .. } = scene.site()
+    rule = "confirmed_only_when_balanced"
+    expect outcome_of(["delete from valve", confirm_as("ann")]).contains(rule)
+    _ = measure(ann, valves[0], 500)
+    _ = measure(ann, scene.add_valve(sue, scene.add_substation(sue, "Harbour"), "BV-2"), 500)
+    expect outcome_of([confirm_as("ann")]).contains(rule)
+
+    for flow_lph in [449, 551] {
+      _ = measure(ann, valves[1], flow_lph)
+      expect outcome_of([confirm_as("ann")]).contains(rule)
+    }
+
+    for flow_lph in [450, 550] {
+      _ = measure(ann, valves[1], flow_lph)
+      expect outcome_of([confirm_as("ann")]) == "committed"
+    }
+
+    expect outcome_of(["insert into valve values (99, 1, 'BV-3', 2.5, 100)"]).contains(rule)
+  })
+}
+
+// If the database were stricter than the program, a valid confirmation would get a 500.
+test "the database's verdict is the program's, at both edges of any tolerance" (
+  pressure_drop_pa: kv.Pascals,
+  design: kv.Design,
+) {
+  with_server(() => {
+    Site { sue, ann, station, valves, .. } = scene.site()
+    _ = sue.delete(valves[1])
+    _ = sue.put(
+      valves[0],
+      scene.valve_body("BV-1", "{design.design_kv}", "{design.tolerance_permille}"),
+    )
+    for permille in [1000 - design.tolerance_permille, 1000 + design.tolerance_permille] {
+      exact = F64(design.design_kv) * F64(permille) * (F64(pressure_drop_pa) / 100_000.0).sqrt()
+      edge = exact.to_int_clamped(1, 9_999_999)
+      for flow_lph in edge - 1..=edge + 1 {
+        body = json.encode(kv.Measurement { pressure_drop_pa, flow_lph })
+        if ann.post("{valves[0]}/readings", body).json_at("is_within_tolerance") == "true" {
+          expect scene.confirm(ann, station).status() == 201
+        } else {
+          expect outcome_of([confirm_as("ann")]).contains("confirmed_only_when_balanced")
+        }
+      }
+    }
+  })
+}
+
+test "the database keeps two confirmations at most, in different names that never change" {
+  with_server(() => {
+    Site { sue, .. } = scene.balanced_site()
+    _ = scene.hire(sue, "cy")
+    expect outcome_of([confirm_as("ann")]) == "committed"
+    expect outcome_of([confirm_as("ann")]) == "it already exists"
+    expect outcome_of([
+      "update confirmation set technician_id = (select id from st_member where name = 'bo')",
+    ]).contains("confirmation_is_never_altered")
+
+    outcomes = tasks.map(["bo", "cy"], name => outcome_of([confirm_as(name)]))
+    expect outcomes.count(outcome => outcome == "committed") == 1
+    expect outcomes.any(outcome => outcome.contains("at_most_two_confirmations"))
+  })
+}
+
+test "the database lets no confirmation outlast the figures that it was given for" {
+  with_server(() => {
+    Site { ann, station, .. } = scene.balanced_site()
+    _ = scene.confirm(ann, station)
+    expect outcome_of([next_revision(), log_reading(), set_latest()])
+      .contains("reading_voids_confirmations")
+    expect outcome_of(["update valve set tolerance_permille = 200"])
+      .contains("correction_voids_confirmations")
+    expect outcome_of(["update substation set revision = revision - 1"])
+      .contains("revision_never_falls")
+    expect outcome_of([next_revision(), log_reading(), set_latest(), void()]) == "committed"
+  })
+}
+
+test "a database from before these rules takes them, and keeps its sign-off" {
+  saved: Sql = """
+    insert into st_member (id, name, login_name, stamp) values ('a', 'ann', 'ann', 'x'), ('b', 'bo', 'bo', 'x');
+    insert into substation values (1, 'Mill Lane', 3), (2, 'Harbour', 1);
+    insert into valve values (1, 1, 'BV-1', 2.5, 100), (2, 2, 'BV-1', 2.5, 100);
+    insert into reading values (1, 2, 1, 4000, 900, 'a', now()), (1, 3, 1, 4000, 500, 'b', now());
+    insert into latest_reading values (1, 1, 4000, 500, 'b', now());
+    insert into confirmation values (1, 'a', now()), (1, 'b', now())
+    """
+  admin = ["ADMIN_NAME=root", "ADMIN_PASSWORD={scene.password_of("root")}"]
+  test_db.run(main.main, Migrations.steps[..13], settings: admin, inserts: [saved], () => {
+    expect scene.signed_in("root").get("/substations/1/record.csv").status() == 200
+    expect outcome_of([set_latest()]).contains("latest_reading_is_last_in_log")
   })
 }

@@ -6,7 +6,7 @@ import server/owned
 import server/verbs { Verbs }
 import ./kv { DerivedKv, Design, DesignKv, LitresPerHour, Pascals, Permille }
 import ./store { Names }
-import ./substation { Reading, Substation }
+import ./substation { Reading, Substation, Valve }
 
 pub fn add_routes(edit router: http.Router<Text>) {
   router.query("GET /substations", list_substations)
@@ -57,12 +57,46 @@ pub data ReadingView {
   recorded_at: Moment,
 }
 
+// Whether this is the substation's own revision and sign-off, with each of its valves.
+spec fn shows(view: Overview, station: Substation) -> Bool {
+  view.revision == station.heading.revision
+    and view.is_signed_off == (station.confirmations.size >= 2)
+    and view.confirmations.size == station.confirmations.size
+    and view.valves.size == station.valves.size
+    and every at, entry in station.valves.entry_list() {
+      shows_valve(view.valves[at], entry.key, entry.value, station.readings.get(entry.key))
+    }
+}
+
+spec fn shows_valve(view: ValveView, id: Int, valve: Valve, latest: Reading?) -> Bool {
+  view.id == id
+    and view.tag == valve.tag
+    and view.design_kv == valve.design.design_kv
+    and view.tolerance_permille == valve.design.tolerance_permille
+    and if latest is some(reading) {
+      view.is_within_tolerance == kv.is_exactly_within(reading.measured, valve.design)
+        and view.reading is some(shown)
+        and shown.pressure_drop_pa == reading.measured.pressure_drop_pa
+        and shown.flow_lph == reading.measured.flow_lph
+        and shown.recorded_at == reading.recorded_at
+    } else {
+      not view.is_within_tolerance and view.reading is none
+    }
+}
+
 pub fn load(edit tx: Tx, id: Int) -> Overview {
+  // The figures that a technician sees are those of the revision that they'd confirm.
+  claim if succeeds {
+    any store.load(_, at) returned station { at == id and shows(result, station) }
+  }
+
   station = store.load(edit tx, id)
   overview_of(id, station, store.names_in(edit tx, station))
 }
 
 fn overview_of(id: Int, station: Substation, names: Names) -> Overview {
+  claim shows(result, station)
+
   Overview {
     id,
     name: station.heading.name,

@@ -15,6 +15,12 @@ pub fn add_routes(edit router: http.Router<Text>) {
 
 fn download(_: Staff<Text>, edit tx: Tx, id: Int) -> Response {
   claim before sheet_of(station) { station.is_signed_off }
+  claim before sheet_of(station) {
+    any overview.load(_, at) returned loaded { at == id and loaded == station }
+  }
+
+  // A substation that's signed off is never refused, and nothing else is sent.
+  claim every overview.load(_, _) returned station { succeeds == station.is_signed_off }
 
   station = overview.load(edit tx, id)
   if not station.is_signed_off {

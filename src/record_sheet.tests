@@ -1,6 +1,12 @@
 import keys
-import server/scenarios { Reply, anonymous }
+import sql
+import tasks
+import server/scenarios { Reply, anonymous, wait }
+import server/test_db
+import ./kv
 import ./scene { Site, measure, with_server }
+import ./store
+import ./substation
 
 with scenarios
 with Keys, keys.KeyChecks = scene.database_keys()
@@ -73,8 +79,92 @@ test "a disabled technician's confirmation stays in the record" {
   with_server(() => {
     Site { sue, ann, bo, station, .. } = scene.balanced_site()
     for technician in [ann, bo] { _ = scene.confirm(technician, station) }
-    id = scene.try_login("ann", scene.password_of("ann")).text_at("id")
-    expect sue.post("/accounts/{id}/disable", "").status() == 204
+    expect sue.post("/accounts/{scene.id_of("ann")}/disable", "").status() == 204
     expect rows_in(sue.get("{station}/record.csv"))[1][10] == "ann"
+  })
+}
+
+// Returns the revision and the flows in a record, and who confirmed them.
+fn summary_of(record: Reply) -> Text {
+  [_, first, second] = rows_in(record) else panic("two valves")
+  "{first[1]}: {first[6]} and {second[6]}, by {first[10]} and {first[12]}"
+}
+
+const first_record = "4: 500 and 500, by ann and bo"
+
+test "a download that races a reading and a confirmation is the record that was signed, or is refused" {
+  with_server(() => {
+    Site { sue, ann, bo, station, valves } = scene.balanced_site()
+    _ = scene.confirm(ann, station)
+    is_signed_off = each(false, true)
+    if is_signed_off { _ = scene.confirm(bo, station) }
+
+    replies = simulate(only: [], () => tasks.map_index(3, i => match i {
+      0 => sue.get("{station}/record.csv")
+      1 => scene.confirm_revision(bo, station, 4)
+      else => measure(ann, valves[0], 900)
+    }))
+
+    if replies[0].status() == 200 {
+      expect is_signed_off or replies[1].status() == 201
+      expect summary_of(replies[0]) == first_record
+    } else {
+      expect replies[0].text_at("code") == "not_signed_off"
+    }
+
+    expect replies[2].status() == 201
+    expect sue.get("{station}/record.csv").text_at("code") == "not_signed_off"
+  })
+}
+
+fn is_anyone_held_up(edit tx: db.Tx) -> Bool {
+  tx.one<Int>("""
+    select 1 from pg_locks join pg_database on pg_database.oid = database
+    where not granted and datname = current_database() limit 1
+    """)
+    is not none
+}
+
+// Locks a table, and waits until a reader is held up there. It then records 510 l/h at the first
+// valve, and has that signed off.
+fn sign_off_again_behind(lock: sql.Statement, first_id: Str, second_id: Str) {
+  with db.Pool = db.new_pool(), db.Db = test_db.of_scene() {
+    db.transaction(tx => {
+      tx.execute(lock)
+      began = Clock.now()
+      while not is_anyone_held_up(edit tx) { expect Clock.now() < began + 5s }
+
+      measured = kv.Measurement { pressure_drop_pa: 4000, flow_lph: 510 }
+      reading = substation.Reading { measured, technician_id: first_id, recorded_at: Clock.now() }
+      _ = store.update(edit tx, 1, :record(1, reading))
+      tx.execute("set constraints all immediate")  // The reading's rules are checked here.
+      _ = store.update(edit tx, 1, :confirm(first_id, 5, Clock.now()))
+      _ = store.update(edit tx, 1, :confirm(second_id, 5, Clock.now() + 1s))
+    })
+  }
+}
+
+test "a download that's overtaken by a new reading and sign-off mixes none of that in" {
+  with_server(() => {
+    Site { sue, ann, bo, station, .. } = scene.balanced_site()
+    _ = scene.hire(sue, "cy")
+    for technician in [ann, bo] { _ = scene.confirm(technician, station) }
+    (cy_id, ann_id) = (scene.id_of("cy"), scene.id_of("ann"))
+    lock: sql.Statement = match each(0..3) {
+      0 => "lock table valve"
+      1 => "lock table latest_reading"
+      else => "lock table confirmation"
+    }
+
+    (_, record) = tasks.all(
+      () => sign_off_again_behind(lock, cy_id, ann_id),
+      () => {
+        wait(200ms)
+        sue.get("{station}/record.csv")
+      },
+    )
+
+    expect summary_of(record) == first_record
+    expect summary_of(sue.get("{station}/record.csv")) == "5: 510 and 500, by cy and ann"
   })
 }

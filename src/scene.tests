@@ -31,6 +31,8 @@ pub fn signed_in(name: Str) -> TestClient {
   as_user(name).with_login(try_login(name, password_of(name)))
 }
 
+pub fn id_of(name: Str) -> Text { try_login(name, password_of(name)).text_at("id") }
+
 pub fn invite(by: TestClient, name: Str, role: Role) -> Reply {
   by.post("/accounts", json.object().put("name", name).put("role", role.name).finish())
 }

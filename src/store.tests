@@ -1,0 +1,44 @@
+import keys
+import server/scenarios
+import server/test_db
+import ./kv { Design, Measurement }
+import ./scene
+
+with scenarios
+with Keys, keys.KeyChecks = scene.database_keys()
+
+// The claims are about what `update` loads, and people are shown what `load` does.
+test "a substation is shown just as its last change saved it" (
+  design: Design,
+  measured: Measurement,
+) {
+  scene.with_server(() => {
+    _ = scene.site()
+    (ann, bo) = (scene.id_of("ann"), scene.id_of("bo"))
+    good = Measurement { pressure_drop_pa: 4000, flow_lph: 500 }
+    now = Clock.now()
+    with db.Pool = db.new_pool(), db.Db = test_db.of_scene() {
+      other = db.transaction(tx => add(edit tx, "Harbour"))
+      changes: List<(Int, Change)> = [
+        (other, :add_valve(Valve { tag: "BV-1", design })),
+        (other, :record(3, Reading { measured, technician_id: bo, recorded_at: now })),
+        (1, :record(2, Reading { measured, technician_id: ann, recorded_at: now + 1s })),
+        (1, :record(2, Reading { measured: good, technician_id: bo, recorded_at: now + 2s })),
+        (1, :record(1, Reading { measured: good, technician_id: ann, recorded_at: now + 3s })),
+        (1, :confirm(bo, 5, now + 4s)),
+        (other, :add_valve(Valve { tag: "BV-2", design })),
+        (1, :confirm(ann, 5, now + 5s)),
+        (other, :remove_valve(4)),
+        (1, :correct_valve(1, Valve { tag: "BV-9", design })),
+      ]
+
+      var saved = Map<Int, Substation>()
+      for (id, change) in changes {
+        saved[id] = db.transaction(tx => update(edit tx, id, change))
+        for each_id, station in saved {
+          expect db.snapshot(tx => load(edit tx, each_id)) == station
+        }
+      }
+    }
+  })
+}

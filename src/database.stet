@@ -10,7 +10,12 @@ import server/session_sql
 
 // Tablets are shared, so a session that someone forgets to end doesn't outlast their shift.
 pub const logins = members_sql.Accounts {
-  options: members.Options { lifetime: 12h, idle_timeout: 2h, record_devices: true },
+  options: members.Options {
+    lifetime: 12h,
+    idle_timeout: 2h,
+    max_sessions_per_member: 20,
+    record_devices: true,
+  },
 }
 
 pub type Migrations {}

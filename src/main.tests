@@ -141,10 +141,23 @@ fn set_up_crew(name: Str) -> Customer {
   }
 }
 
+fn set_up_crew_and_lose_a_tablet(name: Str) -> Customer {
+  var crew = set_up_crew(name)
+  lost = scene.signed_in("{name}-ann")
+  expect crew.people[2].delete("/sessions/others").status() == 204
+  crew.refused.push((lost, "/* except /login /join /healthz"))
+  crew
+}
+
 // This finds each route by itself, including any that's added later.
-test "each route keeps to its roles" {
+test "each route keeps to its roles, and refuses a lost tablet" {
   set_time_limit(5m)
-  access_test.run(with_server, set_up_crew, [:shared("/*")], read_rows: test_db.rows)
+  access_test.run(
+    with_server,
+    set_up_crew_and_lose_a_tablet,
+    [:shared("/*")],
+    read_rows: test_db.rows,
+  )
 }
 
 // Each search takes a minute or two, so this tries four of them and not all 128.

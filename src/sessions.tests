@@ -1,7 +1,8 @@
 import keys
 import tasks
-import server/scenarios { TestClient, as_user, kill, start, wait }
-import ./scene { hire, password_of, signed_in, try_login, with_server }
+import server/scenarios { Reply, TestClient, as_user, kill, start, wait }
+import server/test_db
+import ./scene { Site, hire, password_of, signed_in, try_login, with_server }
 
 with scenarios
 with Keys, keys.KeyChecks = scene.database_keys()
@@ -49,14 +50,140 @@ test "whatever fails, a lost tablet is out once its owner has been told so" {
   })
 }
 
-test "when two tablets end each other at once, neither is told so wrongly" {
+test "when two tablets end each other at once, just one is told so, and that one still works" {
   with_server(() => {
     tablets = [signed_in("root"), signed_in("root")]
-    statuses = tasks.map_index(2, i => tablets[i].delete("/sessions/others").status())
-    expect statuses.has(204)
-    for i, status in statuses {
-      if status == 204 { expect not is_signed_in(tablets[1 - i]) } else { expect status == 401 }
+    lag = 3ms * each(0..12)
+    statuses = simulate(only: [], () => tasks.map_index(2, i => {
+      wait(lag * i)
+      tablets[i].delete("/sessions/others").status()
+    }))
+
+    expect statuses.sorted() == [204, 401]
+    for i, status in statuses { expect is_signed_in(tablets[i]) == (status == 204) }
+  })
+}
+
+type Work = reading | confirmation
+
+fn send(work: Work, tablet: TestClient, site: Site) -> Reply {
+  match work {
+    :reading => scene.measure(tablet, site.valves[0], 510)
+    :confirmation => scene.confirm_revision(tablet, site.station, 4)
+  }
+}
+
+// The substation and its log.
+fn seen_by(tablet: TestClient, site: Site) -> Text {
+  tablet.get(site.station).body + tablet.get("{site.station}/readings").body
+}
+
+test "a lost tablet can't record or confirm once it's ended, and the one in hand can" {
+  with_server(() => {
+    (site, work) = (scene.balanced_site(), each(Work.all))
+    (lost, held) = (site.ann, signed_in("ann"))
+    before = seen_by(held, site)
+    expect held.delete("/sessions/others").status() == 204
+    expect send(work, lost, site).status() == 401
+    expect seen_by(held, site) == before
+    expect send(work, held, site).status() == 201
+  })
+}
+
+test "what a lost tablet sent before it was ended stands, but it can't have the reply again" {
+  with_server(() => {
+    (site, work) = (scene.balanced_site(), each(Work.all))
+    (lost, held) = (site.ann.with_header("idempotency-key", "k"), signed_in("ann"))
+    expect send(work, lost, site).status() == 201
+    before = seen_by(held, site)
+    expect held.delete("/sessions/others").status() == 204
+    expect send(work, lost, site).status() == 401
+    expect seen_by(held, site) == before
+  })
+}
+
+test "a request that a lost tablet began before it was ended, and finishes after, is refused" {
+  with_server(() => {
+    (site, work) = (scene.balanced_site(), each(Work.all))
+
+    // If the body takes more than a few seconds, the library cancels the request of a session that
+    // has ended, and reports that as a 503 in which nothing was done.
+    (span, refusal) = each((500ms, 401), (10s, 503))
+    (lost, held) = (site.ann.with_slow_body(span), signed_in("ann"))
+    before = seen_by(held, site)
+    (_, reply) = tasks.all(
+      () => {
+        wait(span / 2)
+        expect held.delete("/sessions/others").status() == 204
+      },
+      () => send(work, lost, site),
+    )
+
+    expect reply.status() == refusal
+    expect send(work, lost, site).status() == 401
+    expect seen_by(held, site) == before
+    expect send(work, held.with_slow_body(span), site).status() == 201
+  })
+}
+
+// Counts the readings and confirmations in one statement, which is quicker than any request.
+fn count_saved() -> List<List<Text?>> {
+  test_db.rows("select (select count(*) from reading), (select count(*) from confirmation)")
+}
+
+test "however a lost tablet races its ending, nothing of its is saved once its owner has been told" {
+  with_server(() => {
+    (site, work) = (scene.balanced_site(), each(Work.all))
+    held = signed_in("ann")
+    var statuses = Set<Int>()
+    for lag in 0..30 {
+      lost = signed_in("ann")
+      _ = scene.measure(site.bo, site.valves[0], 500)  // This makes room for a confirmation.
+      (before, revision) = (count_saved(), held.get(site.station).int_at("revision"))
+      (when_told, reply) = tasks.all(
+        () => {
+          wait(4ms * lag)
+          expect held.delete("/sessions/others").status() == 204
+          count_saved()
+        },
+        () => {
+          wait(60ms)
+          match work {
+            :reading => scene.measure(lost, site.valves[0], 510)
+            :confirmation => scene.confirm_revision(lost, site.station, revision)
+          }
+        },
+      )
+
+      expect count_saved() == when_told
+      expect reply.status() == if when_told == before { 401 } else { 201 }
+      statuses.add(reply.status())
     }
+
+    expect statuses.size == 2  // Each side has won.
+  })
+}
+
+test "a twenty-first login ends the least recently used session, and no other" {
+  with_server(() => {
+    bo = hire(signed_in("root"), "bo")
+    var tablets: List<TestClient> = [hire(signed_in("root"), "ann")]
+    for _ in 1..20 { tablets.push(signed_in("ann")) }
+
+    // A session's last use is only noted once a minute.
+    wait(2m)
+    for at, tablet in tablets {
+      if at != 7 { expect is_signed_in(tablet) }
+    }
+
+    expect tablets[0].get("/sessions").int_at("items.size") == 20
+
+    tablets.push(signed_in("ann"))
+    for at, tablet in tablets { expect is_signed_in(tablet) == (at != 7) }
+    expect is_signed_in(bo)
+
+    expect tablets[0].delete("/sessions/others").status() == 204
+    for at, tablet in tablets { expect is_signed_in(tablet) == (at == 0) }
   })
 }
 

@@ -2,114 +2,12 @@
 import keys
 import server/access_test { Customer }
 import server/request_search
-import server/scenarios { kill, start }
+import server/scenarios
 import server/test_db
-import ./scene { Site, with_server }
+import ./scene { with_server }
 
 with scenarios
 with Keys, keys.KeyChecks = scene.database_keys()
-
-type Person = ann | bo
-type Which = first | second
-
-// At 4000 Pa, Kv in litres per hour is exactly five times the flow.
-table Flow | lph: Int {
-  low      | 450
-  right    | 500
-  high     | 550
-  too_high | 551
-}
-
-table Tolerance | permille: Int {
-  tight         | 20
-  loose         | 100
-}
-
-type Action =
-  | measure(Person, Which, Flow)
-  | set_tolerance(Which, Tolerance)
-  | confirm(Person)
-  | confirm_as_last_seen(Person)
-  | confirm_both
-  | crash
-
-type Actions = List<Action> where it.size <= 14
-
-// The spec's words, kept as a history: a confirmation stands if nothing has changed after it.
-type Model {
-  flows: List<Int> = [500, 500],
-  tolerances: List<Int> = [100, 100],
-  changes: Int = 0,
-  confirmed: List<(Person, Int)> = [],  // Who, and after how many changes.
-}
-
-fn Model.standing(self) -> List<Person> {
-  @confirmed.filter(((_, after)) => after == @changes).map(((person, _)) => person)
-}
-
-fn Model.is_within(self, valve: Int) -> Bool {
-  (@flows[valve] * 5 - 2500).abs() * 1000 <= @tolerances[valve] * 2500
-}
-
-// Returns the status that the server should answer with.
-fn Model.confirm(edit self, person: Person, changes_seen: Int) -> Int {
-  if changes_seen != @changes or @standing().has(person) { return 409 }
-  if not @is_within(0) or not @is_within(1) { return 409 }
-  @confirmed.push((person, @changes))
-  201
-}
-
-test "the server agrees with a plain model of the spec" (actions: Actions) {
-  set_time_limit(5m)
-  with_server(() => {
-    Site { sue, ann, bo, station, valves } = scene.balanced_site()
-    tablets = [ann, bo]
-    var model = Model {}
-    var last_seen = List.filled(2, (sue.get(station).int_at("revision"), 0))
-    for action in actions {
-      match action {
-        :measure(person, which, flow) => {
-          expect scene.measure(tablets[Int(person)], valves[Int(which)], flow.lph).status() == 201
-          model.flows[Int(which)] = flow.lph
-          model.changes += 1
-          last_seen[Int(person)] = (sue.get(station).int_at("revision"), model.changes)
-        }
-        :set_tolerance(which, tolerance) => {
-          body = scene.valve_body("BV-{Int(which) + 1}", tolerance: "{tolerance.permille}")
-          expect sue.put(valves[Int(which)], body).status() == 204
-          if model.tolerances[Int(which)] != tolerance.permille { model.changes += 1 }
-          model.tolerances[Int(which)] = tolerance.permille
-        }
-        :confirm(person) => {
-          status = scene.confirm(tablets[Int(person)], station).status()
-          expect status == model.confirm(person, model.changes)
-        }
-        :confirm_as_last_seen(person) => {
-          (revision, changes) = last_seen[Int(person)]
-          status = scene.confirm_revision(tablets[Int(person)], station, revision).status()
-          expect status == model.confirm(person, changes)
-        }
-        :confirm_both => for person in Person.all {
-          status = scene.confirm(tablets[Int(person)], station).status()
-          expect status == model.confirm(person, model.changes)
-        }
-        :crash => {
-          kill()
-          start([])
-        }
-      }
-
-      shown = sue.get(station)
-      is_signed_off = model.standing().has(:ann) and model.standing().has(:bo)
-      expect shown.json_at("is_signed_off") == "{is_signed_off}"
-      expect shown.int_at("confirmations.size") == model.standing().size
-      expect sue.get("{station}/record.csv").status() == if is_signed_off { 200 } else { 409 }
-      for valve in 0..2 {
-        expect shown.json_at("valves.{valve}.is_within_tolerance") == "{model.is_within(valve)}"
-      }
-    }
-  })
-}
 
 // A crew with one substation that's signed off, and one that's waiting for its second confirmation.
 fn set_up_crew(name: Str) -> Customer {

@@ -1,0 +1,329 @@
+// Compares the whole server with a plain model of the spec, which shares none of its code.
+import csv
+import json { Json }
+import keys
+import time
+import server/scenarios { Reply, TestClient, kill, start }
+import ./scene { Site, with_server }
+
+with scenarios
+with Keys, keys.KeyChecks = scene.database_keys()
+
+type Person = ann | bo | cy
+
+// A valve is named by its place among those that have been added, even if it has since been
+// removed.
+type Which = first | second | newest
+
+table Tag | label: Text {
+  one     | "BV-1"
+  two     | "BV-2"
+  three   | "BV-3"
+}
+
+// These pressure drops give a Kv that's exact. It's in litres per hour here.
+table Flow    | pa: Int | lph: Int | kv: Int | shown: Text {
+  low         | 4000    | 450      | 2250    | "2.250000"
+  right       | 1000    | 250      | 2500    | "2.500000"
+  high        | 4000    | 550      | 2750    | "2.750000"
+  too_high    | 4000    | 551      | 2755    | "2.755000"
+  as_at_first | 4000    | 500      | 2500    | "2.500000"
+}
+
+table Design | kv: Int | shown: Text | permille: Int {
+  loose      | 2500    | "2.500"     | 100
+  tight      | 2500    | "2.500"     | 20
+  larger     | 2700    | "2.700"     | 100
+}
+
+type Action =
+  | measure(Person, Which, Flow)
+  | measure_all(Person)
+  | add_valve(Tag, Design)
+  | correct_valve(Which, Tag, Design)
+  | remove_valve(Which)
+  | confirm(Person)
+  | confirm_as_last_seen(Person)
+  | confirm_all
+  | lose_tablet(Person)
+  | crash
+
+type Actions = List<Action> where it.size <= 14
+
+data Valve { id: Int, tag: Tag, design: Design }
+data Act { person: Person, revision: Int, at: Text }
+data Reading { act: Act, valve_id: Int, flow: Flow }
+
+// The spec's words, kept as a history: a confirmation stands if nothing has changed after it.
+type Model {
+  valves: List<Valve> = [],
+  readings: List<Reading> = [],
+  confirmed: List<Act> = [],
+  changes: Int = 0,
+}
+
+fn Model.standing(self) -> List<Act> { @confirmed.filter(act => act.revision == @changes) }
+
+fn Model.is_signed_off(self) -> Bool { Set.of(@standing().map(act => act.person)).size == 2 }
+
+fn Model.latest(self, valve_id: Int) -> Reading? {
+  @readings.last_where(reading => reading.valve_id == valve_id)
+}
+
+fn Model.is_within(self, valve: Valve) -> Bool {
+  @latest(valve.id) is some(reading)
+    and (reading.flow.kv - valve.design.kv).abs() * 1000 <= valve.design.permille * valve.design.kv
+}
+
+fn Model.place_of(self, valve_id: Int) -> Int? { @valves.find_where(valve => valve.id == valve_id) }
+
+// Returns the code that a confirmation should be refused with, if any.
+fn Model.refusal(self, person: Person, changes_seen: Int) -> Text? {
+  if changes_seen != @changes { return "stale" }
+  if @standing().any(act => act.person == person) { return "already_confirmed" }
+  if @is_signed_off() { return "signed_off" }
+  if @valves.is_empty() or @valves.any(valve => not @is_within(valve)) { return "not_balanced" }
+  none
+}
+
+// Each action is taken on both the server and the model.
+type Run {
+  sue: TestClient,
+  tablets: List<TestClient>,
+  station: Text,
+  model: Model = Model {},
+  added: List<Int> = [],
+  last_seen: List<Int> = [0, 0, 0],
+}
+
+fn Run.id_of(self, which: Which) -> Int {
+  @added[if which == :newest { @added.size - 1 } else { Int(which) }]
+}
+
+fn body_of(tag: Tag, design: Design) -> Text {
+  scene.valve_body(tag.label, design.shown, "{design.permille}")
+}
+
+// Only the server knows exactly when it took a request, so this reads that from `path`.
+fn Run.act(self, person: Person, began: Moment, path: Str, field: Str) -> Act {
+  at = @sue.get("{@station}{path}").text_at(field)
+  expect time.parse(at) is some(moment) and began <= moment <= Clock.now()
+  Act { person, revision: @model.changes, at }
+}
+
+fn Run.measure(edit self, person: Person, valve_id: Int, flow: Flow) {
+  began = Clock.now()
+  body = json.object().put("pressure_drop_pa", flow.pa).put("flow_lph", flow.lph).finish()
+  reply = @tablets[Int(person)].post("{@station}/valves/{valve_id}/readings", body)
+  place = @model.place_of(valve_id)
+  expect reply.status() == if place is none { 404 } else { 201 }
+  valve = @model.valves[place else return]
+
+  @model.changes += 1
+  act = @act(person, began, "/readings", "items.{@model.readings.size}.recorded_at")
+  @model.readings.push(Reading { act, valve_id, flow })
+  @last_seen[Int(person)] = @model.changes
+  expect reply.text_at("derived_kv") == flow.shown
+  expect reply.json_at("is_within_tolerance") == "{@model.is_within(valve)}"
+}
+
+fn Run.confirm(edit self, person: Person, changes_seen: Int) {
+  began = Clock.now()
+  reply = scene.confirm_revision(@tablets[Int(person)], @station, changes_seen)
+  if @model.refusal(person, changes_seen) is some(code) { return expect_conflict(reply, code) }
+
+  expect reply.status() == 201
+  act = @act(person, began, "", "confirmations.{@model.standing().size}.confirmed_at")
+  @model.confirmed.push(act)
+  expect reply.json_at("is_signed_off") == "{@model.is_signed_off()}"
+}
+
+fn Run.add_valve(edit self, tag: Tag, design: Design) {
+  reply = @sue.post("{@station}/valves", body_of(tag, design))
+  if @model.valves.any(valve => valve.tag == tag) { return expect_conflict(reply, "tag_taken") }
+
+  expect reply.status() == 201
+  id = reply.int_at("id")
+  expect not @added.has(id)
+  @added.push(id)
+  @model.valves.push(Valve { id, tag, design })
+  @model.changes += 1
+}
+
+fn Run.correct_valve(edit self, valve: Valve) {
+  reply = @sue.put("{@station}/valves/{valve.id}", body_of(valve.tag, valve.design))
+  place = @model.place_of(valve.id) else return expect_not_found(reply)
+  if @model.valves.any(other => other.id != valve.id and other.tag == valve.tag) {
+    return expect_conflict(reply, "tag_taken")
+  }
+
+  expect reply.status() == 204
+  if @model.valves[place] != valve { @model.changes += 1 }
+  @model.valves[place] = valve
+}
+
+fn Run.remove_valve(edit self, valve_id: Int) {
+  reply = @sue.delete("{@station}/valves/{valve_id}")
+  place = @model.place_of(valve_id) else return expect_not_found(reply)
+  if @model.latest(valve_id) is not none { return expect_conflict(reply, "measured") }
+
+  expect reply.status() == 204
+  _ = @model.valves.remove(place)
+  @model.changes += 1
+}
+
+fn expect_not_found(reply: Reply) { expect reply.status() == 404 }
+
+fn expect_conflict(reply: Reply, code: Str) {
+  expect reply.status() == 409 and reply.text_at("code") == code
+}
+
+fn Run.perform(edit self, action: Action) {
+  match action {
+    :measure(person, which, flow) => @measure(person, @id_of(which), flow)
+    :measure_all(person) => for valve in copy @model.valves { @measure(person, valve.id, :right) }
+    :add_valve(tag, design) => @add_valve(tag, design)
+    :correct_valve(which, tag, design) => @correct_valve(Valve { id: @id_of(which), tag, design })
+    :remove_valve(which) => @remove_valve(@id_of(which))
+    :confirm(person) => @confirm(person, @model.changes)
+    :confirm_as_last_seen(person) => @confirm(person, @last_seen[Int(person)])
+    :confirm_all => for person in Person.all { @confirm(person, @model.changes) }
+    :lose_tablet(person) => {
+      lost = replace(edit @tablets[Int(person)], scene.signed_in(person.name))
+      expect @tablets[Int(person)].delete("/sessions/others").status() == 204
+      expect scene.confirm_revision(lost, @station, @model.changes).status() == 401
+    }
+    :crash => {
+      kill()
+      start([])
+    }
+  }
+}
+
+fn expect_reading(reply: Reply, path: Str, reading: Reading) {
+  expect reply.int_at("{path}.pressure_drop_pa") == reading.flow.pa
+  expect reply.int_at("{path}.flow_lph") == reading.flow.lph
+  expect reply.text_at("{path}.technician") == reading.act.person.name
+  expect reply.text_at("{path}.recorded_at") == reading.act.at
+}
+
+fn Model.compare_overview(self, shown: Reply) {
+  expect shown.int_at("revision") == @changes
+  expect shown.json_at("is_signed_off") == "{@is_signed_off()}"
+  expect shown.int_at("confirmations.size") == @standing().size
+  for place, act in @standing() {
+    expect shown.text_at("confirmations.{place}.technician") == act.person.name
+    expect shown.text_at("confirmations.{place}.confirmed_at") == act.at
+  }
+
+  expect shown.int_at("valves.size") == @valves.size
+  for place, valve in @valves {
+    path = "valves.{place}"
+    expect shown.int_at("{path}.id") == valve.id and shown.text_at("{path}.tag") == valve.tag.label
+    expect shown.text_at("{path}.design_kv") == valve.design.shown
+    expect shown.int_at("{path}.tolerance_permille") == valve.design.permille
+    expect shown.json_at("{path}.is_within_tolerance") == "{@is_within(valve)}"
+    if @latest(valve.id) is some(reading) {
+      expect_reading(shown, "{path}.reading", reading)
+      expect shown.text_at("{path}.reading.derived_kv") == reading.flow.shown
+    } else {
+      expect not shown.json_at(path).contains("reading")
+    }
+  }
+}
+
+fn Model.compare_log(self, log: Reply) {
+  expect log.int_at("items.size") == @readings.size
+  for place, reading in @readings {
+    expect log.int_at("items.{place}.revision") == reading.act.revision
+    expect log.int_at("items.{place}.valve_id") == reading.valve_id
+    expect_reading(log, "items.{place}", reading)
+  }
+}
+
+fn Model.compare_record(self, record: Reply) {
+  if not @is_signed_off() { return expect_conflict(record, "not_signed_off") }
+
+  signatures = @standing().map(act => "{act.person.name},{act.at}").join(",")
+  rows = @valves.map(valve => {
+    Reading { act, flow, .. } = @latest(valve.id) else panic("a sign-off needs every reading")
+    design = "{valve.tag.label},{valve.design.shown},{valve.design.permille}"
+    reading = "{flow.pa},{flow.lph},{flow.shown},{act.person.name},{act.at}"
+    "Mill Lane,{@changes},{design},{reading},{signatures}"
+  })
+
+  expect record.status() == 200
+  expect csv.rows(record.body, ',')[1..].map(row => row.join(",")) == rows
+}
+
+// Every run begins with a substation that's ready to be confirmed.
+const opening: List<Action> = [
+  :add_valve(:one, :loose),
+  :add_valve(:two, :loose),
+  :measure(:ann, :first, :as_at_first),
+  :measure(:ann, :second, :as_at_first),
+]
+
+// It's beside another that's signed off, and that nothing may touch.
+fn play(actions: [Action]) {
+  with_server(() => {
+    sue = scene.hire(scene.signed_in("root"), "sue", :supervisor)
+    tablets = Person.all.map(person => scene.hire(sue, person.name))
+    other = scene.add_substation(sue, "Harbour")
+    _ = scene.measure(tablets[2], scene.add_valve(sue, other, "BV-1"), 520)
+    for tablet in tablets[1..] { expect scene.confirm(tablet, other).status() == 201 }
+    other_record = sue.get("{other}/record.csv").body
+
+    station = scene.add_substation(sue, "Mill Lane")
+    var run = Run { sue, tablets, station }
+    for action in opening + actions {
+      run.perform(action)
+      run.model.compare_overview(sue.get(station))
+      run.model.compare_log(sue.get("{station}/readings"))
+      run.model.compare_record(sue.get("{station}/record.csv"))
+    }
+
+    expect sue.get("{other}/record.csv").body == other_record
+  })
+}
+
+test "the server agrees with a plain model of the spec" (actions: Actions) {
+  set_time_limit(5m)
+  play(actions)
+}
+
+// Generated runs are few and short, so this one takes each kind of step after a sign-off.
+test "the server agrees with the model through a long commissioning" {
+  play([
+    :confirm_all,
+    :remove_valve(:first),
+    :add_valve(:two, :tight),
+    :correct_valve(:first, :two, :loose),
+    :correct_valve(:first, :one, :loose),
+    :lose_tablet(:bo),
+    :crash,
+    :add_valve(:three, :tight),
+    :confirm(:cy),
+    :remove_valve(:newest),
+    :confirm(:cy),
+    :confirm(:cy),
+    :confirm_as_last_seen(:ann),
+    :confirm(:bo),
+    :measure(:ann, :newest, :right),
+    :correct_valve(:newest, :three, :loose),
+    :remove_valve(:newest),
+    :measure(:bo, :second, :too_high),
+    :confirm_all,
+    :correct_valve(:second, :three, :larger),
+    :add_valve(:two, :tight),
+    :measure(:cy, :newest, :right),
+    :measure(:bo, :first, :low),
+    :confirm_as_last_seen(:bo),
+    :confirm(:ann),
+    :correct_valve(:first, :one, :tight),
+    :confirm_all,
+    :measure_all(:cy),
+    :confirm_all,
+    :measure(:cy, :first, :right),
+  ])
+}

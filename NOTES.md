@@ -6,6 +6,7 @@
 - **Does the sign-off need a step of its own?** The spec names none, so the second confirmation signs the substation off.
 - **Who makes accounts and enters design values?** The spec doesn't say, so supervisors do. Nobody can join by themselves, or one person could confirm under two names. A supervisor could still do that, by using an invitation that they made.
 - **What happens when someone forgets their password?** There's no mail, and a reset by a supervisor would let them confirm in a technician's name. So the account is disabled, and the person is invited under a new name. A confirmation under the old name stands, so they shouldn't give that substation its second.
+- **Should ending a lost tablet undo what was done on it?** The spec only ends its session, so a reading or a confirmation that it had already saved stands, until a new reading replaces or voids it. So does an invitation that was made on a supervisor's tablet, until the invitee is disabled.
 
 ## Rules that must always hold
 1. A valve is within tolerance exactly when |derived Kv − design Kv| × 1000 ≤ tolerance in permille × design Kv.
@@ -27,3 +28,5 @@
 - Substations' names, and the tags within one, are unique as they're spelled, so case counts. People's names ignore case.
 - Inviting someone again before they've joined replaces their code. Disabling someone ends the unused invitations that they made.
 - A person has at most 20 sessions, and a further login ends the least recently used.
+- A request that a lost tablet has under way is either saved before its owner is told that it's ended, or refused. The refusal is a 401, or a 503 if the body took more than a few seconds to arrive.
+- If two tablets end each other at once, one wins, and the other gets a 401.

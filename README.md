@@ -66,15 +66,31 @@ Bodies are JSON, and the token from `/login` goes in `Authorization: Bearer`. A 
 Kv is in m³/h at one bar: (flow in l/h ÷ 1000) ÷ √(pressure drop in Pa ÷ 100,000). It's shown to six places, with the last rounded away from the design value, so checking the printed figure by hand always gives the same verdict as the exact one.
 
 ## What's proved, and what's tested
-Proved, for every input:
+**Proved of a substation as a value,** for every input:
 - The tolerance verdict is the spec's rule applied to the exact Kv, and the derived figure is less than a millionth from that.
 - A substation counts as signed off just when two different technicians' confirmations stand.
 - A confirmation is accepted just when it names the current revision, there are valves and all are measured and within tolerance, and it's the first or another technician's second. It adds that technician's name and no other.
-- A reading at any of the substation's valves is accepted, and voids every confirmation. Any change to the valves or readings makes a new revision and voids them too.
-- No change can bring about a confirmation that stands over a valve that's unmeasured or out of tolerance, or remove a valve that has been measured.
+- A reading at any of the substation's valves is accepted, and becomes that valve's latest. Neither a reading nor a confirmation changes any design value.
+- A valve is added just when there's room and its tag is free, corrected just when it exists and isn't given another's tag, and removed just when it exists and has never been measured. What was sent is what's kept, and no other valve changes.
+- Every reading, and every change to the valves, makes a new revision and voids all confirmations. Nothing else does either, and a refusal changes nothing.
+- No change can bring about a confirmation that stands over a valve that's unmeasured or out of tolerance.
 
-Those are about a substation as a value. The compiler checks that the program's own writes to the database, apart from the server library's, are all in the functions that src/main.stet lists.
+**Proved of the routes:**
+- Each change hands the library just that value to save, made from the figures, the valve and the revision that the request named. A reading is never accepted without being sent to the log.
+- The name on a reading or a confirmation is that of the signed-in caller, whose role is technician.
+- Only routes that ask for a supervisor can change a valve or make the record. The record is made just when the substation that was loaded is signed off.
+- A substation is only loaded for showing inside a snapshot. Its overview has the revision, sign-off, design values and readings that were loaded, and the exact verdict on each valve.
 
-Checked as it runs: each substation that's saved has no confirmation unless all its valves pass, and the database refuses to alter or delete a logged reading.
+These proofs stop at the SQL and at the server library. They don't show what a statement reads or writes, that a lock or a snapshot works, that sign-in found the right person and role, or how a reply is written out. The compiler checks that the program's own writes to the database, apart from the library's, are all in the functions that src/main.stet lists.
 
-Only tested: locking, loading and saving, including races, crashes and retries; that the name on a reading or a confirmation is the caller's; roles, accounts and ending sessions; and what the replies and the sheet show, and to whom. The tests also compare the server with a plain model, and run 1,000 valves through two real copies at once.
+**Checked as it runs.** The program saves no substation with a confirmation unless all its valves pass. The database also refuses any commit, even another program's, that would:
+- leave a confirmation over no valves, an unmeasured one or one out of tolerance, which it works out for itself
+- leave more than two confirmations or two in one name, or alter one
+- add a reading or correct a valve while a confirmation stays, or lower a revision
+- alter or delete a logged reading, or leave a valve's latest reading different from its last in the log.
+
+**Only tested:**
+- Locking, loading and saving, including races, crashes and retries. That what's loaded for showing is what the last change saved, and that a download which races other changes is one whole record or is refused.
+- Sign-in, roles, accounts, and the limits on sessions. A lost tablet is tried on every route that needs a session, and its readings and confirmations before, during and after its ending.
+- The sheet's cells, the list of readings, and the names and derived Kv in an overview. A plain model of the spec is compared with all of those.
+- The largest substation, of 1,000 valves, through two real copies at once.

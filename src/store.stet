@@ -45,7 +45,7 @@ data ValveRow is Row { id: Int, valve: Valve }
 data ReadingRow is Row { valve_id: Int, reading: Reading }
 data ConfirmationRow is Row { technician_id: Text, confirmation: Confirmation }
 
-// For showing a substation. It takes no lock, so call it in a snapshot.
+// For showing a substation. It takes no lock, so main.stet claims that it's called in a snapshot.
 pub fn load(edit tx: Tx, id: Int) -> Substation {
   heading = find_heading(edit tx, id)
   valves = tx.all<ValveRow>("select * from {Valves.rows()} where substation_id = {id} order by id")

@@ -32,6 +32,9 @@ test "a technician ends every other session of theirs, and nobody else's" {
     expect held.delete("/sessions/others").status() == 204
     expect not is_signed_in(lost) and not is_signed_in(also_lost)
     expect lost.delete("/sessions/others").status() == 401
+    expect lost.post("/logout", "").status() == 401
+    body = json.object().put("old_password", password_of("ann")).put("password", "a new phrase")
+    expect lost.post("/password", body.finish()).status() == 401
     expect held.get("/sessions").int_at("items.size") == 1
     expect is_signed_in(bo) and is_signed_in(root)
 

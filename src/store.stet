@@ -113,6 +113,10 @@ data LogRow is Row { substation_id: Int, revision: Int, valve_id: Int, reading: 
 
 // Locks a substation, changes it and saves the difference. Returns it as it's now stored.
 pub fn update(edit tx: Tx, id: Int, change: Change) -> Substation {
+  // main.stet lets this function write, so it has no way of its own around the closure below.
+  claim never uses db.Db.write except [db_group.update, add_to_log]
+  claim db_group.update.calls.size <= 1
+
   // No reading is accepted without being sent to the log.
   claim if succeeds and change is :record(valve_id, reading) {
     any add_to_log(_, row) returned _ {

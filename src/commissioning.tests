@@ -1,7 +1,7 @@
 import keys
 import tasks
 import server/db
-import server/scenarios { TestClient, kill, start }
+import server/scenarios { TestClient, kill, start, wait }
 import server/test_db
 import ./scene { Site, measure, with_server }
 
@@ -199,5 +199,33 @@ test "one technician on two tablets at once counts once, and two technicians at 
     statuses = tasks.map_index(2, i => scene.confirm(tablets[i], station).status())
     expect statuses.sorted() == [201, if is_one_person { 409 } else { 201 }]
     expect is_signed_off(tablets[0], station) == not is_one_person
+  })
+}
+
+// Keeps someone's writes waiting in the database for half a second, as a busy one might.
+fn hold_up(name: Str) {
+  with db.Pool = db.new_pool(), db.Db = test_db.of_scene() {
+    db.transaction(tx => {
+      until = Clock.now() + 500ms
+      while Clock.now() < until {
+        _ = tx.execute_one<Text>("select id from st_member where name = {name} for update")
+      }
+    })
+  }
+}
+
+test "a confirmation that's overtaken on its way is shown as the second" {
+  with_server(() => {
+    Site { ann, bo, station, .. } = scene.balanced_site()
+    (_, replies) = tasks.all(
+      () => hold_up("ann"),
+      () => tasks.map_index(2, i => {
+        wait(150ms * (i + 1))
+        scene.confirm_revision(if i == 0 { ann } else { bo }, station, 4)
+      }),
+    )
+
+    expect replies[0].json_at("is_signed_off") == "true"
+    expect ann.get(station).text_at("confirmations.1.technician") == "ann"
   })
 }

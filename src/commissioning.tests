@@ -1,5 +1,6 @@
 import keys
 import tasks
+import time
 import server/db
 import server/scenarios { TestClient, kill, start, wait }
 import server/test_db
@@ -227,5 +228,46 @@ test "a confirmation that's overtaken on its way is shown as the second" {
 
     expect replies[0].json_at("is_signed_off") == "true"
     expect ann.get(station).text_at("confirmations.1.technician") == "ann"
+  })
+}
+
+// A confirmation may name the revision that a reading which is under way will make.
+type Work = reading | confirmation | confirmation_of_next
+
+// The times of the readings in the order that they were saved, and then of the confirmations.
+fn times_shown(viewer: TestClient, station: Str) -> List<Moment> {
+  (log, shown) = (viewer.get("{station}/readings"), viewer.get(station))
+  texts = List.filled_by(log.int_at("items.size"), i => log.text_at("items.{i}.recorded_at"))
+    + List.filled_by(
+      shown.int_at("confirmations.size"),
+      i => shown.text_at("confirmations.{i}.confirmed_at"),
+    )
+  texts.map(text => time.parse(text) else panic("a reply's times are RFC 3339"))
+}
+
+test "whoever is held up, what's saved later is dated later" {
+  with_server(() => {
+    Site { sue, ann, bo, station, valves } = scene.balanced_site()
+    (names, tablets) = (["ann", "bo"], [ann, bo])
+    works = [each(Work.all), each(Work.all)]
+    slow = each(0..2)
+    (_, replies) = tasks.all(
+      () => hold_up(names[slow]),
+      () => tasks.map_index(2, i => {
+        wait(150ms * (i + 1))
+        match works[i] {
+          :reading => measure(tablets[i], valves[0], 510)
+          :confirmation => scene.confirm_revision(tablets[i], station, 4)
+          :confirmation_of_next => scene.confirm_revision(tablets[i], station, 5)
+        }
+      }),
+    )
+
+    expect times_shown(sue, station).is_sorted()
+    for i, reply in replies {
+      if reply.body == `{"is_signed_off":true}` {
+        expect sue.get(station).text_at("confirmations.1.technician") == names[i]
+      }
+    }
   })
 }

@@ -20,6 +20,7 @@
 ## Other rules
 - Everyone who is signed in sees every substation. There are no teams.
 - Adding, correcting or removing a valve voids confirmations, as a reading does. A correction that changes nothing voids nothing, and nor does a request that's refused.
+- A reading or a confirmation is dated when its turn comes to be saved, by the database's clock.
 - A voided confirmation is deleted. Readings have a history, and confirmations and design values don't.
 - A corrected valve keeps its latest reading, which is judged against the new design values.
 - A technician may confirm readings that they took themselves.

@@ -6,11 +6,10 @@ import server/verbs { Verbs }
 import ./access { Technician }
 import ./kv { DerivedKv, Measurement }
 import ./store
-import ./substation { Reading }
 
 pub fn add_routes(edit router: http.Router<Text>) {
   // A technician never changes a valve.
-  claim before store.update(_, _, change) { change is :record(_, _) | :confirm(_, _, _) }
+  claim before store.update(_, _, change) { change is :record(_, _, _) | :confirm(_, _) }
 
   router.change("POST /substations/:id/valves/:valve_id/readings", record)
   router.change("POST /substations/:id/confirmations", confirm)
@@ -26,10 +25,7 @@ fn record(
   measured: Measurement,
 ) -> Created<Verdict> {
   claim before store.update(_, at, change) {
-    at == id
-      and change is :record(which, reading)
-      and which == valve_id
-      and reading.measured == measured
+    at == id and change is :record(which, figures, _) and which == valve_id and figures == measured
   }
 
   // The verdict that they're told is the exact one, by the design values that it was saved under.
@@ -41,8 +37,7 @@ fn record(
     }
   }
 
-  reading = Reading { measured, technician_id: technician.id, recorded_at: Clock.now() }
-  saved = store.update(edit tx, id, :record(valve_id, reading))
+  saved = store.update(edit tx, id, :record(valve_id, measured, technician.id))
   valve = saved.valves.get(valve_id) else panic("a reading is only recorded at a valve")
   Created(Verdict {
     derived_kv: kv.derive(measured, valve.design),
@@ -56,13 +51,13 @@ data Confirmed is Json { is_signed_off: Bool }
 fn confirm(technician: Technician, edit tx: Tx, id: Int, seen: Seen) -> Created<Confirmed> {
   // It's the revision that they saw, and not whichever is current.
   claim before store.update(_, at, change) {
-    at == id and change is :confirm(_, revision, _) and revision == seen.revision
+    at == id and change is :confirm(_, revision) and revision == seen.revision
   }
 
   claim if succeeds {
     any store.update(_, _, _) returned saved { result.value.is_signed_off == saved.is_signed_off() }
   }
 
-  saved = store.update(edit tx, id, :confirm(technician.id, seen.revision, Clock.now()))
+  saved = store.update(edit tx, id, :confirm(technician.id, seen.revision))
   Created(Confirmed { is_signed_off: saved.is_signed_off() })
 }

@@ -32,8 +32,8 @@ claim never uses Db.write except [
 // The name on a reading or a confirmation is that of the technician who sent the request.
 claim before store.update(_, _, change) inside http.run_route {
   match change {
-    :record(_, reading) => is_sent_by_technician(reading.technician_id)
-    :confirm(technician_id, _, _) => is_sent_by_technician(technician_id)
+    :record(_, _, technician_id) => is_sent_by_technician(technician_id)
+    :confirm(technician_id, _) => is_sent_by_technician(technician_id)
     :add_valve(_) | :correct_valve(_, _) | :remove_valve(_) => true
   }
 }

@@ -6,7 +6,6 @@ import server/test_db
 import ./kv
 import ./scene { Site, measure, with_server }
 import ./store
-import ./substation
 
 with scenarios
 with Keys, keys.KeyChecks = scene.database_keys()
@@ -135,11 +134,10 @@ fn sign_off_again_behind(lock: sql.Statement, first_id: Str, second_id: Str) {
       while not is_anyone_held_up(edit tx) { expect Clock.now() < began + 5s }
 
       measured = kv.Measurement { pressure_drop_pa: 4000, flow_lph: 510 }
-      reading = substation.Reading { measured, technician_id: first_id, recorded_at: Clock.now() }
-      _ = store.update(edit tx, 1, :record(1, reading))
+      _ = store.update(edit tx, 1, :record(1, measured, first_id))
       tx.execute("set constraints all immediate")  // The reading's rules are checked here.
-      _ = store.update(edit tx, 1, :confirm(first_id, 5, Clock.now()))
-      _ = store.update(edit tx, 1, :confirm(second_id, 5, Clock.now() + 1s))
+      _ = store.update(edit tx, 1, :confirm(first_id, 5))
+      _ = store.update(edit tx, 1, :confirm(second_id, 5))
     })
   }
 }

@@ -5,6 +5,7 @@ import sql { Row }
 import server/db { Page, Tx }
 import server/db_group
 import server/members_sql
+import server/row
 import server/tables
 import ./substation { Change, Confirmation, Heading, Reading, Substation, Valve }
 
@@ -109,6 +110,13 @@ fn group_tables(edit station: Substation, edit group: db_group.Tables) {
   group.rows_by_text("confirmation (substation_id, technician_id)", edit station.confirmations)
 }
 
+// Waits for any other change to the substation, and then returns the time. It's the database's, so
+// changes are dated in the order that they're saved, even if the servers' clocks differ.
+fn take_turn(edit tx: Tx, id: Int) -> Moment {
+  _ = error.found(tx.find_for_update<Listed>(Substations.rows(), id))
+  row.required(tx.one<Moment>("select clock_timestamp()"))
+}
+
 data LogRow is Row { substation_id: Int, revision: Int, valve_id: Int, reading: Reading }
 
 // Locks a substation, changes it and saves the difference. Returns it as it's now stored.
@@ -118,28 +126,37 @@ pub fn update(edit tx: Tx, id: Int, change: Change) -> Substation {
   claim db_group.update.calls.size <= 1
 
   // No reading is accepted without being sent to the log.
-  claim if succeeds and change is :record(valve_id, reading) {
-    any add_to_log(_, row) returned _ {
-      row == LogRow { substation_id: id, revision: result.heading.revision, valve_id, reading }
+  claim if succeeds and change is :record(valve_id, measured, technician_id) {
+    any take_turn(_, at) returned recorded_at {
+      at == id and any add_to_log(_, logged) returned _ {
+        logged == LogRow {
+          substation_id: id,
+          revision: result.heading.revision,
+          valve_id,
+          reading: Reading { measured, technician_id, recorded_at },
+        }
+      }
     }
   }
 
+  now = take_turn(edit tx, id)
   (key, empty) = (db_group.key(["{id}"]), Substation { heading: Heading { name: "" } })
   (_, saved) = db_group.update(edit tx, key, empty, group_tables, Substation.is_sound, station => {
     // What's saved is just what `apply` leaves, so its claims hold of that.
     claim Substation.apply.calls.size == 1
-    claim before Substation.apply(loaded, applied) {
-      identical(loaded, old station) and applied == change
+    claim before Substation.apply(loaded, applied, at) {
+      identical(loaded, old station) and applied == change and at == now
     }
 
     claim if succeeds {
-      any Substation.apply(left, _) returned _ { identical(left, station) }
+      any Substation.apply(left, _, _) returned _ { identical(left, station) }
     }
 
-    station.apply(change)
+    station.apply(change, now)
   })
 
-  if change is :record(valve_id, reading) {
+  if change is :record(valve_id, measured, technician_id) {
+    reading = Reading { measured, technician_id, recorded_at: now }
     revision = saved.heading.revision
     add_to_log(edit tx, LogRow { substation_id: id, revision, valve_id, reading })
   }
@@ -147,4 +164,4 @@ pub fn update(edit tx: Tx, id: Int, change: Change) -> Substation {
   saved
 }
 
-fn add_to_log(edit tx: Tx, row: LogRow) { tx.insert(ReadingLog.rows(), row) }
+fn add_to_log(edit tx: Tx, logged: LogRow) { tx.insert(ReadingLog.rows(), logged) }

@@ -16,18 +16,17 @@ test "a substation is shown just as its last change saved it" (
     _ = scene.site()
     (ann, bo) = (scene.id_of("ann"), scene.id_of("bo"))
     good = Measurement { pressure_drop_pa: 4000, flow_lph: 500 }
-    now = Clock.now()
     with db.Pool = db.new_pool(), db.Db = test_db.of_scene() {
       other = db.transaction(tx => add(edit tx, "Harbour"))
       changes: List<(Int, Change)> = [
         (other, :add_valve(Valve { tag: "BV-1", design })),
-        (other, :record(3, Reading { measured, technician_id: bo, recorded_at: now })),
-        (1, :record(2, Reading { measured, technician_id: ann, recorded_at: now + 1s })),
-        (1, :record(2, Reading { measured: good, technician_id: bo, recorded_at: now + 2s })),
-        (1, :record(1, Reading { measured: good, technician_id: ann, recorded_at: now + 3s })),
-        (1, :confirm(bo, 5, now + 4s)),
+        (other, :record(3, measured, bo)),
+        (1, :record(2, measured, ann)),
+        (1, :record(2, good, bo)),
+        (1, :record(1, good, ann)),
+        (1, :confirm(bo, 5)),
         (other, :add_valve(Valve { tag: "BV-2", design })),
-        (1, :confirm(ann, 5, now + 5s)),
+        (1, :confirm(ann, 5)),
         (other, :remove_valve(4)),
         (1, :correct_valve(1, Valve { tag: "BV-9", design })),
       ]

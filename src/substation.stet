@@ -67,8 +67,8 @@ pub type Change =
   | add_valve(Valve)
   | correct_valve(id: Int, valve: Valve)
   | remove_valve(id: Int)
-  | record(valve_id: Int, reading: Reading)
-  | confirm(technician_id: Text, seen_revision: Int, now: Moment)
+  | record(valve_id: Int, measured: Measurement, technician_id: Text)
+  | confirm(technician_id: Text, seen_revision: Int)
 
 spec fn is_tag_free(station: Substation, tag: Str, except_at: Int?) -> Bool {
   every id, valve in station.valves { some(id) == except_at or valve.tag != tag }
@@ -82,16 +82,18 @@ spec fn differ_only_at(id: Int, before: Substation, after: Substation) -> Bool {
 }
 
 // The only way that a stored substation changes.
-pub fn Substation.apply(edit self, change: Change) {
+pub fn Substation.apply(edit self, change: Change, now: Moment) {
   // No confirmation stands over a valve that's unmeasured or out of tolerance.
   claim if succeeds and (old self).is_sound() and not @confirmations.is_empty() {
     is_exactly_balanced(self)
   }
 
   // A reading at any of its valves is accepted, and voids every confirmation.
-  claim if change is :record(valve_id, reading) {
+  claim if change is :record(valve_id, measured, technician_id) {
     if (old @valves).has(valve_id) {
-      succeeds and @readings.get(valve_id) == some(reading) and @confirmations.is_empty()
+      succeeds
+        and @readings.get(valve_id) == some(Reading { measured, technician_id, recorded_at: now })
+        and @confirmations.is_empty()
     } else {
       fails
     }
@@ -99,7 +101,7 @@ pub fn Substation.apply(edit self, change: Change) {
 
   // A confirmation is accepted just when it's of the current revision, all is in tolerance, and
   // it's the first or another technician's second.
-  claim if change is :confirm(technician_id, seen_revision, _) {
+  claim if change is :confirm(technician_id, seen_revision) {
     succeeds
       == (seen_revision == old @heading.revision
         and is_exactly_balanced(old self)
@@ -107,7 +109,7 @@ pub fn Substation.apply(edit self, change: Change) {
         and (old @confirmations).size < 2)
   }
 
-  claim if succeeds and change is :confirm(technician_id, _, now) {
+  claim if succeeds and change is :confirm(technician_id, _) {
     @confirmations.get(technician_id) == some(Confirmation { confirmed_at: now })
       and @confirmations.size == (old @confirmations).size + 1
   }
@@ -146,12 +148,12 @@ pub fn Substation.apply(edit self, change: Change) {
   }
 
   // Nothing that a technician does moves the design values that their work is judged by.
-  claim if change is :record(_, _) | :confirm(_, _, _) { identical(@valves, old @valves) }
+  claim if change is :record(_, _, _) | :confirm(_, _) { identical(@valves, old @valves) }
 
   // Nobody's name gets under a substation unless they confirm it themselves.
   claim every id: Text {
     if @confirmations.has(id) and not (old @confirmations).has(id) {
-      change is :confirm(technician_id, _, _) and technician_id == id
+      change is :confirm(technician_id, _) and technician_id == id
     }
   }
 
@@ -168,7 +170,7 @@ pub fn Substation.apply(edit self, change: Change) {
   // the valves, so no confirmation is voided or made stale for nothing.
   claim if succeeds {
     (@heading.revision != old @heading.revision)
-      == (change is :record(_, _) or @valves != old @valves)
+      == (change is :record(_, _, _) or @valves != old @valves)
   }
 
   // Until then, a confirmation stays as it was given.
@@ -185,7 +187,7 @@ pub fn Substation.apply(edit self, change: Change) {
   // A valve's reading only gives way to a new reading at that valve.
   claim every id: Int {
     if @readings.get(id) != (old @readings).get(id) {
-      change is :record(valve_id, _) and valve_id == id
+      change is :record(valve_id, _, _) and valve_id == id
     }
   }
 
@@ -198,8 +200,10 @@ pub fn Substation.apply(edit self, change: Change) {
     :add_valve(valve) => @add_valve(valve)
     :correct_valve(id, valve) => @correct_valve(id, valve)
     :remove_valve(id) => @remove_valve(id)
-    :record(valve_id, reading) => @record(valve_id, reading)
-    :confirm(technician_id, seen_revision, now) => @confirm(technician_id, seen_revision, now)
+    :record(valve_id, measured, technician_id) => {
+      @record(valve_id, Reading { measured, technician_id, recorded_at: now })
+    }
+    :confirm(technician_id, seen_revision) => @confirm(technician_id, seen_revision, now)
   }
 }
 

@@ -224,3 +224,19 @@ test "a new password needs the old one, and ends the sessions that it began" {
     expect try_login("root", "a new phrase").status() == 200
   })
 }
+
+test "a lost tablet can't put off its ending by sending many readings at once" {
+  with_server(() => {
+    site = scene.balanced_site()
+    (lost, held) = (site.ann, signed_in("ann"))
+    (_, statuses) = tasks.all(
+      () => {
+        wait(300ms)
+        expect held.delete("/sessions/others").status() == 204
+      },
+      () => tasks.map_index(200, _ => send(:reading, lost, site).status()),
+    )
+
+    expect statuses.count(status => status == 401) > 100
+  })
+}

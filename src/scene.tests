@@ -14,13 +14,9 @@ pub fn database_keys() -> FakeKeys { FakeKeys.with_keys([("DATABASE_URL", "".byt
 
 pub fn password_of(name: Str) -> Text { "{name} turns valves" }
 
-pub fn with_server(scene: fn()) {
-  test_db.run(
-    main.main,
-    database.Migrations.steps,
-    settings: ["ADMIN_NAME=root", "ADMIN_PASSWORD={password_of("root")}"],
-    scene,
-  )
+pub fn with_server(settings: [Str] = [], scene: fn()) {
+  admin: List<Text> = ["ADMIN_NAME=root", "ADMIN_PASSWORD={password_of("root")}"]
+  test_db.run(main.main, database.Migrations.steps, settings: admin + settings, scene)
 }
 
 pub fn try_login(name: Str, password: Str) -> Reply {

@@ -240,3 +240,32 @@ test "a lost tablet can't put off its ending by sending many readings at once" {
     expect statuses.count(status => status == 401) > 100
   })
 }
+
+type Urgent = end_others | new_password | disable | own_reading | other_reading
+
+test "whatever another tablet sends goes ahead of most of a lost one's backlog" {
+  with_server(settings: ["SQL_POOL=4"], () => {
+    (site, urgent) = (scene.balanced_site(), each(Urgent.all))
+    (lost, held, ann_id) = (site.ann, signed_in("ann"), scene.id_of("ann"))
+    passwords =
+      json.object().put("old_password", password_of("ann")).put("password", "a new phrase").finish()
+    (answered_at, backlog) = tasks.all(
+      () => {
+        wait(200ms)
+        reply = match urgent {
+          :end_others => held.delete("/sessions/others")
+          :new_password => held.post("/password", passwords)
+          :disable => site.sue.post("/accounts/{ann_id}/disable", "")
+          :own_reading => send(:reading, held, site)
+          :other_reading => send(:reading, site.bo, site)
+        }
+
+        expect reply.status() is 200..=204
+        Clock.now()
+      },
+      () => tasks.map_index(60, _ => (send(:reading, lost, site).status(), Clock.now())),
+    )
+
+    expect backlog.count(((status, at)) => status == 201 and at < answered_at) < 30
+  })
+}

@@ -30,4 +30,5 @@
 - Inviting someone again before they've joined replaces their code. Disabling someone ends the unused invitations that they made.
 - A person has at most 20 sessions, and a further login ends the least recently used.
 - A request that a lost tablet has under way is either saved before its owner is told that it's ended, or refused. The refusal is a 401, or a 503 if the body took more than a few seconds to arrive.
+- A busy server takes turns among sessions, so a tablet that sends many requests mostly delays itself.
 - If two tablets end each other at once, one wins, and the other gets a 401.

@@ -1,4 +1,5 @@
 // Who is calling, and in which role.
+import codec
 import error
 import json { Json }
 import server/auth
@@ -13,7 +14,15 @@ pub type Role = technician | supervisor | admin
 pub Role is Json
 
 pub fn sign_in(request: http.SignInRequest) -> auth.SignIn<Text> {
-  members_sql.identify_caller(request, logins)
+  // A busy server takes turns among tenants. Each session is one, and not each account, or a lost
+  // tablet's backlog would hold up the request that ends it.
+  members_sql.identify_caller(request, logins).limit_by_tenant(id => "{id}-{session_mark(request)}")
+}
+
+// Tells a person's sessions apart. It may be logged, so it's only the start of the token's hash.
+fn session_mark(request: http.SignInRequest) -> Text {
+  token = request.bearer() else panic("a session's token is only taken as a bearer's")
+  codec.hex(token.hash()[..4])
 }
 
 // A caller who may measure and confirm. Supervisors may not, since they set the design values. So

@@ -75,3 +75,12 @@ test "a disabled supervisor's unused invitations end, and their staff stay signe
     expect ann.get("/sessions").status() == 200
   })
 }
+
+test "a code on a supervisor's lost tablet ends with the tablet" {
+  with_server(() => {
+    lost = hire(signed_in("root"), "sue", :supervisor)
+    code = scene.invite(lost, "eve", :supervisor).text_at("code")
+    expect signed_in("sue").delete("/sessions/others").status() == 204
+    expect scene.join(code, password_of("eve")).status() == 403
+  })
+}

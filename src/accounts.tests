@@ -1,5 +1,6 @@
 import keys
-import server/scenarios { anonymous, day, kill, start, wait }
+import tasks
+import server/scenarios { TestClient, anonymous, as_user, day, kill, start, wait }
 import ./scene { hire, password_of, signed_in, try_login, with_server }
 
 with scenarios
@@ -82,5 +83,78 @@ test "a code on a supervisor's lost tablet ends with the tablet" {
     code = scene.invite(lost, "eve", :supervisor).text_at("code")
     expect signed_in("sue").delete("/sessions/others").status() == 204
     expect scene.join(code, password_of("eve")).status() == 403
+  })
+}
+
+type Ending = end_others | end_others_after_logout | new_password | disable
+
+// Shuts out one of sue's tablets, and returns her signed in on another.
+fn end_tablet(ending: Ending, lost: TestClient) -> TestClient {
+  held = signed_in("sue")
+  match ending {
+    :end_others => expect held.delete("/sessions/others").status() == 204
+    :end_others_after_logout => {
+      expect lost.post("/logout", "").status() == 204
+      expect held.delete("/sessions/others").status() == 204
+    }
+    :new_password => {
+      body = json.object().put("old_password", password_of("sue")).put("password", "a new phrase")
+      return as_user("sue").with_login(held.post("/password", body.finish()))
+    }
+    :disable => {
+      (root, account) = (signed_in("root"), "/accounts/{scene.id_of("sue")}")
+      for verb in ["disable", "enable"] { expect root.post("{account}/{verb}", "").status() == 204 }
+      return signed_in("sue")
+    }
+  }
+
+  held
+}
+
+test "however a tablet is shut out, its codes end, and other invitations still work" {
+  with_server(() => {
+    root = signed_in("root")
+    lost = hire(root, "sue", :supervisor)
+    ann = hire(lost, "ann")
+    ended = scene.invite(lost, "eve", each(Role.technician, :supervisor)).text_at("code")
+    _ = scene.invite(lost, "bo", :technician)
+    from_root = scene.invite(root, "cy", :technician).text_at("code")
+
+    held = end_tablet(each(Ending.all), lost)
+    expect scene.join(ended, password_of("eve")).text_at("code") == "bad_code"
+    expect try_login("eve", password_of("eve")).status() == 401
+
+    expect ann.get("/sessions").status() == 200
+    expect scene.join(from_root, password_of("cy")).status() == 204
+    expect hire(held, "bo").get("/sessions").status() == 200
+    expect hire(root, "eve").get("/sessions").status() == 200
+  })
+}
+
+test "however an invitation races the ending of its tablet, its code doesn't outlast that" {
+  with_server(() => {
+    _ = hire(signed_in("root"), "sue", :supervisor)
+    held = signed_in("sue")
+    var statuses = Set<Int>()
+    for lag in 0..20 {
+      lost = signed_in("sue")
+      (_, reply) = tasks.all(
+        () => {
+          wait(5ms * lag)
+          expect held.delete("/sessions/others").status() == 204
+        },
+        () => {
+          wait(50ms)
+          scene.invite(lost, "eve", :technician)
+        },
+      )
+
+      statuses.add(reply.status())
+      if reply.status() == 201 {
+        expect scene.join(reply.text_at("code"), password_of("eve")).status() == 403
+      }
+    }
+
+    expect statuses == Set.of([201, 401])  // Each side has won.
   })
 }

@@ -92,6 +92,6 @@ These proofs stop at the SQL and at the server library. They don't show what a s
 **Only tested:**
 - Locking, loading and saving, including races, crashes and retries. That what's loaded for showing is what the last change saved, and that a download which races other changes is one whole record or is refused.
 - That readings and confirmations are dated in the order that they were saved.
-- Sign-in, roles, accounts, and the limits on sessions. A lost tablet is tried on every route that needs a session, and its readings and confirmations before, during and after its ending. A backlog of its readings doesn't put that ending off.
+- Sign-in, roles, accounts, invitations and their ending, and the limits on sessions. A lost tablet is tried on every route that needs a session, and its readings and confirmations before, during and after its ending. A backlog of its readings doesn't put that ending off.
 - The sheet's cells, the list of readings, and the names and derived Kv in an overview. A plain model of the spec is compared with all of those.
 - The largest substation, of 1,000 valves, through two real copies at once.

@@ -1,5 +1,6 @@
 // Supervisors invite people, who then choose their own passwords. Nobody can join uninvited, since
 // one person with two accounts could sign a substation off alone.
+import error
 import json { Json }
 import server/account
 import server/auth
@@ -34,7 +35,7 @@ pub fn account_of(member: members.Member) -> Account {
   }
 }
 
-// Who made each invitation that hasn't been used yet.
+// Who made each invitation that can still be used.
 type OpenInvitations {}
 OpenInvitations is tables.Shared { name = "open_invitation" }
 
@@ -45,8 +46,17 @@ pub fn open_invitation(edit tx: Tx, invitee_id: Str, inviter_id: Str) {
     """)
 }
 
-pub fn close_invitation(edit tx: Tx, invitee_id: Str) {
-  tx.execute("delete from {OpenInvitations.rows()} where invitee_id = {invitee_id}")
+pub fn use_invitation(edit tx: Tx, invitee_id: Str) {
+  _ = tx.execute_one<Text>("""
+    delete from {OpenInvitations.rows()} where invitee_id = {invitee_id} returning invitee_id
+    """)
+    else fail error.forbidden("That invitation has ended.", code: "bad_code")
+}
+
+// Whoever has a tablet that was shown a code could come back by it. So call this after ending
+// someone's sessions, which waits for any invitation that they have under way.
+pub fn end_invitations_by(edit tx: Tx, inviter_id: Str) {
+  tx.execute("delete from {OpenInvitations.rows()} where inviter_id = {inviter_id}")
 }
 
 data Invitation is Json { name: Text, role: Role }
@@ -63,7 +73,7 @@ data Acceptance is Json { code: Text, password: account.Password }
 
 fn join(_: Anyone<NoLimit>, request: Request, sent: Acceptance) -> Response {
   password_reset.finish(request, sent.code, sent.password, logins, (tx, member) => {
-    close_invitation(edit tx, member.id)
+    use_invitation(edit tx, member.id)
     http.empty(204)
   })
 }
@@ -76,13 +86,8 @@ fn list_accounts(_: Staff<Text>) -> Accounts {
 
 // An account is never removed, because readings and confirmations carry its name.
 fn disable(supervisor: Staff<Text>, edit tx: Tx, id: Str) {
-  permission = members.as_staff(supervisor)
-  members.disable(edit tx, id, permission, logins)
-
-  // They've seen the codes that they made, and could come back by one. Ending an invitee's sessions
-  // ends their code.
-  invitees = tx.all<Text>("select invitee_id from {OpenInvitations.rows()} where inviter_id = {id}")
-  for invitee in invitees { members.end_sessions(edit tx, invitee, permission, logins) }
+  members.disable(edit tx, id, members.as_staff(supervisor), logins)
+  end_invitations_by(edit tx, id)
 }
 
 fn enable(supervisor: Staff<Text>, edit tx: Tx, id: Str) {

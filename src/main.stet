@@ -26,7 +26,8 @@ claim never uses Db.write except [
   store.add,
   store.update,
   accounts.open_invitation,
-  accounts.close_invitation,
+  accounts.use_invitation,
+  accounts.end_invitations_by,
 ]
 
 // The name on a reading or a confirmation is that of the technician who sent the request.

@@ -7,7 +7,7 @@ import server/members { SessionInfo }
 import server/members_sql
 import server/rules
 import server/verbs { Verbs }
-import ./accounts { account_of }
+import ./accounts { account_of, end_invitations_by }
 import ./database { logins }
 
 pub fn add_routes(edit router: http.Router<Text>) {
@@ -36,7 +36,8 @@ data NewPassword is Json { old_password: account.Password, password: account.Pas
 
 // This ends all of the caller's sessions, and begins a new one.
 fn change_password(caller: SignedIn<Text>, request: Request, sent: NewPassword) -> Response {
-  members.new_password(request, caller, sent.old_password, sent.password, logins, (_, member) => {
+  members.new_password(request, caller, sent.old_password, sent.password, logins, (tx, member) => {
+    end_invitations_by(edit tx, member.id)
     signed_in_as(member)
   })
 }
@@ -56,5 +57,6 @@ fn end_other_sessions(caller: SignedIn<Text>, request: Request) {
   others = list_sessions(caller, request).items.filter(session => not session.is_current)
   db.transaction(tx => {
     for other in others { members.end_session(edit tx, caller.id, other.id, logins) }
+    end_invitations_by(edit tx, caller.id)
   })
 }

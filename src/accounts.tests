@@ -158,3 +158,11 @@ test "however an invitation races the ending of its tablet, its code doesn't out
     expect statuses == Set.of([201, 401])  // Each side has won.
   })
 }
+
+test "an admin's lost tablet can't make an admin, whom nobody could disable" {
+  with_server(() => {
+    lost = signed_in("root")
+    expect scene.invite(lost, "eve", :admin).status() == 403
+    expect lost.get("/accounts").int_at("items.size") == 1
+  })
+}

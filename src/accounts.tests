@@ -166,3 +166,21 @@ test "an admin's lost tablet can't make an admin, whom nobody could disable" {
     expect lost.get("/accounts").int_at("items.size") == 1
   })
 }
+
+test "an admin can renew any invitation, and shut out anyone who joins by one" {
+  with_server(() => {
+    root = signed_in("root")
+    inviter = if each(true, false) { root } else { hire(root, "sue", :supervisor) }
+    role = each(Role.all)
+    invited = scene.invite(inviter, "eve", role)
+    if invited.status() != 201 {
+      expect invited.status() == 403 and role == :admin
+      return
+    }
+
+    eve = hire(root, "eve", role)
+    expect scene.join(invited.text_at("code"), "someone else's password").status() == 403
+    expect root.post("/accounts/{invited.text_at("id")}/disable", "").status() == 204
+    expect eve.get("/sessions").status() == 401
+  })
+}

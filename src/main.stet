@@ -43,6 +43,9 @@ claim before store.update(_, _, change) inside http.run_route {
 claim never uses store.update except [commissioning.add_routes, setup.add_routes]
 claim never uses record_sheet.sheet_of except [record_sheet.add_routes]
 
+// Only a higher role can disable an account, so a request never gives one that no admin outranks.
+claim before members.set_role(_, _, role, _, _) inside http.run_route { role < Int(Role.admin) }
+
 // Outside a snapshot, its statements could see one revision's figures and another's confirmations.
 claim before store.load(_, _) inside db.snapshot { true }
 

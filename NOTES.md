@@ -7,6 +7,7 @@
 - **Who makes accounts and enters design values?** The spec doesn't say, so supervisors do. Nobody can join by themselves, or one person could confirm under two names. A supervisor could still do that, by using an invitation that they made.
 - **What happens when someone forgets their password?** There's no mail, and a reset by a supervisor would let them confirm in a technician's name. So the account is disabled, and the person is invited under a new name. A confirmation under the old name stands, so they shouldn't give that substation its second.
 - **Should ending a lost tablet undo what was done on it?** The spec only ends its session, so a reading or a confirmation that it had already saved stands, until a new reading replaces or voids it. So does an account that has already joined by a code from a supervisor's tablet, until it's disabled. After such a loss, look through `GET /accounts`.
+- **How is an admin removed?** Only a higher role can disable an account, so no route can shut out an admin, and that's why none can be invited. If admins come and go, they need a role above them.
 
 ## Rules that must always hold
 1. A valve is within tolerance exactly when |derived Kv − design Kv| × 1000 ≤ tolerance in permille × design Kv.
@@ -27,7 +28,7 @@
 - A disabled technician's readings and confirmations stand.
 - A substation can't be renamed or deleted, and an account can't be deleted or given another role once it's in use.
 - Substations' names, and the tags within one, are unique as they're spelled, so case counts. People's names ignore case.
-- Inviting someone again before they've joined replaces their code.
+- Inviting someone again before they've joined replaces their code. If they were invited as a supervisor, only an admin can do that.
 - All of a supervisor's unused invitations end when they end their other sessions, change their password or are disabled.
 - A person has at most 20 sessions, and a further login ends the least recently used.
 - A request that a lost tablet has under way is either saved before its owner is told that it's ended, or refused. The refusal is a 401, or a 503 if the body took more than a few seconds to arrive.

@@ -33,7 +33,7 @@ api "$admin" /substations/1/record.csv
 ```
 
 ## Routes
-Bodies are JSON, and the token from `/login` goes in `Authorization: Bearer`. A session lasts 12 hours, or 2 if it's idle. The roles are `technician`, `supervisor` and `admin`. An admin is a supervisor who can also disable supervisors. Only technicians measure and confirm.
+Bodies are JSON, and the token from `/login` goes in `Authorization: Bearer`. A session lasts 12 hours, or 2 if it's idle. The roles are `technician`, `supervisor` and `admin`. An admin is a supervisor who can also disable supervisors. Admins aren't invited: to add one, start the server with a new ADMIN_NAME. Only technicians measure and confirm.
 
 | Route | Who | Body | What it does |
 |-|-|-|-|
@@ -53,7 +53,7 @@ Bodies are JSON, and the token from `/login` goes in `Authorization: Bearer`. A 
 | `POST /substations/:id/valves` | Supervisor | `tag`, `design_kv`, `tolerance_permille` | Adds a valve |
 | `PUT /substations/:id/valves/:valve_id` | Supervisor | The same | Corrects a valve |
 | `DELETE /substations/:id/valves/:valve_id` | Supervisor | | Removes a valve that has never been measured |
-| `POST /accounts` | Supervisor | `name`, `role` | Returns an invitation's `code`, for a role up to your own |
+| `POST /accounts` | Supervisor | `name`, `role` | Returns an invitation's `code`, for a technician or a supervisor |
 | `GET /accounts` | Supervisor | | Lists everyone |
 | `POST /accounts/:id/disable`, `/enable` | Supervisor | | Shuts out someone of a lower role, or lets them back in |
 | `GET /healthz` | Anyone | | Says that the server is up |
@@ -79,6 +79,7 @@ Kv is in m³/h at one bar: (flow in l/h ÷ 1000) ÷ √(pressure drop in Pa ÷ 1
 - Each change hands the library just that value to save, made from the figures, the valve and the revision that the request named. A reading is never accepted without being sent to the log.
 - The name on a reading or a confirmation is that of the signed-in caller, whose role is technician.
 - Only routes that ask for a supervisor can change a valve or make the record. The record is made just when the substation that was loaded is signed off.
+- No route asks the library to make anyone an admin.
 - A substation is only loaded for showing inside a snapshot. Its overview has the revision, sign-off, design values and readings that were loaded, and the exact verdict on each valve.
 
 These proofs stop at the SQL and at the server library. They don't show what a statement reads or writes, that a lock or a snapshot works, that sign-in found the right person and role, or how a reply is written out. The compiler checks that the program's own writes to the database, apart from the library's, are all in the functions that src/main.stet lists.

@@ -62,6 +62,10 @@ pub fn end_invitations_by(edit tx: Tx, inviter_id: Str) {
 data Invitation is Json { name: Text, role: Role }
 
 fn invite(supervisor: Staff<Text>, edit tx: Tx, invitation: Invitation) -> Response {
+  if invitation.role == :admin {
+    fail error.forbidden("An admin can only be added in the server's settings.", code: "outranked")
+  }
+
   (code, permission) = (auth.new_token(), members.as_staff(supervisor))
   member = password_reset.invite_by_hand(edit tx, invitation.name, code, permission, logins)
   members.set_role(edit tx, member.id, Int(invitation.role), permission, logins)

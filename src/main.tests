@@ -2,16 +2,31 @@
 import keys
 import server/access_test { Customer }
 import server/request_search
-import server/scenarios
+import server/scenarios { TestClient }
 import server/test_db
+import ./access { Role }
 import ./scene { with_server }
 
 with scenarios
 with Keys, keys.KeyChecks = scene.database_keys()
 
+// No route makes an admin, and each crew needs its own.
+fn add_admin(name: Str) -> TestClient {
+  _ = scene.hire(scene.signed_in("root"), name, :supervisor)
+  with db.Pool = db.new_pool(), db.Db = test_db.of_scene() {
+    db.transaction(tx => {
+      tx.execute("update st_member set role = {Int(Role.admin)} where name = {name}")
+    }) catch e {
+      panic("the set-up couldn't make an admin: {e}")
+    }
+  }
+
+  scene.signed_in(name)
+}
+
 // A crew with one substation that's signed off, and one that's waiting for its second confirmation.
 fn set_up_crew(name: Str) -> Customer {
-  admin = scene.hire(scene.signed_in("root"), "{name}-al", :admin)
+  admin = add_admin("{name}-al")
   supervisor = scene.hire(admin, "{name}-sue", :supervisor)
   technicians = [scene.hire(supervisor, "{name}-ann"), scene.hire(supervisor, "{name}-bo")]
   for confirmations in [2, 1] {

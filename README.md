@@ -78,11 +78,11 @@ Kv is in m³/h at one bar: (flow in l/h ÷ 1000) ÷ √(pressure drop in Pa ÷ 1
 **Proved of the routes:**
 - Each change hands the library just that value to save, made from the figures, the valve and the revision that the request named. A reading is never accepted without being sent to the log.
 - The name on a reading or a confirmation is that of the signed-in caller, whose role is technician.
-- Only routes that ask for a supervisor can change a valve or make the record. The record is made just when the substation that was loaded is signed off.
+- Only routes that ask for a supervisor can change a valve or make the record. The record is made, and is the reply, just when the substation that was loaded is signed off.
 - No route asks the library to make anyone an admin.
-- A substation is only loaded for showing inside a snapshot. Its overview has the revision, sign-off, design values and readings that were loaded, and the exact verdict on each valve.
+- A substation is only loaded for showing inside a snapshot. Its overview has the revision, sign-off, design values and readings that were loaded, and each valve's derived Kv and exact verdict.
 
-These proofs stop at the SQL and at the server library. They don't show what a statement reads or writes, that a lock or a snapshot works, that sign-in found the right person and role, or how a reply is written out. The compiler checks that the program's own writes to the database, apart from the library's, are all in the functions that src/main.stet lists.
+These proofs stop at the SQL and at the server library. They don't show what a statement reads or writes, that a lock or a snapshot works, that sign-in found the right person and role, which roles the library counts as a supervisor's, or how a reply is written out. The compiler checks that the program's own writes to the database, apart from the library's, are all in the functions that src/main.stet lists.
 
 **Checked as it runs.** The program saves no substation with a confirmation unless all its valves pass. The database also refuses any commit, even another program's, that would:
 - leave a confirmation over no valves, an unmeasured one or one out of tolerance, which it works out for itself
@@ -94,5 +94,5 @@ These proofs stop at the SQL and at the server library. They don't show what a s
 - Locking, loading and saving, including races, crashes and retries. That what's loaded for showing is what the last change saved, and that a download which races other changes is one whole record or is refused.
 - That readings and confirmations are dated in the order that they were saved.
 - Sign-in, roles, accounts, invitations and their ending, and the limits on sessions. A lost tablet is tried on every route that needs a session, and its readings and confirmations before, during and after its ending. A backlog of its readings doesn't put that ending off.
-- The sheet's cells, the list of readings, and the names and derived Kv in an overview. A plain model of the spec is compared with all of those.
+- The sheet's cells, the list of readings, and an overview's names and confirmations. A plain model of the spec is compared with all of those.
 - The largest substation, of 1,000 valves, through two real copies at once.

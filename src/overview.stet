@@ -78,6 +78,7 @@ spec fn shows_valve(view: ValveView, id: Int, valve: Valve, latest: Reading?) ->
         and view.reading is some(shown)
         and shown.pressure_drop_pa == reading.measured.pressure_drop_pa
         and shown.flow_lph == reading.measured.flow_lph
+        and shown.derived_kv == kv.derive(reading.measured, valve.design)
         and shown.recorded_at == reading.recorded_at
     } else {
       not view.is_within_tolerance and view.reading is none

@@ -21,6 +21,13 @@ fn download(_: Staff<Text>, edit tx: Tx, id: Int) -> Response {
 
   // A substation that's signed off is never refused, and nothing else is sent.
   claim every overview.load(_, _) returned station { succeeds == station.is_signed_off }
+  claim if succeeds {
+    any sheet_of(_) returned made {
+      any sheets.download(_, sent) returned reply {
+        identical(sent, made) and identical(reply, result)
+      }
+    }
+  }
 
   station = overview.load(edit tx, id)
   if not station.is_signed_off {

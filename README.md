@@ -8,7 +8,7 @@ An HTTP service on Postgres. Technicians record the pressure drop and flow at ea
     export ADMIN_NAME=root ADMIN_PASSWORD='choose a long one'
     DATABASE_URL=postgres://user:password@localhost/valves tmp/main
 
-It listens on 127.0.0.1:8080, unless HOST and PORT say otherwise. When you deploy it, put it behind TLS, and list its names in HOSTS. Any number of copies can share a database.
+It listens on 127.0.0.1:8080, unless HOST and PORT say otherwise. When you deploy it, put it behind a proxy with TLS, list its names in HOSTS, and set `STET_BEHIND_PROXY=https`. Without that, all clients count as one, so a stranger's wrong passwords can keep someone from logging in. Any number of copies can share a database.
 
 This commissions a substation, from another shell with the same two `ADMIN_` settings:
 

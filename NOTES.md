@@ -8,6 +8,9 @@
 - **What happens when someone forgets their password?** There's no mail, and a reset by a supervisor would let them confirm in a technician's name. So the account is disabled, and the person is invited under a new name. A confirmation under the old name stands, so they shouldn't give that substation its second.
 - **Should ending a lost tablet undo what was done on it?** The spec only ends its session, so a reading or a confirmation that it had already saved stands, until a new reading replaces or voids it. So does an account that has already joined by a code from a supervisor's tablet, until it's disabled. After such a loss, look through `GET /accounts`.
 - **How is an admin removed?** Only a higher role can disable an account, so no route can shut out an admin, and that's why none can be invited. If admins come and go, they need a role above them.
+- **Should ending other sessions ask for the password?** The spec doesn't say so, so it doesn't. Whoever has the lost tablet can therefore end its owner's sessions first. The owner then logs in again, and a supervisor can disable the account if it goes on.
+- **Can a valve that was entered and measured by mistake be taken out?** Readings are never lost, so it can't. It has to be corrected, or measured again, until it passes, and it stays in the record.
+- **Will a tag look like a date, as SEP-1 or MAR12 does?** The record marks 1-2 or 007 with a ' to keep it as text, but not those, so Excel may show them as dates. The alternative puts a visible ' before every tag with a digit, including BV-1.
 
 ## Rules that must always hold
 1. A valve is within tolerance exactly when |derived Kv − design Kv| × 1000 ≤ tolerance in permille × design Kv.
@@ -27,7 +30,7 @@
 - A technician may confirm readings that they took themselves.
 - A disabled technician's readings and confirmations stand.
 - A substation can't be renamed or deleted, and an account can't be deleted or given another role once it's in use.
-- Substations' names, and the tags within one, are unique as they're spelled, so case counts. People's names ignore case.
+- Substations' names, and the tags within one, are unique as they're spelled, so case counts, and so do characters that can't be seen. People's names ignore case.
 - Inviting someone again before they've joined replaces their code. If they were invited as a supervisor, only an admin can do that.
 - All of a supervisor's unused invitations end when they end their other sessions, change their password or are disabled.
 - A person has at most 20 sessions, and a further login ends the least recently used.

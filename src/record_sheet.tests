@@ -61,7 +61,7 @@ test "the record has each valve's latest reading, and who confirmed it when" {
   })
 }
 
-test "a spreadsheet can't run or convert a name or a tag" {
+test "a spreadsheet can't run a name, or take a tag such as 1-2 for a date" {
   with_server(() => {
     Site { sue, ann, bo, .. } = scene.site()
     station = scene.add_substation(sue, `=HYPERLINK("x")`)

@@ -1,7 +1,7 @@
 import keys
 import tasks
 import server/scenarios { TestClient, anonymous, as_user, day, kill, start, wait }
-import ./scene { hire, password_of, signed_in, try_login, with_server }
+import ./scene { confirm_revision, hire, password_of, signed_in, try_login, with_server }
 
 with scenarios
 with Keys, keys.KeyChecks = scene.database_keys()
@@ -182,5 +182,24 @@ test "an admin can renew any invitation, and shut out anyone who joins by one" {
     expect scene.join(invited.text_at("code"), "someone else's password").status() == 403
     expect root.post("/accounts/{invited.text_at("id")}/disable", "").status() == 204
     expect eve.get("/sessions").status() == 401
+  })
+}
+
+test "someone who is disabled and invited again can't sign a substation off alone" {
+  with_server(() => {
+    site = scene.site()
+    (sue, station) = (site.sue, scene.add_ready(site, "A"))
+    expect confirm_revision(site.ann, station, 2).status() == 201
+    expect scene.disable(sue, scene.id_of("ann")).status() == 204
+
+    shown = sue.get(station)
+    expect confirm_revision(hire(sue, "ann2"), station, 2).body == `{"is_signed_off":false}`
+    expect shown.int_at("revision") == 2 and shown.int_at("confirmations.size") == 0
+    expect shown.text_at("valves.0.reading.technician") == "ann"
+    expect sue.get("{station}/record.csv").status() == 409
+
+    expect confirm_revision(site.bo, station, 2).body == `{"is_signed_off":true}`
+    row = scene.rows_in(sue.get("{station}/record.csv"))[1]
+    expect row[10] == "ann2" and row[12] == "bo"
   })
 }

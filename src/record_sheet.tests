@@ -4,13 +4,11 @@ import tasks
 import server/scenarios { Reply, anonymous, wait }
 import server/test_db
 import ./kv
-import ./scene { Site, measure, with_server }
+import ./scene { Site, measure, rows_in, with_server }
 import ./store
 
 with scenarios
 with Keys, keys.KeyChecks = scene.database_keys()
-
-fn rows_in(reply: Reply) -> List<List<Text>> { csv.rows(reply.body.trim_prefix("\u{feff}"), ',') }
 
 test "only a supervisor gets the record, and only while it's signed off" {
   with_server(() => {

@@ -1,5 +1,6 @@
 // Helpers for the tests that run the real server beside an empty database, on a simulated network
 // and clock.
+import csv
 import json
 import keys { FakeKeys }
 import server/db { Schema }
@@ -43,6 +44,8 @@ pub fn hire(by: TestClient, name: Str, role: Role = :technician) -> TestClient {
   signed_in(name)
 }
 
+pub fn disable(by: TestClient, id: Str) -> Reply { by.post("/accounts/{id}/disable", "") }
+
 // Returns the new substation's path.
 pub fn add_substation(by: TestClient, name: Str) -> Text {
   "/substations/{by.post("/substations", json.object().put("name", name).finish()).int_at("id")}"
@@ -74,8 +77,8 @@ pub fn site() -> Site {
   Site { ann: hire(sue, "ann"), bo: hire(sue, "bo"), sue, station, valves }
 }
 
-pub fn measure(by: TestClient, valve: Str, flow_lph: Int) -> Reply {
-  body = json.object().put("pressure_drop_pa", 4000).put("flow_lph", flow_lph).finish()
+pub fn measure(by: TestClient, valve: Str, flow_lph: Int, drop_pa: Int = 4000) -> Reply {
+  body = json.object().put("pressure_drop_pa", drop_pa).put("flow_lph", flow_lph).finish()
   by.post("{valve}/readings", body)
 }
 
@@ -86,6 +89,14 @@ pub fn balanced_site() -> Site {
   made
 }
 
+// Adds a substation whose one valve, BV-1, Ann has found within tolerance, so it's at revision 2.
+// Returns its path.
+pub fn add_ready(made: Site, name: Str) -> Text {
+  station = add_substation(made.sue, name)
+  expect measure(made.ann, add_valve(made.sue, station, "BV-1"), 800, 10_000).status() == 201
+  station
+}
+
 pub fn confirm_revision(by: TestClient, station: Str, revision: Int) -> Reply {
   by.post("{station}/confirmations", json.object().put("revision", revision).finish())
 }
@@ -93,4 +104,8 @@ pub fn confirm_revision(by: TestClient, station: Str, revision: Int) -> Reply {
 // Looks at the substation, and confirms what's there.
 pub fn confirm(by: TestClient, station: Str) -> Reply {
   confirm_revision(by, station, by.get(station).int_at("revision"))
+}
+
+pub fn rows_in(record: Reply) -> List<List<Text>> {
+  csv.rows(record.body.trim_prefix("\u{feff}"), ',')
 }

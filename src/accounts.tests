@@ -1,7 +1,10 @@
 import keys
 import tasks
 import server/scenarios { TestClient, anonymous, as_user, day, kill, start, wait }
-import ./scene { confirm_revision, hire, password_of, signed_in, try_login, with_server }
+import server/test_db
+import ./scene {
+  confirm_revision, confirmers, hire, password_of, signed_in, try_login, with_server,
+}
 
 with scenarios
 with Keys, keys.KeyChecks = scene.database_keys()
@@ -201,5 +204,56 @@ test "someone who is disabled and invited again can't sign a substation off alon
     expect confirm_revision(site.bo, station, 2).body == `{"is_signed_off":true}`
     row = scene.rows_in(sue.get("{station}/record.csv"))[1]
     expect row[10] == "ann2" and row[12] == "bo"
+  })
+}
+
+// The confirmation that races Ann's disabling, and whose stand afterwards if it won or if it lost.
+table Race   | earlier: List<Text> | racer: Text | if_won: List<Text> | if_lost: List<Text> {
+  bo_second  | ["ann"]             | "bo"        | ["ann", "bo"]      | ["bo"]
+  ann_first  | []                  | "ann"       | []                 | []
+  ann_second | ["bo"]              | "ann"       | ["bo", "ann"]      | ["bo"]
+}
+
+// This is one statement, which is quicker than any request.
+fn count_confirmations() -> Int { test_db.rows("select 1 from confirmation").size }
+
+test "however a confirmation races a disabling, a sign-off is finished before it or not at all" {
+  with_server(() => {
+    (site, race) = (scene.site(), each(Race.all))
+    ann_id = scene.id_of("ann")
+    var winners = Set<Bool>()
+    for lag in 0..24 {
+      ann = signed_in("ann")
+      station = scene.add_ready(scene.Site { ..copy site, ann }, "Lane {lag}")
+      tablets = Map.of_pairs([("ann", copy ann), ("bo", copy site.bo)])
+      for name in race.earlier {
+        expect confirm_revision(tablets[name], station, 2).status() == 201
+      }
+
+      (when_told, reply) = tasks.all(
+        () => {
+          wait(6ms * lag)
+          expect scene.disable(site.sue, ann_id).status() == 204
+          count_confirmations()
+        },
+        () => {
+          wait(60ms)
+          confirm_revision(tablets[race.racer], station, 2)
+        },
+      )
+
+      has_won =
+        reply.status() == 201 and reply.json_at("is_signed_off") == "{race.if_won.size == 2}"
+      if not has_won {
+        expect reply.status() == if race.racer == "ann" { 401 } else { 201 }
+      }
+
+      expect confirmers(site.sue, station) == if has_won { race.if_won } else { race.if_lost }
+      if has_won { expect count_confirmations() == when_told }
+      winners.add(has_won)
+      expect scene.enable(site.sue, ann_id).status() == 204
+    }
+
+    expect winners.size == 2  // Each side has won.
   })
 }

@@ -46,6 +46,8 @@ type Action =
   | confirm_as_last_seen(Person)
   | confirm_all
   | lose_tablet(Person)
+  | disable(Person)
+  | enable(Person)
   | crash
 
 type Actions = List<Action> where it.size <= 14
@@ -54,12 +56,14 @@ data Valve { id: Int, tag: Tag, design: Design }
 data Act { person: Person, revision: Int, at: Text }
 data Reading { act: Act, valve_id: Int, flow: Flow }
 
-// The spec's words, kept as a history: a confirmation stands if nothing has changed after it.
+// The spec's words, kept as a history: a confirmation stands if nothing has changed after it. It's
+// struck out if its technician is disabled before the sign-off.
 type Model {
   valves: List<Valve> = [],
   readings: List<Reading> = [],
   confirmed: List<Act> = [],
   changes: Int = 0,
+  disabled: Set<Person> = Set(),
 }
 
 fn Model.standing(self) -> List<Act> { @confirmed.filter(act => act.revision == @changes) }
@@ -90,6 +94,7 @@ fn Model.refusal(self, person: Person, changes_seen: Int) -> Text? {
 type Run {
   sue: TestClient,
   tablets: List<TestClient>,
+  account_ids: List<Text>,
   station: Text,
   model: Model = Model {},
   added: List<Int> = [],
@@ -115,6 +120,8 @@ fn Run.measure(edit self, person: Person, valve_id: Int, flow: Flow) {
   began = Clock.now()
   body = json.object().put("pressure_drop_pa", flow.pa).put("flow_lph", flow.lph).finish()
   reply = @tablets[Int(person)].post("{@station}/valves/{valve_id}/readings", body)
+  if @model.disabled.has(person) { return expect_signed_out(reply) }
+
   place = @model.place_of(valve_id)
   expect reply.status() == if place is none { 404 } else { 201 }
   valve = @model.valves[place else return]
@@ -130,12 +137,29 @@ fn Run.measure(edit self, person: Person, valve_id: Int, flow: Flow) {
 fn Run.confirm(edit self, person: Person, changes_seen: Int) {
   began = Clock.now()
   reply = scene.confirm_revision(@tablets[Int(person)], @station, changes_seen)
+  if @model.disabled.has(person) { return expect_signed_out(reply) }
   if @model.refusal(person, changes_seen) is some(code) { return expect_conflict(reply, code) }
 
   expect reply.status() == 201
   act = @act(person, began, "", "confirmations.{@model.standing().size}.confirmed_at")
   @model.confirmed.push(act)
   expect reply.json_at("is_signed_off") == "{@model.is_signed_off()}"
+
+  // No confirmation is ever added to that of someone who is disabled.
+  names = scene.confirmers(@sue, @station)
+  for gone in @model.disabled { expect not names.has(gone.name) }
+}
+
+fn Run.disable(edit self, person: Person) {
+  expect scene.disable(@sue, @account_ids[Int(person)]).status() == 204
+  @model.disabled.add(person)
+  if not @model.is_signed_off() { @model.confirmed.retain(act => act.person != person) }
+}
+
+fn Run.enable(edit self, person: Person) {
+  expect scene.enable(@sue, @account_ids[Int(person)]).status() == 204
+  _ = @model.disabled.swap_remove(person)
+  @tablets[Int(person)] = scene.signed_in(person.name)
 }
 
 fn Run.add_valve(edit self, tag: Tag, design: Design) {
@@ -172,6 +196,8 @@ fn Run.remove_valve(edit self, valve_id: Int) {
   @model.changes += 1
 }
 
+fn expect_signed_out(reply: Reply) { expect reply.status() == 401 }
+
 fn expect_not_found(reply: Reply) { expect reply.status() == 404 }
 
 fn expect_conflict(reply: Reply, code: Str) {
@@ -188,11 +214,13 @@ fn Run.perform(edit self, action: Action) {
     :confirm(person) => @confirm(person, @model.changes)
     :confirm_as_last_seen(person) => @confirm(person, @last_seen[Int(person)])
     :confirm_all => for person in Person.all { @confirm(person, @model.changes) }
-    :lose_tablet(person) => {
+    :lose_tablet(person) => if not @model.disabled.has(person) {
       lost = replace(edit @tablets[Int(person)], scene.signed_in(person.name))
       expect @tablets[Int(person)].delete("/sessions/others").status() == 204
       expect scene.confirm_revision(lost, @station, @model.changes).status() == 401
     }
+    :disable(person) => @disable(person)
+    :enable(person) => @enable(person)
     :crash => {
       kill()
       start([])
@@ -275,7 +303,8 @@ fn play(actions: [Action]) {
     other_record = sue.get("{other}/record.csv").body
 
     station = scene.add_substation(sue, "Mill Lane")
-    var run = Run { sue, tablets, station }
+    account_ids = Person.all.map(person => scene.id_of(person.name))
+    var run = Run { sue, tablets, account_ids, station }
     for action in opening + actions {
       run.perform(action)
       run.model.compare_overview(sue.get(station))
@@ -326,4 +355,12 @@ test "the server agrees with the model through a long commissioning" {
     :confirm_all,
     :measure(:cy, :first, :right),
   ])
+}
+
+test "the server agrees with the model, whoever is disabled and whenever" {
+  var actions: List<Action> = [:confirm(:ann), :confirm(:bo), :confirm(:cy)]
+  (gone, at) = (each(Person.ann, :bo), each(0..3))
+  actions.insert(at, :disable(gone))
+  actions.insert(at + each(1, 2), :enable(gone))
+  play(actions + [:confirm(gone)])
 }

@@ -46,6 +46,8 @@ pub fn hire(by: TestClient, name: Str, role: Role = :technician) -> TestClient {
 
 pub fn disable(by: TestClient, id: Str) -> Reply { by.post("/accounts/{id}/disable", "") }
 
+pub fn enable(by: TestClient, id: Str) -> Reply { by.post("/accounts/{id}/enable", "") }
+
 // Returns the new substation's path.
 pub fn add_substation(by: TestClient, name: Str) -> Text {
   "/substations/{by.post("/substations", json.object().put("name", name).finish()).int_at("id")}"
@@ -104,6 +106,15 @@ pub fn confirm_revision(by: TestClient, station: Str, revision: Int) -> Reply {
 // Looks at the substation, and confirms what's there.
 pub fn confirm(by: TestClient, station: Str) -> Reply {
   confirm_revision(by, station, by.get(station).int_at("revision"))
+}
+
+// The names of those whose confirmations stand, in order.
+pub fn confirmers(viewer: TestClient, station: Str) -> List<Text> {
+  shown = viewer.get(station)
+  List.filled_by(
+    shown.int_at("confirmations.size"),
+    i => shown.text_at("confirmations.{i}.technician"),
+  )
 }
 
 pub fn rows_in(record: Reply) -> List<List<Text>> {

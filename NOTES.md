@@ -5,7 +5,7 @@
 - **Is the derived Kv rounded before it's judged?** The spec gives no precision, so the verdict is that of the exact value. Rounding first would pass some valves that are just outside their tolerance.
 - **Does the sign-off need a step of its own?** The spec names none, so the second confirmation signs the substation off.
 - **Who makes accounts and enters design values?** The spec doesn't say, so supervisors do. Nobody can join by themselves, or one person could confirm under two names. A supervisor could still do that, by using an invitation that they made.
-- **What happens when someone forgets their password?** There's no mail, and a reset by a supervisor would let them confirm in a technician's name. So the account is disabled, and the person is invited under a new name. A confirmation under the old name stands, so they shouldn't give that substation its second.
+- **What happens when someone forgets their password?** There's no mail, and a reset by a supervisor would let them confirm in a technician's name. So the account is disabled, and the person is invited under a new name.
 - **Should ending a lost tablet undo what was done on it?** The spec only ends its session, so a reading or a confirmation that it had already saved stands, until a new reading replaces or voids it. So does an account that has already joined by a code from a supervisor's tablet, until it's disabled. After such a loss, look through `GET /accounts`.
 - **How is an admin removed?** Only a higher role can disable an account, so no route can shut out an admin, and that's why none can be invited. If admins come and go, they need a role above them.
 - **Should ending other sessions ask for the password?** The spec doesn't say so, so it doesn't. Whoever has the lost tablet can therefore end its owner's sessions first. The owner then logs in again, and a supervisor can disable the account if it goes on.
@@ -20,6 +20,7 @@
 5. A reading that was accepted is never lost or altered.
 6. Once I've ended my other sessions, my lost tablet can do nothing, and the one in my hand still works.
 7. Only a supervisor gets the commissioning record, and only while the substation is signed off.
+8. A sign-off is only completed while both technicians' accounts are enabled, however the requests race, and disabling never undoes a finished one.
 
 ## Other rules
 - Everyone who is signed in sees every substation. There are no teams.
@@ -28,7 +29,7 @@
 - A voided confirmation is deleted. Readings have a history, and confirmations and design values don't.
 - A corrected valve keeps its latest reading, which is judged against the new design values.
 - A technician may confirm readings that they took themselves.
-- A disabled technician's readings and confirmations stand.
+- Disabling a technician voids their confirmation at every substation that isn't signed off, with no new revision. Their readings, other people's confirmations and finished sign-offs stand. Enabling them brings nothing back, but they may confirm again.
 - A substation can't be renamed or deleted, and an account can't be deleted or given another role once it's in use.
 - Substations' names, and the tags within one, are unique as they're spelled, so case counts, and so do characters that can't be seen. People's names ignore case.
 - Inviting someone again before they've joined replaces their code. If they were invited as a supervisor, only an admin can do that.

@@ -55,7 +55,7 @@ Bodies are JSON, and the token from `/login` goes in `Authorization: Bearer`. A 
 | `DELETE /substations/:id/valves/:valve_id` | Supervisor | | Removes a valve that has never been measured |
 | `POST /accounts` | Supervisor | `name`, `role` | Returns an invitation's `code`, for a technician or a supervisor |
 | `GET /accounts` | Supervisor | | Lists everyone |
-| `POST /accounts/:id/disable`, `/enable` | Supervisor | | Shuts out someone of a lower role, or lets them back in |
+| `POST /accounts/:id/disable`, `/enable` | Supervisor | | Shuts out someone of a lower role, or lets them back in. Disabling voids their confirmations that are waiting for a second |
 | `GET /healthz` | Anyone | | Says that the server is up |
 
 - The lists of substations and readings come 100 at a time. Pass a page's `next` as `?after=`.
@@ -64,6 +64,9 @@ Bodies are JSON, and the token from `/login` goes in `Authorization: Bearer`. A 
 - A pressure drop is 1 to 10,000,000 Pa, and a flow 0 to 10,000,000 l/h. A design Kv is 0.001 to 100,000, with three places at most, and a tolerance 0 to 1000‰. A name or a tag has up to 100 characters, and a substation up to 1,000 valves.
 
 Kv is in m³/h at one bar: (flow in l/h ÷ 1000) ÷ √(pressure drop in Pa ÷ 100,000). It's shown to six places, with the last rounded away from the design value, so checking the printed figure by hand always gives the same verdict as the exact one.
+
+## Limits
+- The service can't tell that two enabled accounts are one person, so supervisors are trusted. Disable the old account before you invite someone again, and don't enable it while they have the new one.
 
 ## What's proved, and what's tested
 **Proved of a substation as a value,** for every input:

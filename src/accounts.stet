@@ -13,8 +13,11 @@ import server/tables
 import server/verbs { Verbs }
 import ./access { Role }
 import ./database { logins }
+import ./store
 
 pub fn add_routes(edit router: http.Router<Text>) {
+  claim before store.update(_, _, change) { change is :void_unless_signed_off(_) }
+
   // A code is never stored, so a retry can't be sent the same one. It gets a new one.
   router.change("POST /accounts", invite, key: :ignored)
   router.with(members.slow, group => group.write("POST /join", join))
@@ -88,10 +91,17 @@ fn list_accounts(_: Staff<Text>) -> Accounts {
   Accounts { items: members_sql.list().items.map(account_of) }
 }
 
-// An account is never removed, because readings and confirmations carry its name.
+// An account is never removed, because readings and confirmations carry its name. The person may
+// come back under another, so a confirmation of theirs mustn't be left waiting for its second.
 fn disable(supervisor: Staff<Text>, edit tx: Tx, id: Str) {
+  claim if succeeds {
+    any store.void_waiting_confirmations(_, whose) returned _ { whose == id }
+  }
+
+  // This comes first, since it waits for any request that they have under way.
   members.disable(edit tx, id, members.as_staff(supervisor), logins)
   end_invitations_by(edit tx, id)
+  store.void_waiting_confirmations(edit tx, id)
 }
 
 fn enable(supervisor: Staff<Text>, edit tx: Tx, id: Str) {

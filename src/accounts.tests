@@ -207,6 +207,45 @@ test "someone who is disabled and invited again can't sign a substation off alon
   })
 }
 
+test "disabling voids just that technician's waiting confirmations, and enabling restores none" {
+  with_server(() => {
+    site = scene.site()
+    (sue, ann_id) = (site.sue, scene.id_of("ann"))
+    [a, b, c, d] = ["A", "B", "C", "D"].map(name => scene.add_ready(site, name)) else panic("four")
+    for station in [a, b, d] {
+      expect confirm_revision(site.ann, station, 2).status() == 201
+    }
+
+    for station in [b, c] { expect confirm_revision(site.bo, station, 2).status() == 201 }
+    record = sue.get("{b}/record.csv")
+
+    expect scene.disable(site.bo, ann_id).status() == 403
+    expect confirmers(site.ann, a) == ["ann"]
+
+    expect scene.disable(sue, ann_id).status() == 204
+    expect confirmers(sue, a).is_empty() and confirmers(sue, d).is_empty()
+    expect record.status() == 200 and sue.get("{b}/record.csv").bytes() == record.bytes()
+    expect confirmers(sue, c) == ["bo"]
+
+    expect scene.enable(sue, ann_id).status() == 204
+    expect confirmers(sue, a).is_empty()
+    expect confirm_revision(signed_in("ann"), a, 2).body == `{"is_signed_off":false}`
+  })
+}
+
+test "whatever fails, an account is disabled together with its waiting confirmations, or not at all" {
+  with_server(() => {
+    site = scene.site()
+    (station, ann_id) = (scene.add_ready(site, "A"), scene.id_of("ann"))
+    expect confirm_revision(site.ann, station, 2).status() == 201
+    reply = simulate(() => scene.disable(site.sue, ann_id))
+
+    is_disabled = site.ann.get(station).status() == 401
+    if reply.end is :status(204) { expect is_disabled }
+    expect confirmers(site.sue, station).is_empty() == is_disabled
+  })
+}
+
 // The confirmation that races Ann's disabling, and whose stand afterwards if it won or if it lost.
 table Race   | earlier: List<Text> | racer: Text | if_won: List<Text> | if_lost: List<Text> {
   bo_second  | ["ann"]             | "bo"        | ["ann", "bo"]      | ["bo"]

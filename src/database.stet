@@ -151,5 +151,15 @@ pub Migrations is db.Schema {
     ).ignorable(),
     db_rules.on_update("revision_never_falls", "substation", "new.revision >= old.revision")
       .ignorable(),
+
+    // An older build would leave such confirmations again, so it mustn't start.
+    db.step(
+      "void_waiting_confirmations_of_disabled",
+      """
+        delete from confirmation
+        where technician_id in (select id from st_member where disabled)
+          and substation_id in (select substation_id from confirmation group by 1 having count(*) < 2)
+        """,
+    ).block_rollback(),
   ]
 }

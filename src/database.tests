@@ -170,3 +170,32 @@ test "a database from before these rules takes them, and keeps its sign-off" {
     expect outcome_of([set_latest()]).contains("latest_reading_is_last_in_log")
   })
 }
+
+test "an upgrade voids the waiting confirmations of those who are disabled already" {
+  saved: Sql = """
+    insert into st_member (id, name, login_name, stamp, disabled)
+    values ('a', 'ann', 'ann', 'x', true), ('c', 'cy', 'cy', 'x', false);
+    insert into substation values (1, 'A', 2), (2, 'B', 2), (3, 'C', 2);
+    insert into valve select id, id, 'BV-1', 2.5, 100 from substation;
+    with logged as (
+      insert into reading select id, 2, id, 10000, 800, 'a', '2027-01-04 08:00Z' from substation)
+    insert into latest_reading select id, id, 10000, 800, 'a', '2027-01-04 08:00Z' from substation;
+    insert into confirmation values
+      (1, 'a', '2027-01-04 09:00Z'), (2, 'a', '2027-01-04 09:00Z'),
+      (2, 'c', '2027-01-04 10:00Z'), (3, 'c', '2027-01-04 10:00Z')
+    """
+  admin = ["ADMIN_NAME=root", "ADMIN_PASSWORD={scene.password_of("root")}"]
+  test_db.run(main.main, Migrations.steps[..21], settings: admin, inserts: [saved], () => {
+    root = scene.signed_in("root")
+    expect scene.confirmers(root, "/substations/1").is_empty()
+    expect scene.confirmers(root, "/substations/3") == ["cy"]
+    expect scene.rows_in(root.get("/substations/2/record.csv"))[1].join(",")
+      == "B,2,BV-1,2.500,100,10000,800,2.529823,ann,2027-01-04T08:00:00.000Z,"
+        + "ann,2027-01-04T09:00:00.000Z,cy,2027-01-04T10:00:00.000Z"
+
+    expect scene.enable(root, "a").status() == 204
+    expect scene.confirmers(root, "/substations/1").is_empty()
+    expect scene.confirm_revision(scene.hire(root, "bo"), "/substations/1", 2).body
+      == `{"is_signed_off":false}`
+  })
+}

@@ -30,17 +30,26 @@ claim never uses Db.write except [
   accounts.end_invitations_by,
 ]
 
-// The name on a reading or a confirmation is that of the technician who sent the request.
+// The name on a reading or a confirmation is that of the technician who sent the request, and a
+// confirmation is only voided by name if the request has disabled that account.
 claim before store.update(_, _, change) inside http.run_route {
   match change {
     :record(_, _, technician_id) => is_sent_by_technician(technician_id)
     :confirm(technician_id, _) => is_sent_by_technician(technician_id)
+    :void_unless_signed_off(technician_id) => has_disabled(technician_id)
     :add_valve(_) | :correct_valve(_, _) | :remove_valve(_) => true
   }
 }
 
-// Each of these says of its own routes which of them are for supervisors alone.
-claim never uses store.update except [commissioning.add_routes, setup.add_routes]
+// Each of these says of its own routes which of them are for supervisors alone, or which changes
+// they can make.
+claim never uses store.update except [
+  accounts.add_routes,
+  commissioning.add_routes,
+  setup.add_routes,
+]
+
+claim never uses members.disable except [accounts.disable]
 claim never uses record_sheet.sheet_of except [record_sheet.add_routes]
 
 // Only a higher role can disable an account, so a request never gives one that no admin outranks.
@@ -53,6 +62,10 @@ spec fn is_sent_by_technician(id: Str) -> Bool {
   any access.Technician.admit(by, _, _) returned _ {
     by.id == id and by.role == Int(Role.technician)
   }
+}
+
+spec fn has_disabled(id: Str) -> Bool {
+  any members.disable(_, disabled, _, _) returned _ { disabled == id }
 }
 
 fn add_routes(edit router: http.Router<Text>) {

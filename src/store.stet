@@ -165,3 +165,18 @@ pub fn update(edit tx: Tx, id: Int, change: Change) -> Substation {
 }
 
 fn add_to_log(edit tx: Tx, logged: LogRow) { tx.insert(ReadingLog.rows(), logged) }
+
+// Voids a technician's confirmation wherever it's waiting for a second. One may be signed off
+// before its turn comes, so `update` has the last word. The order keeps two calls from deadlocking.
+pub fn void_waiting_confirmations(edit tx: Tx, technician_id: Str) {
+  waiting = tx.all<Int>("""
+    select substation_id from {Confirmations.rows()} mine
+    where technician_id = {technician_id} and not exists (
+      select from {Confirmations.rows()} other
+      where other.substation_id = mine.substation_id and other.technician_id <> mine.technician_id)
+    order by substation_id
+    """)
+  for id in waiting {
+    _ = update(edit tx, id, :void_unless_signed_off(technician_id))
+  }
+}

@@ -24,6 +24,8 @@ test "a substation is shown just as its last change saved it" (
         (1, :record(2, measured, ann)),
         (1, :record(2, good, bo)),
         (1, :record(1, good, ann)),
+        (1, :confirm(ann, 5)),
+        (1, :void_unless_signed_off(ann)),
         (1, :confirm(bo, 5)),
         (other, :add_valve(Valve { tag: "BV-2", design })),
         (1, :confirm(ann, 5)),

@@ -69,6 +69,7 @@ pub type Change =
   | remove_valve(id: Int)
   | record(valve_id: Int, measured: Measurement, technician_id: Text)
   | confirm(technician_id: Text, seen_revision: Int)
+  | void_unless_signed_off(technician_id: Text)
 
 spec fn is_tag_free(station: Substation, tag: Str, except_at: Int?) -> Bool {
   every id, valve in station.valves { some(id) == except_at or valve.tag != tag }
@@ -112,6 +113,18 @@ pub fn Substation.apply(edit self, change: Change, now: Moment) {
   claim if succeeds and change is :confirm(technician_id, _) {
     @confirmations.get(technician_id) == some(Confirmation { confirmed_at: now })
       and @confirmations.size == (old @confirmations).size + 1
+  }
+
+  // Voiding is never refused. It leaves a sign-off just as it was, and otherwise leaves no
+  // confirmation in that name.
+  claim if change is :void_unless_signed_off(technician_id) {
+    succeeds
+      and identical(self, Substation { ..old self, confirmations: @confirmations })
+      and if (old self).is_signed_off() {
+        identical(@confirmations, old @confirmations)
+      } else {
+        not @confirmations.has(technician_id)
+      }
   }
 
   // A new valve is accepted just when there's room and its tag is free. It's kept as it was sent,
@@ -173,10 +186,11 @@ pub fn Substation.apply(edit self, change: Change, now: Moment) {
       == (change is :record(_, _, _) or @valves != old @valves)
   }
 
-  // Until then, a confirmation stays as it was given.
+  // Until then, a confirmation stays as it was given, unless it's the one that's voided.
   claim every id: Text {
     if @heading.revision == old @heading.revision and (old @confirmations).get(id) is some(given) {
       @confirmations.get(id) == some(given)
+        or (change is :void_unless_signed_off(technician_id) and technician_id == id)
     }
   }
 
@@ -204,6 +218,9 @@ pub fn Substation.apply(edit self, change: Change, now: Moment) {
       @record(valve_id, Reading { measured, technician_id, recorded_at: now })
     }
     :confirm(technician_id, seen_revision) => @confirm(technician_id, seen_revision, now)
+    :void_unless_signed_off(technician_id) => {
+      if not @is_signed_off() { _ = @confirmations.swap_remove(technician_id) }
+    }
   }
 }
 

@@ -161,5 +161,29 @@ pub Migrations is db.Schema {
           and substation_id in (select substation_id from confirmation group by 1 having count(*) < 2)
         """,
     ).block_rollback(),
+    db.step(
+      "index_confirmation_by_technician",
+      "create index concurrently if not exists confirmation_by_technician on confirmation (technician_id)",
+    ),
+    db_rules.always(
+      "disabled_only_in_a_sign_off",
+      "confirmation",
+      """
+        not exists (select from st_member where id = confirmation.technician_id and disabled)
+        or exists (
+          select from confirmation other
+          where other.substation_id = confirmation.substation_id
+            and other.technician_id <> confirmation.technician_id)
+        """,
+    ),
+    db_rules.on_insert(
+      "confirmed_only_while_enabled",
+      "confirmation",
+      """
+        not exists (
+          select from confirmation join st_member on st_member.id = confirmation.technician_id
+          where confirmation.substation_id = new.substation_id and st_member.disabled)
+        """,
+    ),
   ]
 }

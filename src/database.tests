@@ -155,6 +155,38 @@ test "the database lets no confirmation outlast the figures that it was given fo
   })
 }
 
+fn disable(name: Str) -> sql.Statement {
+  "update st_member set disabled = true where name = {name}"
+}
+
+test "the database keeps a disabled technician's confirmation only in a sign-off from before" {
+  with_server(() => {
+    _ = scene.balanced_site()
+    expect outcome_of([confirm_as("ann")]) == "committed"
+    expect outcome_of([disable("ann")]).contains("disabled_only_in_a_sign_off")
+    for name in ["ann", "bo"] {
+      expect outcome_of([disable(name), confirm_as("bo")]).contains("confirmed_only_while_enabled")
+    }
+
+    expect outcome_of([confirm_as("bo")]) == "committed"
+    expect outcome_of([disable("ann")]) == "committed"
+    expect outcome_of([
+      "delete from confirmation where technician_id = (select id from st_member where name = 'bo')",
+    ]).contains("disabled_only_in_a_sign_off")
+  })
+}
+
+test "the database takes a disabling or a first confirmation that come at once, but not both" {
+  with_server(() => {
+    _ = scene.balanced_site()
+    outcomes = simulate(only: [], () => tasks.map_index(2, i => {
+      outcome_of([if i == 0 { disable("ann") } else { confirm_as("ann") }])
+    }))
+
+    expect outcomes.count(outcome => outcome == "committed") == 1
+  })
+}
+
 test "a database from before these rules takes them, and keeps its sign-off" {
   saved: Sql = """
     insert into st_member (id, name, login_name, stamp) values ('a', 'ann', 'ann', 'x'), ('b', 'bo', 'bo', 'x');

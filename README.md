@@ -1,6 +1,6 @@
 # Valve Commissioning Log
 
-An HTTP service on Postgres. Technicians record the pressure drop and flow at each balancing valve of a district heating substation, and the service derives the valve's Kv and compares it with the design value. Once two different technicians have confirmed that every valve is within tolerance, the substation is signed off, and supervisors can download its record as CSV. NOTES.md has the open questions and the smaller rules.
+An HTTP service on Postgres. Technicians record the pressure drop and flow at each balancing valve of a district heating substation, and the service derives the valve's Kv and compares it with the design value. Once two different technicians have confirmed that every valve is within tolerance, the substation is signed off, and supervisors can download its record as CSV. NOTES.md has the rules that must always hold, and the smaller ones.
 
 ## Running it
 `stet build` writes the program to tmp/main. It needs Postgres 14 or later, and creates its own tables.
@@ -67,6 +67,8 @@ Kv is in m³/h at one bar: (flow in l/h ÷ 1000) ÷ √(pressure drop in Pa ÷ 1
 
 ## Limits
 - The service can't tell that two enabled accounts are one person, so supervisors are trusted. Disable the old account before you invite someone again, and don't enable it while they have the new one.
+- An admin can't be disabled or removed, so keep that account for managing supervisors, and do other work as a supervisor.
+- The record marks a tag such as 1-2 or 007 with a ' to keep it as text, but not one such as SEP-1 or MAR12, which a spreadsheet may show as a date.
 
 ## What's proved, and what's tested
 **Proved of a substation as a value,** for every input:

@@ -53,6 +53,7 @@ Bodies are JSON, and the token from `/login` goes in `Authorization: Bearer`. A 
 | `POST /substations/:id/valves` | Supervisor | `tag`, `design_kv`, `tolerance_permille` | Adds a valve |
 | `PUT /substations/:id/valves/:valve_id` | Supervisor | The same | Corrects a valve |
 | `DELETE /substations/:id/valves/:valve_id` | Supervisor | | Removes a valve that has never been measured |
+| `POST /substations/:id/valves/:valve_id/withdraw` | Supervisor | `reason` | Withdraws a valve that was measured by mistake, for good. It then needn't pass, and it voids all confirmations, even after the sign-off |
 | `POST /accounts` | Supervisor | `name`, `role` | Returns an invitation's `code`, for a technician or a supervisor |
 | `GET /accounts` | Supervisor | | Lists everyone |
 | `POST /accounts/:id/disable`, `/enable` | Supervisor | | Shuts out someone of a lower role, or lets them back in. Disabling voids their confirmations that are waiting for a second |
@@ -60,8 +61,9 @@ Bodies are JSON, and the token from `/login` goes in `Authorization: Bearer`. A 
 
 - The lists of substations and readings come 100 at a time. Pass a page's `next` as `?after=`.
 - Send an `Idempotency-Key` header with a reading, so that a retry isn't a second reading, which would void confirmations again.
-- A refusal is `{"error": …}`, and a 409 has a `code`. For a confirmation that's `stale`, `already_confirmed`, `signed_off` or `not_balanced`.
-- A pressure drop is 1 to 10,000,000 Pa, and a flow 0 to 10,000,000 l/h. A design Kv is 0.001 to 100,000, with three places at most, and a tolerance 0 to 1000‰. A name or a tag has up to 100 characters, and a substation up to 1,000 valves.
+- A refusal is `{"error": …}`, and a 409 has a `code`. For a confirmation that's `stale`, `already_confirmed`, `signed_off` or `not_balanced`. For a withdrawal it's `not_measured` or `withdrawn`, which a reading or a correction at a withdrawn valve gets too.
+- A withdrawn valve is still shown, with `withdrawn`, which has `supervisor`, `withdrawn_at` and `reason`. It keeps its row in the record, where those are the last three columns.
+- A pressure drop is 1 to 10,000,000 Pa, and a flow 0 to 10,000,000 l/h. A design Kv is 0.001 to 100,000, with three places at most, and a tolerance 0 to 1000‰. A name, a tag or a reason has up to 100 characters, and a substation up to 1,000 valves.
 
 Kv is in m³/h at one bar: (flow in l/h ÷ 1000) ÷ √(pressure drop in Pa ÷ 100,000). It's shown to six places, with the last rounded away from the design value, so checking the printed figure by hand always gives the same verdict as the exact one.
 

@@ -185,5 +185,63 @@ pub Migrations is db.Schema {
           where confirmation.substation_id = new.substation_id and st_member.disabled)
         """,
     ),
+
+    // An older build would show a withdrawn valve as any other, so it mustn't start.
+    db.step(
+      "create_withdrawal",
+      """
+        create table withdrawal (
+          substation_id bigint not null,
+          valve_id bigint not null,
+          supervisor_id text not null references st_member,
+          withdrawn_at timestamptz not null,
+          reason text not null,
+          primary key (substation_id, valve_id),
+          foreign key (substation_id, valve_id) references latest_reading)
+        """,
+    ).block_rollback(),
+
+    // A withdrawn valve's tag is free, which a unique index can't say.
+    db.step(
+      "index_valve_by_tag",
+      "create index concurrently if not exists valve_by_tag on valve (substation_id, tag)",
+    ),
+    db_rules.always(
+      "tag_is_in_use_once",
+      "valve",
+      """
+        (select count(*) from valve namesake
+          where namesake.substation_id = valve.substation_id and namesake.tag = valve.tag
+            and not exists (
+              select from withdrawal
+              where substation_id = namesake.substation_id and valve_id = namesake.id)) <= 1
+        """,
+    ),
+    db.step("drop_unique_tag", "alter table valve drop constraint valve_substation_id_tag_key"),
+
+    // This is the tolerance rule again, for the valves that aren't withdrawn.
+    db_rules.always(
+      "confirmed_only_when_balanced_in_use",
+      "substation",
+      """
+        case when not exists (select from confirmation where substation_id = substation.id) then true
+        else exists (
+          select from valve where substation_id = substation.id and not exists (
+            select from withdrawal where substation_id = substation.id and valve_id = valve.id))
+        and not exists (
+          select from valve where substation_id = substation.id and not exists (
+            select from withdrawal where substation_id = substation.id and valve_id = valve.id)
+          and not exists (
+            select from latest_reading
+            where substation_id = substation.id and valve_id = valve.id
+              and 100000::numeric * flow_lph * flow_lph
+                between valve.design_kv * valve.design_kv * pressure_drop_pa
+                  * (1000 - valve.tolerance_permille) * (1000 - valve.tolerance_permille)
+                and valve.design_kv * valve.design_kv * pressure_drop_pa
+                  * (1000 + valve.tolerance_permille) * (1000 + valve.tolerance_permille)))
+        end
+        """,
+    ),
+    db_rules.drop("confirmed_only_when_balanced"),
   ]
 }

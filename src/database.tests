@@ -78,7 +78,7 @@ fn void() -> sql.Statement { "delete from confirmation" }
 test "the database keeps no confirmation over no valves, an unmeasured one or one out of tolerance" {
   with_server(() => {
     Site { sue, ann, valves, .. } = scene.site()
-    rule = "confirmed_only_when_balanced"
+    rule = "confirmed_only_when_balanced_in_use"
     expect outcome_of(["delete from valve", confirm_as("ann")]).contains(rule)
     _ = measure(ann, valves[0], 500)
     _ = measure(ann, scene.add_valve(sue, scene.add_substation(sue, "Harbour"), "BV-2"), 500)
@@ -118,7 +118,7 @@ test "the database's verdict is the program's, at both edges of any tolerance" (
         if ann.post("{valves[0]}/readings", body).json_at("is_within_tolerance") == "true" {
           expect scene.confirm(ann, station).status() == 201
         } else {
-          expect outcome_of([confirm_as("ann")]).contains("confirmed_only_when_balanced")
+          expect outcome_of([confirm_as("ann")]).contains("confirmed_only_when_balanced_in_use")
         }
       }
     }
@@ -223,7 +223,7 @@ test "an upgrade voids the waiting confirmations of those who are disabled alrea
     expect scene.confirmers(root, "/substations/3") == ["cy"]
     expect scene.rows_in(root.get("/substations/2/record.csv"))[1].join(",")
       == "B,2,BV-1,2.500,100,10000,800,2.529823,ann,2027-01-04T08:00:00.000Z,"
-        + "ann,2027-01-04T09:00:00.000Z,cy,2027-01-04T10:00:00.000Z"
+        + "ann,2027-01-04T09:00:00.000Z,cy,2027-01-04T10:00:00.000Z,,,"
 
     expect scene.enable(root, "a").status() == 204
     expect scene.confirmers(root, "/substations/1").is_empty()

@@ -33,6 +33,9 @@ fn set_up_crew(name: Str) -> Customer {
     station = scene.add_substation(supervisor, "{name} {confirmations}")
     _ = supervisor.delete(scene.add_valve(supervisor, station, "{name} spare"))
     valve = scene.add_valve(supervisor, station, name)
+    mistaken = scene.add_valve(supervisor, station, "{name} mistake")
+    _ = scene.measure(technicians[0], mistaken, 900)
+    _ = scene.withdraw(supervisor, mistaken)
     for flow_lph in [600, 500] { _ = scene.measure(technicians[0], valve, flow_lph) }
     next = supervisor.get("{station}/readings?limit=1").text_at("next")
     _ = supervisor.get("{station}/readings?after={next}")
@@ -44,6 +47,7 @@ fn set_up_crew(name: Str) -> Customer {
     people: [admin, supervisor, technicians[0], technicians[1]],
     never_changes: [
       ([technicians[0]], "select * from valve order by id"),
+      ([technicians[0]], "select * from withdrawal order by valve_id"),
       ([supervisor], "select * from reading order by substation_id, revision"),
     ],
     refused: [

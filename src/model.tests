@@ -277,7 +277,7 @@ fn Model.compare_record(self, record: Reply) {
     Reading { act, flow, .. } = @latest(valve.id) else panic("a sign-off needs every reading")
     design = "{valve.tag.label},{valve.design.shown},{valve.design.permille}"
     reading = "{flow.pa},{flow.lph},{flow.shown},{act.person.name},{act.at}"
-    "Mill Lane,{@changes},{design},{reading},{signatures}"
+    "Mill Lane,{@changes},{design},{reading},{signatures},,,"
   })
 
   expect record.status() == 200

@@ -6,7 +6,7 @@ import server/owned
 import server/verbs { Verbs }
 import ./kv { DerivedKv, Design, DesignKv, LitresPerHour, Pascals, Permille }
 import ./store { Names }
-import ./substation { Reading, Substation, Valve }
+import ./substation { Reading, Substation, Valve, Withdrawal }
 
 pub fn add_routes(edit router: http.Router<Text>) {
   router.query("GET /substations", list_substations)
@@ -47,6 +47,7 @@ pub data ValveView {
   tolerance_permille: Permille,
   is_within_tolerance: Bool,
   reading: ReadingView?,
+  withdrawn: WithdrawalView?,
 }
 
 pub data ReadingView {
@@ -57,6 +58,8 @@ pub data ReadingView {
   recorded_at: Moment,
 }
 
+pub data WithdrawalView { supervisor: Text, withdrawn_at: Moment, reason: Text }
+
 // Whether this is the substation's own revision and sign-off, with each of its valves.
 spec fn shows(view: Overview, station: Substation) -> Bool {
   view.revision == station.heading.revision
@@ -65,6 +68,7 @@ spec fn shows(view: Overview, station: Substation) -> Bool {
     and view.valves.size == station.valves.size
     and every at, entry in station.valves.entry_list() {
       shows_valve(view.valves[at], entry.key, entry.value, station.readings.get(entry.key))
+        and shows_withdrawal(view.valves[at].withdrawn, station.withdrawals.get(entry.key))
     }
 }
 
@@ -83,6 +87,11 @@ spec fn shows_valve(view: ValveView, id: Int, valve: Valve, latest: Reading?) ->
     } else {
       not view.is_within_tolerance and view.reading is none
     }
+}
+
+spec fn shows_withdrawal(view: WithdrawalView?, withdrawal: Withdrawal?) -> Bool {
+  made = withdrawal else return view is none
+  view is some(shown) and shown.withdrawn_at == made.withdrawn_at and shown.reason == made.reason
 }
 
 pub fn load(edit tx: Tx, id: Int) -> Overview {
@@ -114,6 +123,11 @@ fn overview_of(id: Int, station: Substation, names: Names) -> Overview {
       tolerance_permille: valve.design.tolerance_permille,
       is_within_tolerance: station.passes(valve_id, valve),
       reading: station.readings.get(valve_id).map(reading => view_of(reading, valve.design, names)),
+      withdrawn: station.withdrawals.get(valve_id).map(withdrawal => WithdrawalView {
+        supervisor: names.of(withdrawal.supervisor_id),
+        withdrawn_at: withdrawal.withdrawn_at,
+        reason: withdrawal.reason,
+      }),
     }),
   }
 }

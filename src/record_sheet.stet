@@ -53,6 +53,9 @@ table Column          | title: Text           | format: csv.ColumnFormat {
   first_confirmed_at  | "First confirmed at"  | :general
   second_confirmed_by | "Second confirmed by" | :words
   second_confirmed_at | "Second confirmed at" | :general
+  withdrawn_by        | "Withdrawn by"        | :words
+  withdrawn_at        | "Withdrawn at"        | :general
+  withdrawn_because   | "Withdrawn because"   | :words
 }
 
 fn sheet_of(station: Overview) -> csv.Writer {
@@ -76,6 +79,9 @@ fn sheet_of(station: Overview) -> csv.Writer {
       :first_confirmed_at => "{first.confirmed_at}"
       :second_confirmed_by => "{second.technician}"
       :second_confirmed_at => "{second.confirmed_at}"
+      :withdrawn_by => valve.withdrawn.map(withdrawn => "{withdrawn.supervisor}") else ""
+      :withdrawn_at => valve.withdrawn.map(withdrawn => "{withdrawn.withdrawn_at}") else ""
+      :withdrawn_because => valve.withdrawn.map(withdrawn => "{withdrawn.reason}") else ""
     }))
   }
 

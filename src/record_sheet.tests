@@ -72,6 +72,16 @@ test "a spreadsheet can't run a name, or take a tag such as 1-2 for a date" {
   })
 }
 
+test "a spreadsheet can't run a withdrawal's reason" {
+  with_server(() => {
+    Site { sue, ann, bo, station, valves } = scene.balanced_site()
+    reason = each(`=HYPERLINK("x")`, "@SUM(A1)", "+A1", "-A1", "1-2")
+    expect scene.withdraw(sue, valves[1], reason).status() == 204
+    for technician in [ann, bo] { _ = scene.confirm(technician, station) }
+    expect rows_in(sue.get("{station}/record.csv"))[2][16] == "'{reason}"
+  })
+}
+
 test "a disabled technician's confirmation stays in the record" {
   with_server(() => {
     Site { sue, ann, bo, station, .. } = scene.balanced_site()
@@ -146,9 +156,10 @@ test "a download that's overtaken by a new reading and sign-off mixes none of th
     _ = scene.hire(sue, "cy")
     for technician in [ann, bo] { _ = scene.confirm(technician, station) }
     (cy_id, ann_id) = (scene.id_of("cy"), scene.id_of("ann"))
-    lock: sql.Statement = match each(0..3) {
+    lock: sql.Statement = match each(0..4) {
       0 => "lock table valve"
       1 => "lock table latest_reading"
+      2 => "lock table withdrawal"
       else => "lock table confirmation"
     }
 

@@ -63,6 +63,10 @@ pub fn add_valve(by: TestClient, station: Str, tag: Str) -> Text {
   "{station}/valves/{by.post("{station}/valves", valve_body(tag)).int_at("id")}"
 }
 
+pub fn withdraw(by: TestClient, valve: Str, reason: Str = "Belongs to Harbour") -> Reply {
+  by.post("{valve}/withdraw", json.object().put("reason", reason).finish())
+}
+
 // A supervisor, two technicians, and the paths of a substation and its two unmeasured valves.
 pub data Site {
   sue: TestClient,

@@ -1,4 +1,5 @@
-// Supervisors enter each substation, and its valves' design values.
+// Supervisors enter each substation, and its valves' design values, and withdraw a valve that was
+// measured by mistake.
 import json { Json }
 import maps
 import server/db { Tx }
@@ -15,6 +16,7 @@ pub fn add_routes(edit router: http.Router<Text>) {
   router.change("POST /substations/:id/valves", add_valve)
   router.change("PUT /substations/:id/valves/:valve_id", correct_valve)
   router.change("DELETE /substations/:id/valves/:valve_id", remove_valve)
+  router.change("POST /substations/:id/valves/:valve_id/withdraw", withdraw_valve)
 }
 
 data NewSubstation is Json { name: Label }
@@ -68,4 +70,20 @@ fn remove_valve(_: Staff<Text>, edit tx: Tx, id: Int, valve_id: Int) {
   claim if succeeds { store.update returned _ }
 
   _ = store.update(edit tx, id, :remove_valve(valve_id))
+}
+
+data Why is Json { reason: Label }
+
+fn withdraw_valve(supervisor: Staff<Text>, edit tx: Tx, id: Int, valve_id: Int, sent: Why) {
+  claim before store.update(_, at, change) {
+    at == id
+      and change is :withdraw_valve(which, supervisor_id, reason)
+      and which == valve_id
+      and supervisor_id == supervisor.id
+      and reason == sent.reason
+  }
+
+  claim if succeeds { store.update returned _ }
+
+  _ = store.update(edit tx, id, :withdraw_valve(valve_id, supervisor.id, sent.reason))
 }

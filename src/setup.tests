@@ -1,8 +1,10 @@
 import json
 import keys
 import tasks
-import server/scenarios { anonymous }
-import ./scene { hire, signed_in, valve_body, with_server }
+import server/scenarios { Reply, anonymous }
+import ./scene {
+  Site, confirm_revision, hire, measure, signed_in, valve_body, with_server, withdraw,
+}
 
 with scenarios
 with Keys, keys.KeyChecks = scene.database_keys()
@@ -74,5 +76,110 @@ test "design values and labels that make no sense are refused" {
       expect root.post(valves, valve_body(label)).status() == 400
       expect root.post("/substations", json.object().put("name", label).finish()).status() == 400
     }
+  })
+}
+
+fn expect_conflict(reply: Reply, code: Str) {
+  expect reply.status() == 409 and reply.text_at("code") == code
+}
+
+// Adds a substation whose BV-9 fails, withdraws that, and has it signed off at revision 5. Returns
+// the paths of the substation and of BV-9.
+fn sign_off_around_a_mistake(site: Site) -> (Text, Text) {
+  station = scene.add_ready(site, "A")
+  mistaken = scene.add_valve(site.sue, station, "BV-9")
+  expect measure(site.ann, mistaken, 1400, 10_000).status() == 201
+  expect_conflict(confirm_revision(site.ann, station, 4), "not_balanced")
+
+  expect withdraw(site.sue, mistaken, "Belongs to Harbour").status() == 204
+  expect confirm_revision(site.ann, station, 5).body == `{"is_signed_off":false}`
+  expect confirm_revision(site.bo, station, 5).body == `{"is_signed_off":true}`
+  (station, mistaken)
+}
+
+test "a withdrawn valve needn't pass, and is still shown, in the record and in the log" {
+  with_server(() => {
+    site = scene.site()
+    (station, _) = sign_off_around_a_mistake(site)
+    shown = site.ann.get(station)
+    expect shown.int_at("revision") == 5 and not shown.json_at("valves.0").contains("withdrawn")
+    expect shown.text_at("valves.1.tag") == "BV-9"
+    expect shown.json_at("valves.1.is_within_tolerance") == "false"
+    expect shown.text_at("valves.1.withdrawn.supervisor") == "sue"
+    expect shown.text_at("valves.1.withdrawn.reason") == "Belongs to Harbour"
+    at = shown.text_at("valves.1.withdrawn.withdrawn_at")
+
+    [titles, kept, withdrawn] =
+      scene.rows_in(site.sue.get("{station}/record.csv")) else panic("two valves")
+    expect titles[14..] == ["Withdrawn by", "Withdrawn at", "Withdrawn because"]
+    expect kept[2] == "BV-1" and kept[14..] == ["", "", ""]
+    expect withdrawn[2] == "BV-9" and withdrawn[6] == "1400" and withdrawn[7] == "4.427189"
+    expect withdrawn[14..] == ["sue", at, "Belongs to Harbour"]
+
+    log = site.ann.get("{station}/readings")
+    expect log.int_at("items.size") == 2
+    expect log.int_at("items.0.flow_lph") == 800 and log.int_at("items.1.flow_lph") == 1400
+  })
+}
+
+test "a withdrawal is final, and frees its valve's tag" {
+  with_server(() => {
+    site = scene.site()
+    (sue, ann) = (site.sue, site.ann)
+    (station, mistaken) = sign_off_around_a_mistake(site)
+    before = sue.get(station).body
+    expect_conflict(measure(ann, mistaken, 800, 10_000), "withdrawn")
+    for body in [valve_body("BV-9", "4.4"), valve_body("BV-9"), valve_body("BV-1")] {
+      expect_conflict(sue.put(mistaken, body), "withdrawn")
+    }
+
+    expect_conflict(withdraw(sue, mistaken, "Another reason"), "withdrawn")
+    expect_conflict(sue.delete(mistaken), "measured")
+    expect sue.get(station).body == before
+
+    expect sue.post("{station}/valves", valve_body("BV-9")).status() == 201
+    expect_conflict(sue.post("{station}/valves", valve_body("BV-9")), "tag_taken")
+    shown = sue.get(station)
+    expect shown.int_at("valves.size") == 3 and shown.int_at("confirmations.size") == 0
+    expect_conflict(confirm_revision(ann, station, 6), "not_balanced")
+  })
+}
+
+test "withdrawing the only valve voids the sign-off, and leaves nothing to confirm" {
+  with_server(() => {
+    site = scene.site()
+    (sue, station) = (site.sue, scene.add_ready(site, "A"))
+    for tablet in [site.ann, site.bo] {
+      expect confirm_revision(tablet, station, 2).status() == 201
+    }
+
+    expect withdraw(sue, "{station}/valves/{sue.get(station).int_at("valves.0.id")}").status()
+      == 204
+
+    shown = sue.get(station)
+    expect shown.int_at("revision") == 3 and shown.int_at("confirmations.size") == 0
+    expect shown.json_at("valves.0.is_within_tolerance") == "true"
+    expect sue.get("{station}/record.csv").status() == 409
+    expect_conflict(confirm_revision(site.ann, station, 3), "not_balanced")
+  })
+}
+
+test "a withdrawal that's refused changes nothing" {
+  with_server(() => {
+    Site { sue, ann, station, valves, .. } = scene.balanced_site()
+    other = scene.add_substation(sue, "Harbour")
+    unmeasured = scene.add_valve(sue, other, "BV-1")
+    expect scene.confirm(ann, station).status() == 201
+    before = [sue.get(station).body, sue.get(other).body]
+
+    expect withdraw(ann, valves[0]).status() == 403
+    expect_conflict(withdraw(sue, unmeasured), "not_measured")
+    expect withdraw(sue, valves[0].replace(station, other)).status() == 404
+    for label in ["", " ", "a\nb", "x".repeat(101)] {
+      (refusal, as_tag) = (withdraw(sue, valves[0], label), sue.put(valves[0], valve_body(label)))
+      expect refusal.status() == 400 and refusal.body == as_tag.body.replace("tag", "reason")
+    }
+
+    expect [sue.get(station).body, sue.get(other).body] == before
   })
 }

@@ -7,7 +7,7 @@ import server/db_group
 import server/members_sql
 import server/row
 import server/tables
-import ./substation { Change, Confirmation, Heading, Reading, Substation, Valve }
+import ./substation { Change, Confirmation, Heading, Reading, Substation, Valve, Withdrawal }
 
 // Everyone who is signed in works on every substation, so no row has an owner.
 type Substations {}
@@ -23,6 +23,9 @@ ReadingLog is tables.Shared { name = "reading" }
 
 type LatestReadings {}
 LatestReadings is tables.Shared { name = "latest_reading" }
+
+type Withdrawals {}
+Withdrawals is tables.Shared { name = "withdrawal" }
 
 type Confirmations {}
 Confirmations is tables.Shared { name = "confirmation" }
@@ -44,6 +47,7 @@ pub fn list(edit tx: Tx, wanted: db.PageRequest) -> Page<Listed> {
 
 data ValveRow is Row { id: Int, valve: Valve }
 data ReadingRow is Row { valve_id: Int, reading: Reading }
+data WithdrawalRow is Row { valve_id: Int, withdrawal: Withdrawal }
 data ConfirmationRow is Row { technician_id: Text, confirmation: Confirmation }
 
 // For showing a substation. It takes no lock, so main.stet claims that it's called in a snapshot.
@@ -51,6 +55,8 @@ pub fn load(edit tx: Tx, id: Int) -> Substation {
   heading = find_heading(edit tx, id)
   valves = tx.all<ValveRow>("select * from {Valves.rows()} where substation_id = {id} order by id")
   readings = tx.all<ReadingRow>("select * from {LatestReadings.rows()} where substation_id = {id}")
+  withdrawals =
+    tx.all<WithdrawalRow>("select * from {Withdrawals.rows()} where substation_id = {id}")
   confirmations = tx.all<ConfirmationRow>("""
     select * from {Confirmations.rows()} where substation_id = {id}
     order by confirmed_at, technician_id
@@ -59,6 +65,7 @@ pub fn load(edit tx: Tx, id: Int) -> Substation {
     heading,
     valves: Map.of(valves, row => (row.id, copy row.valve)),
     readings: Map.of(readings, row => (row.valve_id, copy row.reading)),
+    withdrawals: Map.of(withdrawals, row => (row.valve_id, copy row.withdrawal)),
     confirmations: Map.of(confirmations, row => (copy row.technician_id, row.confirmation)),
   }
 }
@@ -67,15 +74,16 @@ fn find_heading(edit tx: Tx, id: Int) -> Heading {
   error.found(tx.one<Heading>("select * from {Substations.rows()} where id = {id}"))
 }
 
-// The names of the technicians who have worked on a substation.
+// The names of the people who have worked on a substation.
 pub type Names { by_id: Map<Text, Text> }
 
 pub fn Names.of(self, id: Str) -> Text {
-  @by_id.get(id) else panic("a foreign key keeps each technician's account")
+  @by_id.get(id) else panic("a foreign key keeps each of their accounts")
 }
 
 pub fn names_in(edit tx: Tx, station: Substation) -> Names {
   ids = station.readings.map((_, reading) => copy reading.technician_id)
+    + station.withdrawals.map((_, withdrawal) => copy withdrawal.supervisor_id)
     + station.confirmations.keys()
   rows = tx.all<members_sql.MemberName>(
     "select * from {members_sql.member_names()} member where id = any({ids})"
@@ -107,6 +115,7 @@ fn group_tables(edit station: Substation, edit group: db_group.Tables) {
   group.required_row("substation (id)", edit station.heading)
   group.rows("valve (substation_id, id)", edit station.valves)
   group.rows("latest_reading (substation_id, valve_id)", edit station.readings)
+  group.rows("withdrawal (substation_id, valve_id)", edit station.withdrawals)
   group.rows_by_text("confirmation (substation_id, technician_id)", edit station.confirmations)
 }
 

@@ -14,7 +14,7 @@ test "a substation is shown just as its last change saved it" (
 ) {
   scene.with_server(() => {
     _ = scene.site()
-    (ann, bo) = (scene.id_of("ann"), scene.id_of("bo"))
+    (sue, ann, bo) = (scene.id_of("sue"), scene.id_of("ann"), scene.id_of("bo"))
     good = Measurement { pressure_drop_pa: 4000, flow_lph: 500 }
     with db.Pool = db.new_pool(), db.Db = test_db.of_scene() {
       other = db.transaction(tx => add(edit tx, "Harbour"))
@@ -30,6 +30,7 @@ test "a substation is shown just as its last change saved it" (
         (other, :add_valve(Valve { tag: "BV-2", design })),
         (1, :confirm(ann, 5)),
         (other, :remove_valve(4)),
+        (other, :withdraw_valve(3, sue, "Belongs to Mill Lane")),
         (1, :correct_valve(1, Valve { tag: "BV-9", design })),
       ]
 

@@ -21,11 +21,13 @@ pub data Heading is Row { name: Text, revision: Int = 0 }
 pub data Valve is Row { tag: Text, design: Design }
 pub data Reading is Row { measured: Measurement, technician_id: Text, recorded_at: Moment }
 pub data Confirmation is Row { confirmed_at: Moment }
+pub data Withdrawal is Row { supervisor_id: Text, withdrawn_at: Moment, reason: Text }
 
 pub data Substation {
   heading: Heading,
   valves: Map<Int, Valve> = Map(),
   readings: Map<Int, Reading> = Map(),             // Each valve's latest, by the valve's id.
+  withdrawals: Map<Int, Withdrawal> = Map(),       // By the valve's id.
   confirmations: Map<Text, Confirmation> = Map(),  // Those that stand, by the technician's id.
 }
 
@@ -39,15 +41,19 @@ pub fn Substation.is_signed_off(self) -> Bool {
 }
 
 spec fn is_exactly_balanced(station: Substation) -> Bool {
-  station.valves.size > 0 and every id, valve in station.valves {
-    station.readings.get(id) is some(reading)
-      and kv.is_exactly_within(reading.measured, valve.design)
-  }
+  (any id, _ in station.valves { not station.withdrawals.has(id) })
+    and every id, valve in station.valves {
+      station.withdrawals.has(id)
+        or (station.readings.get(id) is some(reading)
+          and kv.is_exactly_within(reading.measured, valve.design))
+    }
 }
 
-// Whether there's something to confirm, and all of it is within tolerance.
+// Whether there's something to confirm, and all of it is within tolerance. A withdrawn valve counts
+// for neither.
 pub fn Substation.is_balanced(self) -> Bool {
-  not @valves.is_empty() and @valves.all((id, valve) => @passes(id, valve))
+  @valves.any((id, _) => not @withdrawals.has(id))
+    and @valves.all((id, valve) => @withdrawals.has(id) or @passes(id, valve))
 }
 
 // This is checked again whenever a substation is saved.
@@ -67,12 +73,19 @@ pub type Change =
   | add_valve(Valve)
   | correct_valve(id: Int, valve: Valve)
   | remove_valve(id: Int)
+  | withdraw_valve(id: Int, supervisor_id: Text, reason: Text)
   | record(valve_id: Int, measured: Measurement, technician_id: Text)
   | confirm(technician_id: Text, seen_revision: Int)
   | void_unless_signed_off(technician_id: Text)
 
 spec fn is_tag_free(station: Substation, tag: Str, except_at: Int?) -> Bool {
-  every id, valve in station.valves { some(id) == except_at or valve.tag != tag }
+  every id, valve in station.valves {
+    some(id) == except_at or station.withdrawals.has(id) or valve.tag != tag
+  }
+}
+
+spec fn is_in_use(station: Substation, id: Int) -> Bool {
+  station.valves.has(id) and not station.withdrawals.has(id)
 }
 
 // Whether every valve but this one is the same in both, or is in neither.
@@ -84,14 +97,15 @@ spec fn differ_only_at(id: Int, before: Substation, after: Substation) -> Bool {
 
 // The only way that a stored substation changes.
 pub fn Substation.apply(edit self, change: Change, now: Moment) {
-  // No confirmation stands over a valve that's unmeasured or out of tolerance.
+  // No confirmation stands over a valve that's unmeasured or out of tolerance, unless it's
+  // withdrawn.
   claim if succeeds and (old self).is_sound() and not @confirmations.is_empty() {
     is_exactly_balanced(self)
   }
 
-  // A reading at any of its valves is accepted, and voids every confirmation.
+  // A reading at any of its valves that isn't withdrawn is accepted, and voids every confirmation.
   claim if change is :record(valve_id, measured, technician_id) {
-    if (old @valves).has(valve_id) {
+    if is_in_use(old self, valve_id) {
       succeeds
         and @readings.get(valve_id) == some(Reading { measured, technician_id, recorded_at: now })
         and @confirmations.is_empty()
@@ -139,11 +153,12 @@ pub fn Substation.apply(edit self, change: Change, now: Moment) {
     }
   }
 
-  // A correction is accepted just when the valve is there, and isn't given another's tag. It's kept
-  // as it was sent, and touches no other valve.
+  // A correction is accepted just when the valve is in use, and isn't given another's tag. It's
+  // kept as it was sent, and touches no other valve.
   claim if change is :correct_valve(id, valve) {
     succeeds
-      == ((old @valves).get(id) is some(was)
+      == (is_in_use(old self, id)
+        and (old @valves).get(id) is some(was)
         and (was == valve or is_tag_free(old self, valve.tag, except_at: id)))
   }
 
@@ -160,6 +175,34 @@ pub fn Substation.apply(edit self, change: Change, now: Moment) {
     not @valves.has(id) and differ_only_at(id, old self, self)
   }
 
+  // A valve is withdrawn just when it's in use and has been measured. Who did it and why are kept
+  // as they were sent, and no figure changes.
+  claim if change is :withdraw_valve(id, _, _) {
+    succeeds == (is_in_use(old self, id) and (old @readings).has(id))
+  }
+
+  claim if succeeds and change is :withdraw_valve(id, supervisor_id, reason) {
+    @withdrawals.get(id) == some(Withdrawal { supervisor_id, withdrawn_at: now, reason })
+      and identical(@valves, old @valves)
+      and @confirmations.is_empty()
+  }
+
+  // Nothing else lets a valve off, and no withdrawal is ever undone or altered.
+  claim every id: Int {
+    if @withdrawals.get(id) != (old @withdrawals).get(id) {
+      not (old @withdrawals).has(id)
+        and change is :withdraw_valve(valve_id, _, _)
+        and valve_id == id
+    }
+  }
+
+  // A withdrawn valve keeps its design values and its reading for good.
+  claim every id: Int {
+    if @withdrawals.has(id) and (old @valves).has(id) and (old @readings).has(id) {
+      @valves.get(id) == (old @valves).get(id) and @readings.get(id) == (old @readings).get(id)
+    }
+  }
+
   // Nothing that a technician does moves the design values that their work is judged by.
   claim if change is :record(_, _, _) | :confirm(_, _) { identical(@valves, old @valves) }
 
@@ -173,17 +216,19 @@ pub fn Substation.apply(edit self, change: Change, now: Moment) {
   // One revision is one set of figures, and no confirmation outlasts its revision.
   claim if succeeds {
     if @heading.revision == old @heading.revision {
-      identical(@valves, old @valves) and identical(@readings, old @readings)
+      identical(@valves, old @valves)
+        and identical(@readings, old @readings)
+        and identical(@withdrawals, old @withdrawals)
     } else {
       @heading.revision == old @heading.revision + 1 and @confirmations.is_empty()
     }
   }
 
-  // Every reading makes a new revision, even with the same figures. Otherwise it takes a change to
-  // the valves, so no confirmation is voided or made stale for nothing.
+  // Every reading makes a new revision, even with the same figures. Otherwise it takes a withdrawal
+  // or a change to the valves, so no confirmation is voided or made stale for nothing.
   claim if succeeds {
     (@heading.revision != old @heading.revision)
-      == (change is :record(_, _, _) or @valves != old @valves)
+      == (change is :record(_, _, _) | :withdraw_valve(_, _, _) or @valves != old @valves)
   }
 
   // Until then, a confirmation stays as it was given, unless it's the one that's voided.
@@ -214,6 +259,9 @@ pub fn Substation.apply(edit self, change: Change, now: Moment) {
     :add_valve(valve) => @add_valve(valve)
     :correct_valve(id, valve) => @correct_valve(id, valve)
     :remove_valve(id) => @remove_valve(id)
+    :withdraw_valve(id, supervisor_id, reason) => {
+      @withdraw_valve(id, Withdrawal { supervisor_id, withdrawn_at: now, reason })
+    }
     :record(valve_id, measured, technician_id) => {
       @record(valve_id, Reading { measured, technician_id, recorded_at: now })
     }
@@ -225,7 +273,7 @@ pub fn Substation.apply(edit self, change: Change, now: Moment) {
 }
 
 fn Substation.record(edit self, valve_id: Int, reading: Reading) {
-  if not @valves.has(valve_id) { fail error.not_found() }
+  @check_in_use(valve_id)
   @readings[valve_id] = reading
   @revise()
 }
@@ -250,7 +298,7 @@ fn Substation.confirm(edit self, technician_id: Str, seen_revision: Int, now: Mo
 
   if not @is_balanced() {
     fail error.conflict(
-      "There have to be valves, each measured and within tolerance.",
+      "There have to be valves that aren't withdrawn, each measured and within tolerance.",
       code: "not_balanced",
     )
   }
@@ -263,17 +311,15 @@ fn Substation.add_valve(edit self, valve: Valve) {
     fail error.conflict("A substation can have {max_valves} valves at most.", code: "full")
   }
 
-  if @valves.any((_, other) => other.tag == valve.tag) { fail tag_taken() }
+  @check_tag_is_free(valve.tag, except_at: none)
   maps.add(edit @valves, valve)
   @revise()
 }
 
 fn Substation.correct_valve(edit self, id: Int, valve: Valve) {
-  if error.found(@valves.get(id)) == valve { return }
-  if @valves.any((other_id, other) => other_id != id and other.tag == valve.tag) {
-    fail tag_taken()
-  }
-
+  @check_in_use(id)
+  if @valves[id] == valve { return }
+  @check_tag_is_free(valve.tag, except_at: id)
   @valves[id] = valve
   @revise()
 }
@@ -287,8 +333,29 @@ fn Substation.remove_valve(edit self, id: Int) {
   @revise()
 }
 
-fn tag_taken() -> error.Error {
-  error.conflict("Another valve in this substation has that tag.", code: "tag_taken")
+fn Substation.withdraw_valve(edit self, id: Int, withdrawal: Withdrawal) {
+  @check_in_use(id)
+  if not @readings.has(id) {
+    fail error.conflict("That valve has never been measured, so remove it.", code: "not_measured")
+  }
+
+  @withdrawals[id] = withdrawal
+  @revise()
+}
+
+fn Substation.check_in_use(self, id: Int) {
+  if not @valves.has(id) { fail error.not_found() }
+  if @withdrawals.has(id) {
+    fail error.conflict("That valve is withdrawn.", code: "withdrawn")
+  }
+}
+
+fn Substation.check_tag_is_free(self, tag: Str, except_at: Int?) {
+  if @valves.any(
+    (id, other) => other.tag == tag and some(id) != except_at and not @withdrawals.has(id)
+  ) {
+    fail error.conflict("Another valve in this substation has that tag.", code: "tag_taken")
+  }
 }
 
 // What was confirmed is no longer what's there, so this voids every confirmation.

@@ -42,6 +42,7 @@ type Action =
   | add_valve(Tag, Design)
   | correct_valve(Which, Tag, Design)
   | remove_valve(Which)
+  | withdraw_valve(Which)
   | confirm(Person)
   | confirm_as_last_seen(Person)
   | confirm_all
@@ -55,12 +56,14 @@ type Actions = List<Action> where it.size <= 14
 data Valve { id: Int, tag: Tag, design: Design }
 data Act { person: Person, revision: Int, at: Text }
 data Reading { act: Act, valve_id: Int, flow: Flow }
+data Withdrawal { valve_id: Int, at: Text, reason: Text }
 
 // The spec's words, kept as a history: a confirmation stands if nothing has changed after it. It's
 // struck out if its technician is disabled before the sign-off.
 type Model {
   valves: List<Valve> = [],
   readings: List<Reading> = [],
+  withdrawals: List<Withdrawal> = [],
   confirmed: List<Act> = [],
   changes: Int = 0,
   disabled: Set<Person> = Set(),
@@ -79,6 +82,14 @@ fn Model.is_within(self, valve: Valve) -> Bool {
     and (reading.flow.kv - valve.design.kv).abs() * 1000 <= valve.design.permille * valve.design.kv
 }
 
+fn Model.withdrawal_of(self, valve_id: Int) -> Withdrawal? {
+  @withdrawals.first_where(withdrawal => withdrawal.valve_id == valve_id)
+}
+
+fn Model.is_withdrawn(self, valve_id: Int) -> Bool { @withdrawal_of(valve_id) is not none }
+
+fn Model.in_use(self) -> List<Valve> { @valves.filter(valve => not @is_withdrawn(valve.id)) }
+
 fn Model.place_of(self, valve_id: Int) -> Int? { @valves.find_where(valve => valve.id == valve_id) }
 
 // Returns the code that a confirmation should be refused with, if any.
@@ -86,7 +97,7 @@ fn Model.refusal(self, person: Person, changes_seen: Int) -> Text? {
   if changes_seen != @changes { return "stale" }
   if @standing().any(act => act.person == person) { return "already_confirmed" }
   if @is_signed_off() { return "signed_off" }
-  if @valves.is_empty() or @valves.any(valve => not @is_within(valve)) { return "not_balanced" }
+  if @in_use().is_empty() or @in_use().any(valve => not @is_within(valve)) { return "not_balanced" }
   none
 }
 
@@ -110,10 +121,14 @@ fn body_of(tag: Tag, design: Design) -> Text {
 }
 
 // Only the server knows exactly when it took a request, so this reads that from `path`.
-fn Run.act(self, person: Person, began: Moment, path: Str, field: Str) -> Act {
+fn Run.time_at(self, began: Moment, path: Str, field: Str) -> Text {
   at = @sue.get("{@station}{path}").text_at(field)
   expect time.parse(at) is some(moment) and began <= moment <= Clock.now()
-  Act { person, revision: @model.changes, at }
+  at
+}
+
+fn Run.act(self, person: Person, began: Moment, path: Str, field: Str) -> Act {
+  Act { person, revision: @model.changes, at: @time_at(began, path, field) }
 }
 
 fn Run.measure(edit self, person: Person, valve_id: Int, flow: Flow) {
@@ -121,6 +136,7 @@ fn Run.measure(edit self, person: Person, valve_id: Int, flow: Flow) {
   body = json.object().put("pressure_drop_pa", flow.pa).put("flow_lph", flow.lph).finish()
   reply = @tablets[Int(person)].post("{@station}/valves/{valve_id}/readings", body)
   if @model.disabled.has(person) { return expect_signed_out(reply) }
+  if @model.is_withdrawn(valve_id) { return expect_conflict(reply, "withdrawn") }
 
   place = @model.place_of(valve_id)
   expect reply.status() == if place is none { 404 } else { 201 }
@@ -164,7 +180,7 @@ fn Run.enable(edit self, person: Person) {
 
 fn Run.add_valve(edit self, tag: Tag, design: Design) {
   reply = @sue.post("{@station}/valves", body_of(tag, design))
-  if @model.valves.any(valve => valve.tag == tag) { return expect_conflict(reply, "tag_taken") }
+  if @model.in_use().any(valve => valve.tag == tag) { return expect_conflict(reply, "tag_taken") }
 
   expect reply.status() == 201
   id = reply.int_at("id")
@@ -177,7 +193,8 @@ fn Run.add_valve(edit self, tag: Tag, design: Design) {
 fn Run.correct_valve(edit self, valve: Valve) {
   reply = @sue.put("{@station}/valves/{valve.id}", body_of(valve.tag, valve.design))
   place = @model.place_of(valve.id) else return expect_not_found(reply)
-  if @model.valves.any(other => other.id != valve.id and other.tag == valve.tag) {
+  if @model.is_withdrawn(valve.id) { return expect_conflict(reply, "withdrawn") }
+  if @model.in_use().any(other => other.id != valve.id and other.tag == valve.tag) {
     return expect_conflict(reply, "tag_taken")
   }
 
@@ -196,6 +213,19 @@ fn Run.remove_valve(edit self, valve_id: Int) {
   @model.changes += 1
 }
 
+fn Run.withdraw_valve(edit self, valve_id: Int) {
+  (began, reason) = (Clock.now(), "Seen at revision {@model.changes}")
+  reply = scene.withdraw(@sue, "{@station}/valves/{valve_id}", reason)
+  place = @model.place_of(valve_id) else return expect_not_found(reply)
+  if @model.is_withdrawn(valve_id) { return expect_conflict(reply, "withdrawn") }
+  if @model.latest(valve_id) is none { return expect_conflict(reply, "not_measured") }
+
+  expect reply.status() == 204
+  at = @time_at(began, "", "valves.{place}.withdrawn.withdrawn_at")
+  @model.withdrawals.push(Withdrawal { valve_id, at, reason })
+  @model.changes += 1
+}
+
 fn expect_signed_out(reply: Reply) { expect reply.status() == 401 }
 
 fn expect_not_found(reply: Reply) { expect reply.status() == 404 }
@@ -211,6 +241,7 @@ fn Run.perform(edit self, action: Action) {
     :add_valve(tag, design) => @add_valve(tag, design)
     :correct_valve(which, tag, design) => @correct_valve(Valve { id: @id_of(which), tag, design })
     :remove_valve(which) => @remove_valve(@id_of(which))
+    :withdraw_valve(which) => @withdraw_valve(@id_of(which))
     :confirm(person) => @confirm(person, @model.changes)
     :confirm_as_last_seen(person) => @confirm(person, @last_seen[Int(person)])
     :confirm_all => for person in Person.all { @confirm(person, @model.changes) }
@@ -257,6 +288,14 @@ fn Model.compare_overview(self, shown: Reply) {
     } else {
       expect not shown.json_at(path).contains("reading")
     }
+
+    if @withdrawal_of(valve.id) is some(withdrawal) {
+      expect shown.text_at("{path}.withdrawn.supervisor") == "sue"
+      expect shown.text_at("{path}.withdrawn.withdrawn_at") == withdrawal.at
+      expect shown.text_at("{path}.withdrawn.reason") == withdrawal.reason
+    } else {
+      expect not shown.json_at(path).contains("withdrawn")
+    }
   }
 }
 
@@ -277,7 +316,8 @@ fn Model.compare_record(self, record: Reply) {
     Reading { act, flow, .. } = @latest(valve.id) else panic("a sign-off needs every reading")
     design = "{valve.tag.label},{valve.design.shown},{valve.design.permille}"
     reading = "{flow.pa},{flow.lph},{flow.shown},{act.person.name},{act.at}"
-    "Mill Lane,{@changes},{design},{reading},{signatures},,,"
+    withdrawal = @withdrawal_of(valve.id).map(made => "sue,{made.at},{made.reason}") else ",,"
+    "Mill Lane,{@changes},{design},{reading},{signatures},{withdrawal}"
   })
 
   expect record.status() == 200
@@ -363,4 +403,33 @@ test "the server agrees with the model, whoever is disabled and whenever" {
   actions.insert(at, :disable(gone))
   actions.insert(at + each(1, 2), :enable(gone))
   play(actions + [:confirm(gone)])
+}
+
+test "the server agrees with the model through a commissioning with mistakes" {
+  play([
+    :measure(:bo, :first, :too_high),
+    :withdraw_valve(:first),
+    :confirm_as_last_seen(:bo),
+    :confirm_all,
+    :measure_all(:cy),
+    :correct_valve(:second, :one, :tight),
+    :add_valve(:one, :loose),
+    :confirm_all,
+    :correct_valve(:first, :three, :loose),
+    :withdraw_valve(:first),
+    :remove_valve(:first),
+    :crash,
+    :withdraw_valve(:second),
+    :confirm_all,
+    :add_valve(:one, :larger),
+    :withdraw_valve(:newest),
+    :confirm_all,
+    :remove_valve(:newest),
+    :withdraw_valve(:newest),
+    :add_valve(:one, :loose),
+    :measure(:ann, :newest, :too_high),
+    :confirm_all,
+    :measure(:ann, :newest, :high),
+    :confirm_all,
+  ])
 }

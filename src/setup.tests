@@ -1,7 +1,8 @@
 import json
 import keys
 import tasks
-import server/scenarios { Reply, anonymous }
+import time
+import server/scenarios { Reply, anonymous, wait }
 import ./scene {
   Site, confirm_revision, hire, measure, signed_in, valve_body, with_server, withdraw,
 }
@@ -181,5 +182,37 @@ test "a withdrawal that's refused changes nothing" {
     }
 
     expect [sue.get(station).body, sue.get(other).body] == before
+  })
+}
+
+test "when withdrawals race a reading and a confirmation, one is kept and nothing outlasts it" {
+  with_server(() => {
+    Site { sue, ann, bo, station, valves } = scene.balanced_site()
+    (root, early) = (signed_in("root"), each(0..4))
+    replies = simulate(only: [], () => tasks.map_index(4, i => {
+      if i != early { wait(10ms) }
+      match i {
+        0 => withdraw(sue, valves[0], "sue's reason")
+        1 => withdraw(root, valves[0], "root's reason")
+        2 => measure(ann, valves[0], 900)
+        else => confirm_revision(bo, station, 4)
+      }
+    }))
+
+    (winner, loser) = if replies[0].status() == 204 { ("sue", 1) } else { ("root", 0) }
+    expect replies[1 - loser].status() == 204
+    expect_conflict(replies[loser], "withdrawn")
+    is_read = replies[2].status() == 201
+    if not is_read { expect_conflict(replies[2], "withdrawn") }
+
+    shown = sue.get(station)
+    expect shown.int_at("revision") == if is_read { 6 } else { 5 }
+    expect shown.int_at("confirmations.size") == 0
+    expect shown.int_at("valves.0.reading.flow_lph") == if is_read { 900 } else { 500 }
+    expect shown.text_at("valves.0.withdrawn.supervisor") == winner
+    expect shown.text_at("valves.0.withdrawn.reason") == "{winner}'s reason"
+    expect time.parse(shown.text_at("valves.0.reading.recorded_at")) is some(read_at)
+      and time.parse(shown.text_at("valves.0.withdrawn.withdrawn_at")) is some(withdrawn_at)
+      and read_at < withdrawn_at
   })
 }

@@ -243,5 +243,25 @@ pub Migrations is db.Schema {
         """,
     ),
     db_rules.drop("confirmed_only_when_balanced"),
+    db_rules.on_update("withdrawal_is_never_altered", "withdrawal", "false"),
+    db_rules.on_delete("withdrawal_is_never_deleted", "withdrawal", "false"),
+    db_rules.on_insert(
+      "withdrawal_voids_confirmations",
+      "withdrawal",
+      "not exists (select from confirmation where substation_id = new.substation_id)",
+    ),
+    db_rules.on_update(
+      "withdrawn_valve_is_never_altered",
+      "valve",
+      "not exists (select from withdrawal where substation_id = old.substation_id and valve_id = old.id)",
+    ),
+    db_rules.on_insert(
+      "withdrawn_valve_is_never_read",
+      "reading",
+      """
+        not exists (
+          select from withdrawal where substation_id = new.substation_id and valve_id = new.valve_id)
+        """,
+    ),
   ]
 }

@@ -187,6 +187,63 @@ test "the database takes a disabling or a first confirmation that come at once, 
   })
 }
 
+fn withdraw(valve_id: Int) -> sql.Statement {
+  "insert into withdrawal select 1, {valve_id}, id, now(), 'why' from st_member where name = 'sue'"
+}
+
+test "the database lets only a withdrawn valve off, and needs one that isn't" {
+  with_server(() => {
+    Site { ann, valves, .. } = scene.site()
+    rule = "confirmed_only_when_balanced_in_use"
+    expect outcome_of([withdraw(1)]) != "committed"  // It has never been measured.
+    _ = measure(ann, valves[0], 900)
+    expect outcome_of([withdraw(1)]) == "committed"
+    expect outcome_of([confirm_as("ann")]).contains(rule)
+    _ = measure(ann, valves[1], 900)
+    expect outcome_of([confirm_as("ann")]).contains(rule)
+    _ = measure(ann, valves[1], 500)
+    expect outcome_of([confirm_as("ann")]) == "committed"
+
+    expect outcome_of([withdraw(2), void()]) == "committed"
+    expect outcome_of([confirm_as("ann")]).contains(rule)
+  })
+}
+
+test "the database keeps a withdrawal and its valve as they were" {
+  with_server(() => {
+    Site { ann, station, .. } = scene.balanced_site()
+    _ = scene.confirm(ann, station)
+    expect outcome_of([withdraw(1)]).contains("withdrawal_voids_confirmations")
+    expect outcome_of([withdraw(1), void()]) == "committed"
+
+    expect outcome_of(["update withdrawal set reason = 'x'"])
+      .contains("withdrawal_is_never_altered")
+    expect outcome_of(["delete from withdrawal"]).contains("withdrawal_is_never_deleted")
+    expect outcome_of(["update valve set tag = 'BV-9' where id = 1"])
+      .contains("withdrawn_valve_is_never_altered")
+    expect outcome_of([next_revision(), log_reading(), set_latest()])
+      .contains("withdrawn_valve_is_never_read")
+    expect outcome_of(["delete from valve where id = 1"]) != "committed"
+    expect outcome_of(["update valve set tag = 'BV-9' where id = 2"]) == "committed"
+  })
+}
+
+fn add_bv_1(id: Int) -> sql.Statement { "insert into valve values ({id}, 1, 'BV-1', 2.5, 100)" }
+
+test "the database lets one valve at a time have a tag, apart from those that are withdrawn" {
+  with_server(() => {
+    _ = scene.balanced_site()
+    rule = "tag_is_in_use_once"
+    expect outcome_of([add_bv_1(98)]).contains(rule)
+    expect outcome_of(["update valve set tag = 'BV-1' where id = 2"]).contains(rule)
+
+    expect outcome_of([withdraw(1)]) == "committed"
+    outcomes = simulate(only: [], () => tasks.map_index(2, i => outcome_of([add_bv_1(98 + i)])))
+    expect outcomes.count(outcome => outcome == "committed") == 1
+    expect outcomes.any(outcome => outcome.contains(rule))
+  })
+}
+
 test "a database from before these rules takes them, and keeps its sign-off" {
   saved: Sql = """
     insert into st_member (id, name, login_name, stamp) values ('a', 'ann', 'ann', 'x'), ('b', 'bo', 'bo', 'x');

@@ -18,6 +18,15 @@ pub const logins = members_sql.Accounts {
   },
 }
 
+// Two steps below have this in them, so it's never edited either.
+const tag_is_free: Literal = """
+  not exists (
+    select from valve other
+    where other.substation_id = new.substation_id and other.tag = new.tag and other.id <> new.id
+      and not exists (
+        select from withdrawal where substation_id = other.substation_id and valve_id = other.id))
+  """
+
 pub type Migrations {}
 
 // At startup the server runs any of these that it hasn't run before. To change a table, add a step
@@ -201,22 +210,14 @@ pub Migrations is db.Schema {
         """,
     ).block_rollback(),
 
-    // A withdrawn valve's tag is free, which a unique index can't say.
+    // A withdrawn valve's tag is free, which a unique index can't say. An `always` rule would
+    // compare every pair of valves that have had the tag.
     db.step(
       "index_valve_by_tag",
       "create index concurrently if not exists valve_by_tag on valve (substation_id, tag)",
     ),
-    db_rules.always(
-      "tag_is_in_use_once",
-      "valve",
-      """
-        (select count(*) from valve namesake
-          where namesake.substation_id = valve.substation_id and namesake.tag = valve.tag
-            and not exists (
-              select from withdrawal
-              where substation_id = namesake.substation_id and valve_id = namesake.id)) <= 1
-        """,
-    ),
+    db_rules.on_insert("tag_is_free_when_added", "valve", tag_is_free),
+    db_rules.on_update("tag_is_free_when_corrected", "valve", tag_is_free),
     db.step("drop_unique_tag", "alter table valve drop constraint valve_substation_id_tag_key"),
 
     // This is the tolerance rule again, for the valves that aren't withdrawn.

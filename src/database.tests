@@ -233,9 +233,10 @@ fn add_bv_1(id: Int) -> sql.Statement { "insert into valve values ({id}, 1, 'BV-
 test "the database lets one valve at a time have a tag, apart from those that are withdrawn" {
   with_server(() => {
     _ = scene.balanced_site()
-    rule = "tag_is_in_use_once"
+    rule = "tag_is_free_when_added"
     expect outcome_of([add_bv_1(98)]).contains(rule)
-    expect outcome_of(["update valve set tag = 'BV-1' where id = 2"]).contains(rule)
+    expect outcome_of(["update valve set tag = 'BV-1' where id = 2"])
+      .contains("tag_is_free_when_corrected")
 
     expect outcome_of([withdraw(1)]) == "committed"
     outcomes = simulate(only: [], () => tasks.map_index(2, i => outcome_of([add_bv_1(98 + i)])))

@@ -56,9 +56,10 @@ def commission():
         path = f"{station}/valves/{added['id']}/readings"
         reading = {"pressure_drop_pa": 1000, "flow_lph": 10_000_000}
         assert call(201, "POST", path, technicians[number % 2], reading, number)["is_within_tolerance"]
+        return added["id"]
 
     with ThreadPoolExecutor(4) as pool:
-        list(pool.map(add_and_measure, range(MAX_VALVES)))
+        ids = list(pool.map(add_and_measure, range(MAX_VALVES)))
     assert call(409, "POST", f"{station}/valves", admin, valve(MAX_VALVES))["code"] == "full"
 
     # No change was lost between the copies.
@@ -71,11 +72,34 @@ def commission():
     with ThreadPoolExecutor(2) as pool:
         assert sorted(reply["is_signed_off"] for reply in pool.map(confirm, [0, 1])) == [False, True]
 
-    rows = list(csv.DictReader(io.StringIO(call(200, "GET", f"{station}/record.csv", admin))))
+    def record():
+        return list(csv.DictReader(io.StringIO(call(200, "GET", f"{station}/record.csv", admin))))
+
+    rows = record()
     assert len({row["Valve"] for row in rows}) == len(rows) == MAX_VALVES
     for row in rows:
         assert row["Derived Kv (m³/h)"] == "100000.000000"
         assert {row["First confirmed by"], row["Second confirmed by"]} == {"ann", "bo"}
+
+    # All but one are withdrawn, and still count towards the limit.
+    def withdraw(id):
+        call(204, "POST", f"{station}/valves/{id}/withdraw", admin, {"reason": f"{id:🔧>100}"}, id)
+
+    with ThreadPoolExecutor(4) as pool:
+        list(pool.map(withdraw, ids[1:]))
+    assert call(409, "POST", f"{station}/valves", admin, valve(1))["code"] == "full"
+
+    # Bo's confirmation is voided at one copy, and so Ann's at the other isn't the second.
+    seen = {"revision": 3 * MAX_VALVES - 1}
+    confirm(1)
+    bo = next(one for one in call(200, "GET", "/accounts", admin)["items"] if one["name"] == "bo")
+    for verb in ["disable", "enable"]:
+        call(204, "POST", f"/accounts/{bo['id']}/{verb}", admin, copy=1)
+    technicians[1] = log_in("bo")
+    assert [confirm(copy)["is_signed_off"] for copy in [0, 1]] == [False, True]
+
+    reasons = ["" if id == ids[0] else f"{id:🔧>100}" for id in sorted(ids)]
+    assert [row["Withdrawn because"] for row in record()] == reasons
 
     # A session that one copy ends is over at the other too.
     lost, held = technicians[0], log_in("ann")

@@ -1,6 +1,6 @@
 # Valve Commissioning Log
 
-An HTTP service on Postgres. Technicians record the pressure drop and flow at each balancing valve of a district heating substation, and the service derives the valve's Kv and compares it with the design value. Once two different technicians have confirmed that every valve is within tolerance, the substation is signed off, and supervisors can download its record as CSV. NOTES.md has the rules that must always hold, and the smaller ones.
+An HTTP service on Postgres. Technicians record the pressure drop and flow at each balancing valve of a district heating substation, and the service derives the valve's Kv and compares it with the design value. Once two different technicians have confirmed that every valve is within tolerance, apart from any that a supervisor has withdrawn, the substation is signed off, and supervisors can download its record as CSV. NOTES.md has the rules that must always hold, and the smaller ones.
 
 ## Running it
 `stet build` writes the program to tmp/main. It needs Postgres 14 or later, and creates its own tables.
@@ -9,6 +9,8 @@ An HTTP service on Postgres. Technicians record the pressure drop and flow at ea
     DATABASE_URL=postgres://user:password@localhost/valves tmp/main
 
 It listens on 127.0.0.1:8080, unless HOST and PORT say otherwise. When you deploy it, put it behind a proxy with TLS, list its names in HOSTS, and set `STET_BEHIND_PROXY=https`. Without that, all clients count as one, so a stranger's wrong passwords can keep someone from logging in. Any number of copies can share a database.
+
+When you upgrade from a build that can't withdraw valves, stop all of its copies first, since it would leave withdrawals out of the record. It can't start on the upgraded database.
 
 This commissions a substation, from another shell with the same two `ADMIN_` settings:
 
@@ -63,7 +65,7 @@ Bodies are JSON, and the token from `/login` goes in `Authorization: Bearer`. A 
 - Send an `Idempotency-Key` header with a reading, so that a retry isn't a second reading, which would void confirmations again.
 - A refusal is `{"error": …}`, and a 409 has a `code`. For a confirmation that's `stale`, `already_confirmed`, `signed_off` or `not_balanced`. For a withdrawal it's `not_measured` or `withdrawn`, which a reading or a correction at a withdrawn valve gets too.
 - A withdrawn valve is still shown, with `withdrawn`, which has `supervisor`, `withdrawn_at` and `reason`. It keeps its row in the record, where those are the last three columns.
-- A pressure drop is 1 to 10,000,000 Pa, and a flow 0 to 10,000,000 l/h. A design Kv is 0.001 to 100,000, with three places at most, and a tolerance 0 to 1000‰. A name, a tag or a reason has up to 100 characters, and a substation up to 1,000 valves.
+- A pressure drop is 1 to 10,000,000 Pa, and a flow 0 to 10,000,000 l/h. A design Kv is 0.001 to 100,000, with three places at most, and a tolerance 0 to 1000‰. A name, a tag or a reason has up to 100 characters, and a substation up to 1,000 valves, counting withdrawn ones.
 
 Kv is in m³/h at one bar: (flow in l/h ÷ 1000) ÷ √(pressure drop in Pa ÷ 100,000). It's shown to six places, with the last rounded away from the design value, so checking the printed figure by hand always gives the same verdict as the exact one.
 
@@ -76,30 +78,36 @@ Kv is in m³/h at one bar: (flow in l/h ÷ 1000) ÷ √(pressure drop in Pa ÷ 1
 **Proved of a substation as a value,** for every input:
 - The tolerance verdict is the spec's rule applied to the exact Kv, and the derived figure is less than a millionth from that.
 - A substation counts as signed off just when two different technicians' confirmations stand.
-- A confirmation is accepted just when it names the current revision, there are valves and all are measured and within tolerance, and it's the first or another technician's second. It adds that technician's name and no other.
-- A reading at any of the substation's valves is accepted, and becomes that valve's latest. Neither a reading nor a confirmation changes any design value.
-- A valve is added just when there's room and its tag is free, corrected just when it exists and isn't given another's tag, and removed just when it exists and has never been measured. What was sent is what's kept, and no other valve changes.
-- Every reading, and every change to the valves, makes a new revision and voids all confirmations. Nothing else does either, and a refusal changes nothing.
-- No change can bring about a confirmation that stands over a valve that's unmeasured or out of tolerance.
+- A confirmation is accepted just when it names the current revision, there are valves that aren't withdrawn and all of those are measured and within tolerance, and it's the first or another technician's second. It adds that technician's name and no other.
+- A reading is accepted just when its valve is there and isn't withdrawn, and becomes that valve's latest. Neither a reading nor a confirmation changes any design value.
+- A valve is added just when there's room and its tag is free, corrected just when it exists, isn't withdrawn and isn't given another's tag, and removed just when it exists and has never been measured. What was sent is what's kept, and no other valve changes. A withdrawn valve's tag counts as free.
+- A valve is withdrawn just when it exists, has been measured and isn't withdrawn already. No other change withdraws one, and none alters a withdrawal, or that valve's design values or reading.
+- Every reading, withdrawal and other change to the valves makes a new revision and voids all confirmations. Nothing else makes a revision, and a refusal changes nothing.
+- The only other way to lose a confirmation is to void one technician's by name. That always works before the sign-off, changes nothing after it, and touches nothing else.
+- No change can bring about a confirmation that stands over a valve that's unmeasured or out of tolerance, and isn't withdrawn.
 
 **Proved of the routes:**
-- Each change hands the library just that value to save, made from the figures, the valve and the revision that the request named. A reading is never accepted without being sent to the log.
-- The name on a reading or a confirmation is that of the signed-in caller, whose role is technician.
+- Each change hands the library just that value to save, made from the figures, the valve, the reason and the revision that the request named. A reading is never accepted without being sent to the log.
+- The name on a reading or a confirmation is that of the signed-in caller, whose role is technician. The route that withdraws a valve does so in its caller's name.
+- A request only voids a confirmation by name once it has disabled that account, and no account is disabled without a search for its waiting confirmations. What that search finds isn't proved.
 - Only routes that ask for a supervisor can change a valve or make the record. The record is made, and is the reply, just when the substation that was loaded is signed off.
 - No route asks the library to make anyone an admin.
-- A substation is only loaded for showing inside a snapshot. Its overview has the revision, sign-off, design values and readings that were loaded, and each valve's derived Kv and exact verdict.
+- A substation is only loaded for showing inside a snapshot. Its overview has the revision, sign-off, design values, readings and withdrawals that were loaded, and each valve's derived Kv and exact verdict.
 
 These proofs stop at the SQL and at the server library. They don't show what a statement reads or writes, that a lock or a snapshot works, that sign-in found the right person and role, which roles the library counts as a supervisor's, or how a reply is written out. The compiler checks that the program's own writes to the database, apart from the library's, are all in the functions that src/main.stet lists.
 
-**Checked as it runs.** The program saves no substation with a confirmation unless all its valves pass. The database also refuses any commit, even another program's, that would:
-- leave a confirmation over no valves, an unmeasured one or one out of tolerance, which it works out for itself
+**Checked as it runs.** The program saves no substation with a confirmation unless all its valves pass or are withdrawn. The database also refuses any commit, even another program's, that would:
+- leave a confirmation over no valves, an unmeasured one or one out of tolerance, which it works out for itself, leaving out those that are withdrawn
+- leave a disabled technician's confirmation waiting, or add a confirmation when either technician is disabled
 - leave more than two confirmations or two in one name, or alter one
-- add a reading or correct a valve while a confirmation stays, or lower a revision
+- add a reading, or correct or withdraw a valve, while a confirmation stays, or lower a revision
+- alter or delete a withdrawal, alter or measure a withdrawn valve, or give a valve the tag of one that isn't withdrawn
 - alter or delete a logged reading, or leave a valve's latest reading different from its last in the log.
 
 **Only tested:**
 - Locking, loading and saving, including races, crashes and retries. That what's loaded for showing is what the last change saved, and that a download which races other changes is one whole record or is refused.
-- That readings and confirmations are dated in the order that they were saved.
+- That readings, confirmations and withdrawals are dated in the order that they were saved.
+- That a disabling which races a confirmation comes wholly before or after it, and that an upgrade voids the waiting confirmations of those who were disabled already.
 - Sign-in, roles, accounts, invitations and their ending, and the limits on sessions. A lost tablet is tried on every route that needs a session, and its readings and confirmations before, during and after its ending. A backlog of its readings doesn't put that ending off.
-- The sheet's cells, the list of readings, and an overview's names and confirmations. A plain model of the spec is compared with all of those.
+- The sheet's cells, including withdrawals, the list of readings, and an overview's names and confirmations. A plain model of the spec is compared with all of those.
 - The largest substation, of 1,000 valves, through two real copies at once.

@@ -10,15 +10,20 @@ None. Those that the owner has settled are at the end.
 4. A reading voids every confirmation made before it, so my name never stands under figures that I wasn't shown.
 5. A reading that was accepted is never lost or altered.
 6. Once I've ended my other sessions, my lost tablet can do nothing, and the one in my hand still works.
-7. Only a supervisor gets the commissioning record, and only while the substation is signed off.
+7. Only a supervisor gets a sheet, and only of figures that two different technicians signed off.
 8. A sign-off is only completed while both technicians' accounts are enabled, however the requests race, and disabling never undoes a finished one.
 9. A withdrawal hides nothing: the valve, its readings, who withdrew it and why are never lost or altered, and every later record shows it.
+10. A sign-off is kept for good: nothing that happens later removes it, or changes one byte of its sheet.
+11. Each sign-off is kept exactly once, and a substation is signed off just when its last one hasn't been reopened, whatever races, crashes or is retried.
 
 ## Other rules
 - Everyone who is signed in sees every substation. There are no teams.
 - Adding, correcting, removing or withdrawing a valve makes a new revision and voids confirmations, as a reading does. A correction that changes nothing voids nothing, and nor does a request that's refused.
-- A reading, a confirmation or a withdrawal is dated when its turn comes to be saved, by the database's clock.
-- A voided confirmation is deleted. Readings have a history, and confirmations and design values don't.
+- A reading, a confirmation, a withdrawal or a reopening is dated when its turn comes to be saved, by the database's clock.
+- A voided confirmation is deleted. Readings have a history, but confirmations and design values are only kept as each sign-off had them. A kept confirmation never counts towards a new sign-off.
+- Only the change that voids a sign-off is named as reopening it, even if that's then undone, or the valve that it added is removed. A refusal, a correction that changes nothing and a disabling reopen nothing.
+- The changes since a sign-off compare it with the present, and leave out what came between. But a new reading is always a difference, even with the same figures.
+- An empty `?status=` is a 400, like any other value that isn't one of the three.
 - A corrected valve keeps its latest reading, which is judged against the new design values.
 - A withdrawn valve needn't pass, but a confirmation needs at least one valve that isn't withdrawn.
 - A withdrawal is final. The valve takes no reading, correction or second withdrawal, not even a correction that changes nothing, and it can't be removed.

@@ -201,7 +201,7 @@ test "someone who is disabled and invited again can't sign a substation off alon
     expect shown.text_at("valves.0.reading.technician") == "ann"
     expect sue.get("{station}/record.csv").status() == 409
 
-    expect confirm_revision(site.bo, station, 2).body == `{"is_signed_off":true}`
+    expect confirm_revision(site.bo, station, 2).body == `{"is_signed_off":true,"sign_off":1}`
     row = scene.rows_in(sue.get("{station}/record.csv"))[1]
     expect row[10] == "ann2" and row[12] == "bo"
   })

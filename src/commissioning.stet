@@ -46,7 +46,7 @@ fn record(
 }
 
 data Seen is Json { revision: Int }
-data Confirmed is Json { is_signed_off: Bool }
+data Confirmed is Json { is_signed_off: Bool, sign_off: Int? }
 
 fn confirm(technician: Technician, edit tx: Tx, id: Int, seen: Seen) -> Created<Confirmed> {
   // It's the revision that they saw, and not whichever is current.
@@ -55,9 +55,16 @@ fn confirm(technician: Technician, edit tx: Tx, id: Int, seen: Seen) -> Created<
   }
 
   claim if succeeds {
-    any store.update(_, _, _) returned saved { result.value.is_signed_off == saved.is_signed_off() }
+    any store.update(_, _, _) returned saved {
+      result.value.is_signed_off == saved.is_signed_off()
+        and result.value.sign_off
+          == if saved.is_signed_off() { some(saved.heading.sign_off_count) } else { none }
+    }
   }
 
   saved = store.update(edit tx, id, :confirm(technician.id, seen.revision))
-  Created(Confirmed { is_signed_off: saved.is_signed_off() })
+  Created(Confirmed {
+    is_signed_off: saved.is_signed_off(),
+    sign_off: if saved.is_signed_off() { saved.heading.sign_off_count } else { none },
+  })
 }

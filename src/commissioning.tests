@@ -107,7 +107,7 @@ test "a sign-off takes two different technicians" {
     expect scene.confirm(sue, station).status() == 403
     expect not is_signed_off(sue, station)
 
-    expect scene.confirm(bo, station).body == `{"is_signed_off":true}`
+    expect scene.confirm(bo, station).body == `{"is_signed_off":true,"sign_off":1}`
     expect scene.confirm(scene.hire(sue, "cy"), station).text_at("code") == "signed_off"
     shown = sue.get(station)
     expect shown.json_at("is_signed_off") == "true"
@@ -135,7 +135,7 @@ test "any reading voids the confirmations before it, even the same figures after
     _ = scene.confirm(ann, station)
     _ = measure(ann, valves[0], 500)
     expect scene.confirm(bo, station).body == `{"is_signed_off":false}`
-    expect scene.confirm(ann, station).body == `{"is_signed_off":true}`
+    expect scene.confirm(ann, station).body == `{"is_signed_off":true,"sign_off":1}`
 
     _ = measure(bo, valves[1], 500)
     expect not is_signed_off(ann, station) and ann.get(station).int_at("confirmations.size") == 0
@@ -265,7 +265,7 @@ test "whoever is held up, what's saved later is dated later" {
 
     expect times_shown(sue, station).is_sorted()
     for i, reply in replies {
-      if reply.body == `{"is_signed_off":true}` {
+      if reply.body == `{"is_signed_off":true,"sign_off":1}` {
         expect sue.get(station).text_at("confirmations.1.technician") == names[i]
       }
     }

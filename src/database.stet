@@ -264,5 +264,26 @@ pub Migrations is db.Schema {
           select from withdrawal where substation_id = new.substation_id and valve_id = new.valve_id)
         """,
     ),
+
+    // An older build would sign off and reopen without a trace, so it mustn't start.
+    //
+    // The technicians have no foreign key. It would lock the first one's account while the
+    // substation is locked, and disabling them takes those two locks in the other order.
+    db.step(
+      "create_sign_off",
+      """
+        alter table substation add column sign_off_count bigint not null default 0;
+        create table sign_off (
+          substation_id bigint not null references substation,
+          number bigint not null,
+          revision bigint not null,
+          first_id text not null,
+          first_at timestamptz not null,
+          second_id text not null check (second_id <> first_id),
+          second_at timestamptz not null,
+          primary key (substation_id, number),
+          unique (substation_id, revision))
+        """,
+    ).block_rollback(),
   ]
 }

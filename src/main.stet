@@ -19,6 +19,7 @@ import ./overview
 import ./record_sheet
 import ./sessions
 import ./setup
+import ./sign_offs
 import ./store
 
 // So a substation only ever changes by `Substation.apply`, whose claims are then about every route.
@@ -74,6 +75,7 @@ fn add_routes(edit router: http.Router<Text>) {
   setup.add_routes(edit router)
   commissioning.add_routes(edit router)
   overview.add_routes(edit router)
+  sign_offs.add_routes(edit router)
   record_sheet.add_routes(edit router)
   router.health("/healthz", () => true)
 }

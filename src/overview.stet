@@ -17,7 +17,7 @@ pub fn add_routes(edit router: http.Router<Text>) {
   router.query("GET /substations/:id/readings", list_readings)
 }
 
-type Paging = owned.Wanted<100>
+pub type Paging = owned.Wanted<100>
 
 fn list_substations(_: SignedIn<Text>, edit tx: Tx, paging: Paging) -> Page<store.Listed> {
   store.list(edit tx, paging.page())

@@ -112,6 +112,12 @@ pub fn confirm(by: TestClient, station: Str) -> Reply {
   confirm_revision(by, station, by.get(station).int_at("revision"))
 }
 
+// Has Ann and then Bo confirm what's there. Returns the sign-off's number.
+pub fn sign_off(made: Site, station: Str) -> Int {
+  expect confirm(made.ann, station).body == `{"is_signed_off":false}`
+  confirm(made.bo, station).int_at("sign_off")
+}
+
 // The names of those whose confirmations stand, in order.
 pub fn confirmers(viewer: TestClient, station: Str) -> List<Text> {
   shown = viewer.get(station)

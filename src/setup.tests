@@ -94,7 +94,7 @@ fn sign_off_around_a_mistake(site: Site) -> (Text, Text) {
 
   expect withdraw(site.sue, mistaken, "Belongs to Harbour").status() == 204
   expect confirm_revision(site.ann, station, 5).body == `{"is_signed_off":false}`
-  expect confirm_revision(site.bo, station, 5).body == `{"is_signed_off":true}`
+  expect confirm_revision(site.bo, station, 5).body == `{"is_signed_off":true,"sign_off":1}`
   (station, mistaken)
 }
 

@@ -30,6 +30,9 @@ Withdrawals is tables.Shared { name = "withdrawal" }
 type Confirmations {}
 Confirmations is tables.Shared { name = "confirmation" }
 
+type SignOffs {}
+SignOffs is tables.Shared { name = "sign_off" }
+
 // Returns the new substation's id.
 pub fn add(edit tx: Tx, name: Str) -> Int {
   tx.execute_one<Int>("""
@@ -111,6 +114,28 @@ pub fn log(edit tx: Tx, id: Int, wanted: db.PageRequest) -> Page<Logged> {
   tx.page<Logged>(rows, "revision", wanted)
 }
 
+pub data ListedSignOff is Row {
+  number: Int,
+  revision: Int,
+  first_name: Text,
+  first_at: Moment,
+  second_name: Text,
+  second_at: Moment,
+}
+
+// Returns a page of a substation's sign-offs, oldest first.
+pub fn list_sign_offs(edit tx: Tx, id: Int, wanted: db.PageRequest) -> Page<ListedSignOff> {
+  _ = find_heading(edit tx, id)
+  rows: sql.Rows<ListedSignOff> = """
+    select number, revision, first.name as first_name, first_at, second.name as second_name, second_at
+    from {SignOffs.rows()}
+      join {members_sql.member_names()} first on first.id = first_id
+      join {members_sql.member_names()} second on second.id = second_id
+    where substation_id = {id}
+    """
+  tx.page<ListedSignOff>(rows, "number", wanted)
+}
+
 fn group_tables(edit station: Substation, edit group: db_group.Tables) {
   group.required_row("substation (id)", edit station.heading)
   group.rows("valve (substation_id, id)", edit station.valves)
@@ -131,7 +156,7 @@ data LogRow is Row { substation_id: Int, revision: Int, valve_id: Int, reading: 
 // Locks a substation, changes it and saves the difference. Returns it as it's now stored.
 pub fn update(edit tx: Tx, id: Int, change: Change) -> Substation {
   // main.stet lets this function write, so it has no way of its own around the closure below.
-  claim never uses db.Db.write except [db_group.update, add_to_log]
+  claim never uses db.Db.write except [db_group.update, add_to_log, keep_sign_off]
   claim db_group.update.calls.size <= 1
 
   // No reading is accepted without being sent to the log.
@@ -150,19 +175,28 @@ pub fn update(edit tx: Tx, id: Int, change: Change) -> Substation {
 
   now = take_turn(edit tx, id)
   (key, empty) = (db_group.key(["{id}"]), Substation { heading: Heading { name: "" } })
-  (_, saved) = db_group.update(edit tx, key, empty, group_tables, Substation.is_sound, station => {
-    // What's saved is just what `apply` leaves, so its claims hold of that.
-    claim Substation.apply.calls.size == 1
-    claim before Substation.apply(loaded, applied, at) {
-      identical(loaded, old station) and applied == change and at == now
-    }
+  (was_signed_off, saved) = db_group.update(
+    edit tx,
+    key,
+    empty,
+    group_tables,
+    Substation.is_sound,
+    station => {
+      // What's saved is just what `apply` leaves, so its claims hold of that.
+      claim Substation.apply.calls.size == 1
+      claim before Substation.apply(loaded, applied, at) {
+        identical(loaded, old station) and applied == change and at == now
+      }
 
-    claim if succeeds {
-      any Substation.apply(left, _, _) returned _ { identical(left, station) }
-    }
+      claim if succeeds {
+        any Substation.apply(left, _, _) returned _ { identical(left, station) }
+      }
 
-    station.apply(change, now)
-  })
+      is_signed_off = station.is_signed_off()
+      station.apply(change, now)
+      is_signed_off
+    },
+  )
 
   if change is :record(valve_id, measured, technician_id) {
     reading = Reading { measured, technician_id, recorded_at: now }
@@ -170,10 +204,25 @@ pub fn update(edit tx: Tx, id: Int, change: Change) -> Substation {
     add_to_log(edit tx, LogRow { substation_id: id, revision, valve_id, reading })
   }
 
+  if saved.is_signed_off() and not was_signed_off { keep_sign_off(edit tx, id, saved.heading) }
+
   saved
 }
 
 fn add_to_log(edit tx: Tx, logged: LogRow) { tx.insert(ReadingLog.rows(), logged) }
+
+// Copies what has just been signed off, with its confirmations in the order that `load` gives them.
+fn keep_sign_off(edit tx: Tx, id: Int, heading: Heading) {
+  tx.must_change("""
+    insert into {SignOffs.rows()}
+      (substation_id, number, revision, first_id, first_at, second_id, second_at)
+    select {id}, {heading.sign_off_count}, {heading.revision},
+      first.technician_id, first.confirmed_at, second.technician_id, second.confirmed_at
+    from {Confirmations.rows()} first join {Confirmations.rows()} second using (substation_id)
+    where substation_id = {id}
+      and (first.confirmed_at, first.technician_id) < (second.confirmed_at, second.technician_id)
+    """)
+}
 
 // Voids a technician's confirmation wherever it's waiting for a second. One may be signed off
 // before its turn comes, so `update` has the last word. The order keeps two calls from deadlocking.

@@ -16,8 +16,9 @@ fn is_label(text: Str) -> Bool {
     and not text.chars.any(char => char.is_unsafe_to_print() or char is '\n' | '\t')
 }
 
-// The revision goes up by one with each reading, and each change to the valves.
-pub data Heading is Row { name: Text, revision: Int = 0 }
+// The revision goes up by one with each reading, and each change to the valves. Sign-offs are
+// numbered from 1, so their count is also the number of the last.
+pub data Heading is Row { name: Text, revision: Int = 0, sign_off_count: Int = 0 }
 pub data Valve is Row { tag: Text, design: Design }
 pub data Reading is Row { measured: Measurement, technician_id: Text, recorded_at: Moment }
 pub data Confirmation is Row { confirmed_at: Moment }
@@ -239,6 +240,11 @@ pub fn Substation.apply(edit self, change: Change, now: Moment) {
     }
   }
 
+  // Each time that it becomes signed off takes the next number, and nothing else takes one.
+  claim @heading.sign_off_count
+    == old @heading.sign_off_count
+      + if @is_signed_off() and not (old self).is_signed_off() { 1 } else { 0 }
+
   // A refusal changes nothing, and nothing renames a substation.
   claim if fails { identical(self, old self) }
   claim @heading.name == old @heading.name
@@ -304,6 +310,7 @@ fn Substation.confirm(edit self, technician_id: Str, seen_revision: Int, now: Mo
   }
 
   @confirmations[technician_id] = Confirmation { confirmed_at: now }
+  if @is_signed_off() { @heading.sign_off_count += 1 }
 }
 
 fn Substation.add_valve(edit self, valve: Valve) {

@@ -285,5 +285,26 @@ pub Migrations is db.Schema {
           unique (substation_id, revision))
         """,
     ).block_rollback(),
+
+    // Each valve as it was at a sign-off. A withdrawal never changes, so it needs no copy.
+    db.step(
+      "create_sign_off_valve",
+      """
+        create table sign_off_valve (
+          substation_id bigint not null,
+          number bigint not null,
+          valve_id bigint not null,
+          tag text not null,
+          design_kv numeric(9, 3) not null,
+          tolerance_permille bigint not null,
+          pressure_drop_pa bigint not null,
+          flow_lph bigint not null,
+          technician_id text not null,
+          recorded_at timestamptz not null,
+          is_withdrawn boolean not null,
+          primary key (substation_id, number, valve_id),
+          foreign key (substation_id, number) references sign_off)
+        """,
+    ),
   ]
 }

@@ -40,7 +40,9 @@ fn set_up_crew(name: Str) -> Customer {
     next = supervisor.get("{station}/readings?limit=1").text_at("next")
     _ = supervisor.get("{station}/readings?after={next}")
     for technician in technicians[..confirmations] { _ = scene.confirm(technician, station) }
-    _ = supervisor.get("{station}/record.csv")
+    for path in ["record.csv", "sign-offs", "sign-offs/1/record.csv"] {
+      _ = supervisor.get("{station}/{path}")
+    }
   }
 
   Customer {
@@ -53,6 +55,7 @@ fn set_up_crew(name: Str) -> Customer {
     refused: [
       (technicians[0], "GET POST /accounts/*"),
       (technicians[0], "GET /substations/:id/record.csv"),
+      (technicians[0], "GET /substations/:id/sign-offs/:number/record.csv"),
       (supervisor, "POST /substations/:id/confirmations"),
     ],
   }

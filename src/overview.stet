@@ -104,6 +104,18 @@ pub fn load(edit tx: Tx, id: Int) -> Overview {
   overview_of(id, station, store.names_in(edit tx, station))
 }
 
+// What `load` gave just after the substation got this sign-off.
+pub fn load_at_sign_off(edit tx: Tx, id: Int, number: Int) -> Overview {
+  claim if succeeds {
+    any store.load_at_sign_off(_, at, which) returned station {
+      at == id and which == number and shows(result, station)
+    }
+  }
+
+  station = store.load_at_sign_off(edit tx, id, number)
+  overview_of(id, station, store.names_in(edit tx, station))
+}
+
 fn overview_of(id: Int, station: Substation, names: Names) -> Overview {
   claim shows(result, station)
 

@@ -11,6 +11,7 @@ pub fn add_routes(edit router: http.Router<Text>) {
   claim before http.Router.adds(_, route, _) { route.entry is :staff }
 
   router.query("GET /substations/:id/record.csv", download)
+  router.query("GET /substations/:id/sign-offs/:number/record.csv", download_kept)
 }
 
 fn download(_: Staff<Text>, edit tx: Tx, id: Int) -> Response {
@@ -37,6 +38,27 @@ fn download(_: Staff<Text>, edit tx: Tx, id: Int) -> Response {
   sheets.download("commissioning-record-{id}.csv", sheet_of(station))
 }
 
+fn download_kept(_: Staff<Text>, edit tx: Tx, id: Int, number: Int) -> Response {
+  claim before sheet_of(station) {
+    any overview.load_at_sign_off(_, at, which) returned loaded {
+      at == id and which == number and loaded == station
+    }
+  }
+
+  // A sign-off that's found is never refused, and nothing else is sent.
+  claim every overview.load_at_sign_off(_, _, _) returned _ { succeeds }
+  claim if succeeds {
+    any sheet_of(_) returned made {
+      any sheets.download(_, sent) returned reply {
+        identical(sent, made) and identical(reply, result)
+      }
+    }
+  }
+
+  station = overview.load_at_sign_off(edit tx, id, number)
+  sheets.download("commissioning-record-{id}-{number}.csv", sheet_of(station))
+}
+
 // The formats keep a spreadsheet from taking a tag such as 1-2 for a date.
 table Column          | title: Text           | format: csv.ColumnFormat {
   substation          | "Substation"          | :words
@@ -58,6 +80,8 @@ table Column          | title: Text           | format: csv.ColumnFormat {
   withdrawn_because   | "Withdrawn because"   | :words
 }
 
+// A kept sign-off's sheet is made afresh each time, and mustn't change by a byte. So a new column
+// or format can only be for later sign-offs.
 fn sheet_of(station: Overview) -> csv.Writer {
   [first, second] = station.confirmations else panic("a sign-off has two confirmations")
   var sheet = csv.Writer.for_people(',', Column.all.map(column => column.format))

@@ -175,3 +175,39 @@ test "a download that's overtaken by a new reading and sign-off mixes none of th
     expect summary_of(sue.get("{station}/record.csv")) == "5: 510 and 500, by cy and ann"
   })
 }
+
+test "only a supervisor gets a sign-off's sheet, which stays as the record was" {
+  with_server(() => {
+    site = scene.balanced_site()
+    Site { sue, ann, bo, station, valves } = copy site
+    path = "{station}/sign-offs/1/record.csv"
+    expect sue.get(path).status() == 404
+
+    // Whichever has the lower id, the sheet names them in the order that they confirmed.
+    for technician in if each(true, false) { [ann, bo] } else { [bo, ann] } {
+      _ = scene.confirm(technician, station)
+    }
+
+    record = sue.get("{station}/record.csv")
+    expect record.status() == 200 and sue.get(path).bytes() == record.bytes()
+    expect sue.get(path).header("content-type") == "text/csv; charset=utf-8"
+    expect sue.get(path).header("content-disposition").contains(`"commissioning-record-1-1.csv"`)
+
+    expect measure(bo, valves[0], 900).status() == 201
+    expect sue.put(valves[0], scene.valve_body("BV-1A", "4.4", "150")).status() == 204
+    expect scene.withdraw(sue, valves[1]).status() == 204
+    expect measure(bo, scene.add_valve(sue, station, "BV-2"), 500).status() == 201
+    expect sue.get(path).bytes() == record.bytes()
+
+    expect scene.sign_off(site, station) == 2
+    expect sue.get("{station}/sign-offs/2/record.csv").bytes()
+      == sue.get("{station}/record.csv").bytes()
+    expect sue.get(path).bytes() == record.bytes()
+
+    expect ann.get(path).status() == 403 and anonymous().get(path).status() == 401
+    expect sue.get(path.replace(station, scene.add_ready(site, "A"))).status() == 404
+    for number in ["0", "3", "-1", "9999999999", "one"] {
+      expect sue.get("{station}/sign-offs/{number}/record.csv").status() == 404
+    }
+  })
+}

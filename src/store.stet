@@ -33,6 +33,9 @@ Confirmations is tables.Shared { name = "confirmation" }
 type SignOffs {}
 SignOffs is tables.Shared { name = "sign_off" }
 
+type SignOffValves {}
+SignOffValves is tables.Shared { name = "sign_off_valve" }
+
 // Returns the new substation's id.
 pub fn add(edit tx: Tx, name: Str) -> Int {
   tx.execute_one<Int>("""
@@ -75,6 +78,48 @@ pub fn load(edit tx: Tx, id: Int) -> Substation {
 
 fn find_heading(edit tx: Tx, id: Int) -> Heading {
   error.found(tx.one<Heading>("select * from {Substations.rows()} where id = {id}"))
+}
+
+data SignOffRow is Row {
+  revision: Int,
+  first_id: Text,
+  first_at: Moment,
+  second_id: Text,
+  second_at: Moment,
+}
+
+data SignOffValveRow is Row { valve_id: Int, valve: Valve, reading: Reading }
+
+// Returns the substation as `load` did just after it got this sign-off.
+pub fn load_at_sign_off(edit tx: Tx, id: Int, number: Int) -> Substation {
+  kept = error.found(
+    tx.one<SignOffRow>(
+      "select * from {SignOffs.rows()} where substation_id = {id} and number = {number}"
+    )
+  )
+  valves = tx.all<SignOffValveRow>("""
+    select * from {SignOffValves.rows()} where substation_id = {id} and number = {number}
+    order by valve_id
+    """)
+  withdrawals = tx.all<WithdrawalRow>("""
+    select withdrawal.*
+    from {Withdrawals.rows()} join {SignOffValves.rows()} using (substation_id, valve_id)
+    where substation_id = {id} and number = {number} and is_withdrawn
+    """)
+  Substation {
+    heading: Heading {
+      ..find_heading(edit tx, id),
+      revision: kept.revision,
+      sign_off_count: number,
+    },
+    valves: Map.of(valves, row => (row.valve_id, copy row.valve)),
+    readings: Map.of(valves, row => (row.valve_id, copy row.reading)),
+    withdrawals: Map.of(withdrawals, row => (row.valve_id, copy row.withdrawal)),
+    confirmations: Map.of_pairs([
+      (copy kept.first_id, Confirmation { confirmed_at: kept.first_at }),
+      (copy kept.second_id, Confirmation { confirmed_at: kept.second_at }),
+    ]),
+  }
 }
 
 // The names of the people who have worked on a substation.
@@ -221,6 +266,17 @@ fn keep_sign_off(edit tx: Tx, id: Int, heading: Heading) {
     from {Confirmations.rows()} first join {Confirmations.rows()} second using (substation_id)
     where substation_id = {id}
       and (first.confirmed_at, first.technician_id) < (second.confirmed_at, second.technician_id)
+    """)
+  tx.must_change("""
+    insert into {SignOffValves.rows()}
+      (substation_id, number, valve_id, tag, design_kv, tolerance_permille,
+        pressure_drop_pa, flow_lph, technician_id, recorded_at, is_withdrawn)
+    select {id}, {heading.sign_off_count}, valve_id, tag, design_kv, tolerance_permille,
+      pressure_drop_pa, flow_lph, technician_id, recorded_at, withdrawn_at is not null
+    from {LatestReadings.rows()}
+      left join {Withdrawals.rows()} using (substation_id, valve_id)
+      join {Valves.rows()} on valve.id = valve_id
+    where latest_reading.substation_id = {id}
     """)
 }
 

@@ -8,7 +8,7 @@ with scenarios
 with Keys, keys.KeyChecks = scene.database_keys()
 
 // The claims are about what `update` loads, and people are shown what `load` does.
-test "a substation is shown just as its last change saved it" (
+test "a substation is shown just as its last change saved it, or as it was signed off" (
   design: Design,
   measured: Measurement,
 ) {
@@ -35,10 +35,16 @@ test "a substation is shown just as its last change saved it" (
       ]
 
       var saved = Map<Int, Substation>()
+      var signed_off = Map<Int, Substation>()
       for (id, change) in changes {
         saved[id] = db.transaction(tx => update(edit tx, id, change))
         for each_id, station in saved {
           expect db.snapshot(tx => load(edit tx, each_id)) == station
+        }
+
+        if saved[id].is_signed_off() { signed_off[id] = saved[id] }
+        for each_id, station in signed_off {
+          expect db.snapshot(tx => load_at_sign_off(edit tx, each_id, 1)) == station
         }
       }
     }

@@ -306,5 +306,23 @@ pub Migrations is db.Schema {
           foreign key (substation_id, number) references sign_off)
         """,
     ),
+    db.step(
+      "keep_standing_sign_offs",
+      """
+        insert into sign_off
+        select id, 1, revision,
+          first.technician_id, first.confirmed_at, second.technician_id, second.confirmed_at
+        from confirmation first join confirmation second using (substation_id)
+          join substation on substation.id = substation_id
+        where (first.confirmed_at, first.technician_id) < (second.confirmed_at, second.technician_id);
+        insert into sign_off_valve
+        select sign_off.substation_id, number, valve_id, tag, design_kv, tolerance_permille,
+          pressure_drop_pa, flow_lph, technician_id, recorded_at, withdrawn_at is not null
+        from sign_off join latest_reading using (substation_id)
+          left join withdrawal using (substation_id, valve_id)
+          join valve on valve.id = valve_id;
+        update substation set sign_off_count = 1 where id in (select substation_id from sign_off)
+        """,
+    ),
   ]
 }

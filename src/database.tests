@@ -289,3 +289,70 @@ test "an upgrade voids the waiting confirmations of those who are disabled alrea
       == `{"is_signed_off":false}`
   })
 }
+
+// A is signed off, with a withdrawn valve. Ann alone has confirmed B, and C was signed off and then
+// read again. D's two confirmations have the same time.
+const before_sign_offs_were_kept: Sql = """
+  insert into st_member (id, name, login_name, stamp)
+  values ('a', 'ann', 'ann', 'x'), ('c', 'cy', 'cy', 'x'), ('s', 'sue', 'sue', 'x');
+  insert into substation values (1, '=A', 5), (2, 'B', 2), (3, 'C', 3), (4, 'D', 2);
+  insert into valve select id, id, 'BV-1', 2.5, 100 from substation;
+  insert into valve values (5, 1, '1-2', 4, 50);
+  with logged as (
+    insert into reading values
+      (1, 2, 1, 10000, 800, 'a', '2027-01-04 08:00:00.123456Z'),
+      (1, 4, 5, 10000, 1400, 'c', '2027-01-04 08:10Z'),
+      (2, 2, 2, 10000, 800, 'a', '2027-01-04 08:00Z'),
+      (3, 2, 3, 10000, 800, 'a', '2027-01-04 08:00Z'),
+      (3, 3, 3, 10000, 800, 'a', '2027-01-04 11:00Z'),
+      (4, 2, 4, 10000, 800, 'a', '2027-01-04 08:00Z')
+    returning *)
+  insert into latest_reading
+  select distinct on (valve_id)
+    substation_id, valve_id, pressure_drop_pa, flow_lph, technician_id, recorded_at
+  from logged order by valve_id, revision desc;
+  insert into withdrawal values (1, 5, 's', '2027-01-04 08:20Z', 'Å, "north"');
+  insert into confirmation values
+    (1, 'a', '2027-01-04 10:00Z'), (1, 'c', '2027-01-04 09:00Z'), (2, 'a', '2027-01-04 09:00Z'),
+    (4, 'c', '2027-01-04 09:00Z'), (4, 'a', '2027-01-04 09:00Z')
+  """
+
+const titles = "\u{feff}Substation,Revision,Valve,Design Kv (m³/h),Tolerance (‰),"
+  + "Pressure drop (Pa),Flow (l/h),Derived Kv (m³/h),Measured by,Measured at,"
+  + "First confirmed by,First confirmed at,Second confirmed by,Second confirmed at,"
+  + "Withdrawn by,Withdrawn at,Withdrawn because\r\n"
+
+// These are the records that the last build without sign-offs gave. Customers have such sheets, so
+// if a change or a new Stet alters a byte of them, mend the code and not these.
+const record_of_a = titles
+  + `"'=A","5","BV-1","2.500","100","10000","800","2.529823","ann","2027-01-04T08:00:00.123456Z",`
+  + `"cy","2027-01-04T09:00:00.000Z","ann","2027-01-04T10:00:00.000Z","","",""`
+  + "\r\n"
+  + `"'=A","5","'1-2","4.000","50","10000","1400","4.427189","cy","2027-01-04T08:10:00.000Z",`
+  + `"cy","2027-01-04T09:00:00.000Z","ann","2027-01-04T10:00:00.000Z",`
+  + `"sue","2027-01-04T08:20:00.000Z","Å, ""north"""`
+  + "\r\n"
+
+const record_of_d = titles
+  + "D,2,BV-1,2.500,100,10000,800,2.529823,ann,2027-01-04T08:00:00.000Z,"
+  + "ann,2027-01-04T09:00:00.000Z,cy,2027-01-04T09:00:00.000Z,,,\r\n"
+
+test "an upgrade keeps the sign-offs that stand, with the very sheets that they gave" {
+  admin = ["ADMIN_NAME=root", "ADMIN_PASSWORD={scene.password_of("root")}"]
+  inserts = [before_sign_offs_were_kept]
+  test_db.run(main.main, Migrations.steps[..37], settings: admin, inserts: inserts, () => {
+    root = scene.signed_in("root")
+    bo = scene.hire(root, "bo")
+    expect measure(bo, "/substations/1/valves/1", 1400, 10_000).status() == 201
+    expect root.get("/substations/1/sign-offs/1/record.csv").body == record_of_a
+    expect root.get("/substations/4/sign-offs/1/record.csv").body == record_of_d
+    expect root.get("/substations/4/record.csv").body == record_of_d
+    expect [1, 2, 3, 4].map(id => root.get("/substations/{id}/sign-offs").int_at("items.size"))
+      == [1, 0, 0, 1]
+
+    expect scene.confirm_revision(bo, "/substations/2", 2).int_at("sign_off") == 1
+    expect measure(bo, "/substations/1/valves/1", 800, 10_000).status() == 201
+    expect scene.confirm(bo, "/substations/1").body == `{"is_signed_off":false}`
+    expect scene.confirm(scene.hire(root, "di"), "/substations/1").int_at("sign_off") == 2
+  })
+}

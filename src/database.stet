@@ -324,5 +324,21 @@ pub Migrations is db.Schema {
         update substation set sign_off_count = 1 where id in (select substation_id from sign_off)
         """,
     ),
+
+    // The valve has no foreign key, since one that was added may be removed again.
+    db.step(
+      "create_reopening",
+      """
+        create table reopening (
+          substation_id bigint not null,
+          number bigint not null,
+          person_id text not null references st_member,
+          reopened_at timestamptz not null,
+          valve_id bigint not null,
+          cause text not null check (cause in ('reading', 'addition', 'correction', 'withdrawal')),
+          primary key (substation_id, number),
+          foreign key (substation_id, number) references sign_off)
+        """,
+    ),
   ]
 }

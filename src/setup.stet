@@ -41,28 +41,32 @@ spec fn is_as_sent(valve: Valve, sent: SentValve) -> Bool {
     and valve.design.tolerance_permille == sent.tolerance_permille
 }
 
-fn add_valve(_: Staff<Text>, edit tx: Tx, id: Int, sent: SentValve) -> Created<Added> {
+fn add_valve(supervisor: Staff<Text>, edit tx: Tx, id: Int, sent: SentValve) -> Created<Added> {
   claim before store.update(_, at, change) {
-    at == id and change is :add_valve(valve) and is_as_sent(valve, sent)
+    at == id
+      and change is :add_valve(valve, supervisor_id)
+      and is_as_sent(valve, sent)
+      and supervisor_id == supervisor.id
   }
 
   claim if succeeds { store.update returned _ }
 
-  saved = store.update(edit tx, id, :add_valve(sent.valve()))
+  saved = store.update(edit tx, id, :add_valve(sent.valve(), supervisor.id))
   Created(Added { id: maps.last_key(saved.valves) })
 }
 
-fn correct_valve(_: Staff<Text>, edit tx: Tx, id: Int, valve_id: Int, sent: SentValve) {
+fn correct_valve(supervisor: Staff<Text>, edit tx: Tx, id: Int, valve_id: Int, sent: SentValve) {
   claim before store.update(_, at, change) {
     at == id
-      and change is :correct_valve(which, valve)
+      and change is :correct_valve(which, valve, supervisor_id)
       and which == valve_id
       and is_as_sent(valve, sent)
+      and supervisor_id == supervisor.id
   }
 
   claim if succeeds { store.update returned _ }
 
-  _ = store.update(edit tx, id, :correct_valve(valve_id, sent.valve()))
+  _ = store.update(edit tx, id, :correct_valve(valve_id, sent.valve(), supervisor.id))
 }
 
 fn remove_valve(_: Staff<Text>, edit tx: Tx, id: Int, valve_id: Int) {

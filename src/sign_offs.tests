@@ -1,6 +1,7 @@
 import keys
-import server/scenarios { Reply, TestClient, anonymous }
-import ./scene { Site, confirm_revision, measure, with_server }
+import time
+import server/scenarios { Reply, TestClient, anonymous, kill, start }
+import ./scene { Site, confirm_revision, measure, rows_in, valve_body, with_server }
 
 with scenarios
 with Keys, keys.KeyChecks = scene.database_keys()
@@ -55,5 +56,107 @@ test "each substation numbers its own sign-offs, which are listed oldest first, 
 
     rest = site.ann.get("{station}/sign-offs?after={first.text_at("next")}")
     expect rest.int_at("items.size") == 1 and rest.int_at("items.0.number") == 101
+  })
+}
+
+fn reopened(viewer: TestClient, station: Str, number: Int) -> Text {
+  viewer.get("{station}/sign-offs").json_at("items.{number - 1}.reopened")
+}
+
+fn reopening(by: Str, at: Str, valve_id: Int, cause: Str) -> Text {
+  json.object().put("by", by).put("at", at).put("valve_id", valve_id).put("cause", cause).finish()
+}
+
+// For a change that has no time of its own. Checks that the last sign-off was reopened meanwhile.
+fn reopened_during(viewer: TestClient, station: Str, change: fn()) -> Text {
+  began = Clock.now()
+  change()
+  listed = viewer.get("{station}/sign-offs")
+  at = listed.text_at("items.{listed.int_at("items.size") - 1}.reopened.at")
+  expect time.parse(at) is some(moment) and began <= moment <= Clock.now()
+  at
+}
+
+fn sheet(by: TestClient, station: Str, number: Int) -> Reply {
+  by.get("{station}/sign-offs/{number}/record.csv")
+}
+
+test "a reading reopens a sign-off, which stays as it was beside the next" {
+  with_server(() => {
+    site = scene.site()
+    Site { sue, ann, bo, .. } = copy site
+    Ready { station, valve, valve_id } = add_ready(site)
+    expect scene.sign_off(site, station) == 1
+    first = sheet(sue, station, 1)
+    expect first.status() == 200 and first.bytes() == sue.get("{station}/record.csv").bytes()
+
+    expect measure(bo, valve, 1400, 10_000).status() == 201
+    expect sue.get("{station}/record.csv").status() == 409
+    expect sheet(sue, station, 1).bytes() == first.bytes()
+    at = sue.get(station).text_at("valves.0.reading.recorded_at")
+    expect reopened(ann, station, 1) == reopening("bo", at, valve_id, "reading")
+
+    expect sue.put(valve, valve_body("BV-1A", tolerance: "1000")).status() == 204
+    expect confirm_revision(bo, station, 4).body == `{"is_signed_off":false}`
+    expect confirm_revision(ann, station, 4).int_at("sign_off") == 2
+    second = sheet(sue, station, 2)
+    expect second.bytes() == sue.get("{station}/record.csv").bytes()
+    expect [2, 4, 6, 10].map(i => copy rows_in(second)[1][i]) == ["BV-1A", "1000", "1400", "bo"]
+    expect [2, 4, 6, 10].map(i => copy rows_in(first)[1][i]) == ["BV-1", "100", "800", "ann"]
+    expect sheet(sue, station, 1).bytes() == first.bytes()
+    expect reopened(ann, station, 1) == reopening("bo", at, valve_id, "reading")
+    expect not ann.get("{station}/sign-offs").json_at("items.1").contains("reopened")
+  })
+}
+
+test "only a change reopens a sign-off, and undoing that doesn't bring it back" {
+  with_server(() => {
+    site = scene.site()
+    Site { sue, bo, .. } = copy site
+    Ready { station, valve, .. } = add_ready(site)
+    expect scene.sign_off(site, station) == 1
+    expect sue.put(valve, valve_body("BV-1")).status() == 204
+    expect sue.delete(valve).status() == 409
+    expect scene.disable(sue, scene.id_of("ann")).status() == 204
+    expect not bo.get("{station}/sign-offs").json_at("items.0").contains("reopened")
+
+    at = reopened_during(bo, station, () => { _ = scene.add_valve(sue, station, "BV-2") })
+    added = bo.get(station).int_at("valves.1.id")
+    expect reopened(bo, station, 1) == reopening("sue", at, added, "addition")
+
+    expect sue.delete("{station}/valves/{added}").status() == 204
+    for tolerance in ["150", "100"] {
+      expect sue.put(valve, valve_body("BV-1", "2.5", tolerance)).status() == 204
+    }
+
+    expect reopened(bo, station, 1) == reopening("sue", at, added, "addition")
+  })
+}
+
+test "a withdrawal and a correction each reopen a sign-off, and a sheet shows neither until the next" {
+  with_server(() => {
+    site = scene.site()
+    Site { sue, ann, station, valves, .. } = copy site
+    for valve in valves { expect measure(ann, valve, 800, 10_000).status() == 201 }
+    expect scene.sign_off(site, station) == 1
+
+    expect scene.withdraw(sue, valves[1], "Belongs to Harbour").status() == 204
+    withdrawn_at = ann.get(station).text_at("valves.1.withdrawn.withdrawn_at")
+    expect reopened(ann, station, 1) == reopening("sue", withdrawn_at, 2, "withdrawal")
+
+    expect scene.sign_off(site, station) == 2
+    sheets = [sheet(sue, station, 1), sheet(sue, station, 2)]
+    expect rows_in(sheets[0])[2][14..] == ["", "", ""]
+    expect rows_in(sheets[1])[2][14..] == ["sue", withdrawn_at, "Belongs to Harbour"]
+
+    at = reopened_during(ann, station, () => {
+      expect sue.put(valves[0], valve_body("BV-1", tolerance: "150")).status() == 204
+    })
+
+    expect reopened(ann, station, 2) == reopening("sue", at, 1, "correction")
+
+    kill()
+    start([])
+    for i, before in sheets { expect sheet(sue, station, i + 1).bytes() == before.bytes() }
   })
 }

@@ -7,7 +7,9 @@ import server/db_group
 import server/members_sql
 import server/row
 import server/tables
-import ./substation { Change, Confirmation, Heading, Reading, Substation, Valve, Withdrawal }
+import ./substation {
+  Cause, Change, Confirmation, Heading, Reading, Reopening, Substation, Valve, Withdrawal,
+}
 
 // Everyone who is signed in works on every substation, so no row has an owner.
 type Substations {}
@@ -35,6 +37,9 @@ SignOffs is tables.Shared { name = "sign_off" }
 
 type SignOffValves {}
 SignOffValves is tables.Shared { name = "sign_off_valve" }
+
+type Reopenings {}
+Reopenings is tables.Shared { name = "reopening" }
 
 // Returns the new substation's id.
 pub fn add(edit tx: Tx, name: Str) -> Int {
@@ -166,16 +171,24 @@ pub data ListedSignOff is Row {
   first_at: Moment,
   second_name: Text,
   second_at: Moment,
+
+  // These four are none while it stands.
+  reopened_by: Text?,
+  reopened_at: Moment?,
+  valve_id: Int?,
+  cause: Cause?,
 }
 
 // Returns a page of a substation's sign-offs, oldest first.
 pub fn list_sign_offs(edit tx: Tx, id: Int, wanted: db.PageRequest) -> Page<ListedSignOff> {
   _ = find_heading(edit tx, id)
   rows: sql.Rows<ListedSignOff> = """
-    select number, revision, first.name as first_name, first_at, second.name as second_name, second_at
-    from {SignOffs.rows()}
+    select number, revision, first.name as first_name, first_at, second.name as second_name, second_at,
+      person.name as reopened_by, reopened_at, valve_id, cause
+    from {SignOffs.rows()} left join {Reopenings.rows()} using (substation_id, number)
       join {members_sql.member_names()} first on first.id = first_id
       join {members_sql.member_names()} second on second.id = second_id
+      left join {members_sql.member_names()} person on person.id = person_id
     where substation_id = {id}
     """
   tx.page<ListedSignOff>(rows, "number", wanted)
@@ -197,11 +210,12 @@ fn take_turn(edit tx: Tx, id: Int) -> Moment {
 }
 
 data LogRow is Row { substation_id: Int, revision: Int, valve_id: Int, reading: Reading }
+data ReopeningRow is Row { substation_id: Int, number: Int, reopening: Reopening }
 
 // Locks a substation, changes it and saves the difference. Returns it as it's now stored.
 pub fn update(edit tx: Tx, id: Int, change: Change) -> Substation {
   // main.stet lets this function write, so it has no way of its own around the closure below.
-  claim never uses db.Db.write except [db_group.update, add_to_log, keep_sign_off]
+  claim never uses db.Db.write except [db_group.update, add_to_log, keep_sign_off, reopen]
   claim db_group.update.calls.size <= 1
 
   // No reading is accepted without being sent to the log.
@@ -250,11 +264,17 @@ pub fn update(edit tx: Tx, id: Int, change: Change) -> Substation {
   }
 
   if saved.is_signed_off() and not was_signed_off { keep_sign_off(edit tx, id, saved.heading) }
+  if was_signed_off and not saved.is_signed_off() {
+    (number, reopening) = (saved.heading.sign_off_count, change.as_reopening(saved, now))
+    reopen(edit tx, ReopeningRow { substation_id: id, number, reopening })
+  }
 
   saved
 }
 
 fn add_to_log(edit tx: Tx, logged: LogRow) { tx.insert(ReadingLog.rows(), logged) }
+
+fn reopen(edit tx: Tx, reopened: ReopeningRow) { tx.insert(Reopenings.rows(), reopened) }
 
 // Copies what has just been signed off, with its confirmations in the order that `load` gives them.
 fn keep_sign_off(edit tx: Tx, id: Int, heading: Heading) {

@@ -19,7 +19,7 @@ test "a substation is shown just as its last change saved it, or as it was signe
     with db.Pool = db.new_pool(), db.Db = test_db.of_scene() {
       other = db.transaction(tx => add(edit tx, "Harbour"))
       changes: List<(Int, Change)> = [
-        (other, :add_valve(Valve { tag: "BV-1", design })),
+        (other, :add_valve(Valve { tag: "BV-1", design }, sue)),
         (other, :record(3, measured, bo)),
         (1, :record(2, measured, ann)),
         (1, :record(2, good, bo)),
@@ -27,11 +27,11 @@ test "a substation is shown just as its last change saved it, or as it was signe
         (1, :confirm(ann, 5)),
         (1, :void_unless_signed_off(ann)),
         (1, :confirm(bo, 5)),
-        (other, :add_valve(Valve { tag: "BV-2", design })),
+        (other, :add_valve(Valve { tag: "BV-2", design }, sue)),
         (1, :confirm(ann, 5)),
         (other, :remove_valve(4)),
         (other, :withdraw_valve(3, sue, "Belongs to Mill Lane")),
-        (1, :correct_valve(1, Valve { tag: "BV-9", design })),
+        (1, :correct_valve(1, Valve { tag: "BV-9", design }, sue)),
       ]
 
       var saved = Map<Int, Substation>()

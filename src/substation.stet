@@ -1,5 +1,6 @@
 // A substation as one value, and the ways in which it changes. Nothing here reaches the database.
 import error
+import json { Json }
 import maps
 import sql { Row }
 import unicode
@@ -71,8 +72,8 @@ pub fn Substation.passes(self, id: Int, valve: Valve) -> Bool {
 }
 
 pub type Change =
-  | add_valve(Valve)
-  | correct_valve(id: Int, valve: Valve)
+  | add_valve(valve: Valve, supervisor_id: Text)
+  | correct_valve(id: Int, valve: Valve, supervisor_id: Text)
   | remove_valve(id: Int)
   | withdraw_valve(id: Int, supervisor_id: Text, reason: Text)
   | record(valve_id: Int, measured: Measurement, technician_id: Text)
@@ -144,11 +145,11 @@ pub fn Substation.apply(edit self, change: Change, now: Moment) {
 
   // A new valve is accepted just when there's room and its tag is free. It's kept as it was sent,
   // beside the others.
-  claim if change is :add_valve(valve) {
+  claim if change is :add_valve(valve, _) {
     succeeds == ((old @valves).size < 1000 and is_tag_free(old self, valve.tag, except_at: none))
   }
 
-  claim if succeeds and change is :add_valve(valve) {
+  claim if succeeds and change is :add_valve(valve, _) {
     any id, added in @valves {
       added == valve and not (old @valves).has(id) and differ_only_at(id, old self, self)
     }
@@ -156,14 +157,14 @@ pub fn Substation.apply(edit self, change: Change, now: Moment) {
 
   // A correction is accepted just when the valve is in use, and isn't given another's tag. It's
   // kept as it was sent, and touches no other valve.
-  claim if change is :correct_valve(id, valve) {
+  claim if change is :correct_valve(id, valve, _) {
     succeeds
       == (is_in_use(old self, id)
         and (old @valves).get(id) is some(was)
         and (was == valve or is_tag_free(old self, valve.tag, except_at: id)))
   }
 
-  claim if succeeds and change is :correct_valve(id, valve) {
+  claim if succeeds and change is :correct_valve(id, valve, _) {
     @valves.get(id) == some(valve) and differ_only_at(id, old self, self)
   }
 
@@ -245,6 +246,16 @@ pub fn Substation.apply(edit self, change: Change, now: Moment) {
     == old @heading.sign_off_count
       + if @is_signed_off() and not (old self).is_signed_off() { 1 } else { 0 }
 
+  // A sign-off is only lost to a change that has a `Cause`. The database sees to it that a
+  // withdrawn valve has a reading.
+  claim if (old self).is_signed_off() and not @is_signed_off() and (old self).is_sound() {
+    match change {
+      :record(_, _, _) | :add_valve(_, _) | :correct_valve(_, _, _) | :withdraw_valve(_, _, _) => true
+      :remove_valve(id) => (old @withdrawals).has(id) and not (old @readings).has(id)
+      :confirm(_, _) | :void_unless_signed_off(_) => false
+    }
+  }
+
   // A refusal changes nothing, and nothing renames a substation.
   claim if fails { identical(self, old self) }
   claim @heading.name == old @heading.name
@@ -262,8 +273,8 @@ pub fn Substation.apply(edit self, change: Change, now: Moment) {
   }
 
   match change {
-    :add_valve(valve) => @add_valve(valve)
-    :correct_valve(id, valve) => @correct_valve(id, valve)
+    :add_valve(valve, _) => @add_valve(valve)
+    :correct_valve(id, valve, _) => @correct_valve(id, valve)
     :remove_valve(id) => @remove_valve(id)
     :withdraw_valve(id, supervisor_id, reason) => {
       @withdraw_valve(id, Withdrawal { supervisor_id, withdrawn_at: now, reason })
@@ -369,4 +380,24 @@ fn Substation.check_tag_is_free(self, tag: Str, except_at: Int?) {
 fn Substation.revise(edit self) {
   @heading.revision += 1
   @confirmations = Map()
+}
+
+pub type Cause = reading | addition | correction | withdrawal
+pub Cause is Json, Row
+
+pub data Reopening is Row { person_id: Text, reopened_at: Moment, valve_id: Int, cause: Cause }
+
+// Describes a change that has voided a sign-off. A new valve only has its id once it's saved.
+pub fn Change.as_reopening(self, saved: Substation, now: Moment) -> Reopening {
+  (person_id, valve_id, cause) = match self {
+    :record(id, _, technician_id) => (technician_id, id, Cause.reading)
+    :add_valve(_, supervisor_id) => (supervisor_id, maps.last_key(saved.valves), Cause.addition)
+    :correct_valve(id, _, supervisor_id) => (supervisor_id, id, Cause.correction)
+    :withdraw_valve(id, supervisor_id, _) => (supervisor_id, id, Cause.withdrawal)
+    :remove_valve(_) | :confirm(_, _) | :void_unless_signed_off(_) => {
+      panic("`apply` claims that these never void a sign-off")
+    }
+  }
+
+  Reopening { person_id, reopened_at: now, valve_id, cause }
 }

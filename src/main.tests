@@ -40,7 +40,7 @@ fn set_up_crew(name: Str) -> Customer {
     next = supervisor.get("{station}/readings?limit=1").text_at("next")
     _ = supervisor.get("{station}/readings?after={next}")
     for technician in technicians[..confirmations] { _ = scene.confirm(technician, station) }
-    for path in ["record.csv", "sign-offs", "sign-offs/1/record.csv"] {
+    for path in ["record.csv", "sign-offs", "sign-offs/1/changes", "sign-offs/1/record.csv"] {
       _ = supervisor.get("{station}/{path}")
     }
   }

@@ -1,14 +1,15 @@
-// What anyone who is signed in sees of a substation's sign-offs.
+// What anyone who is signed in sees of a substation's sign-offs, and of what has changed since.
 import json { Json }
 import server/db { Page, Tx }
 import server/http { SignedIn }
 import server/verbs { Verbs }
-import ./overview { ConfirmationView, Paging }
+import ./overview { ConfirmationView, Paging, ValveView }
 import ./store { ListedSignOff }
 import ./substation { Cause }
 
 pub fn add_routes(edit router: http.Router<Text>) {
   router.query("GET /substations/:id/sign-offs", list)
+  router.query("GET /substations/:id/sign-offs/:number/changes", show_changes)
 }
 
 data SignOffView is Json {
@@ -44,4 +45,22 @@ fn reopening_of(kept: ListedSignOff) -> ReopeningView? {
     valve_id: try kept.valve_id,
     cause: try kept.cause,
   }
+}
+
+data Changes is Json { revision: Int, valves: List<ChangedValve> }
+data ChangedValve { was: ValveView?, now: ValveView }
+
+fn show_changes(_: SignedIn<Text>, edit tx: Tx, id: Int, number: Int) -> Changes {
+  was = overview.load_at_sign_off(edit tx, id, number)
+  now = overview.load(edit tx, id)
+  read_since = store.valves_read_since(edit tx, id, was.revision)
+  Changes { revision: now.revision, valves: changed_valves(was.valves, now.valves, read_since) }
+}
+
+// A valve that was signed off has been measured, so it can't have been removed. A new reading may
+// look just like the old one, if the clock was set back, so the log says which valves have one.
+fn changed_valves(was: [ValveView], now: [ValveView], read_since: Set<Int>) -> List<ChangedValve> {
+  now
+    .map(valve => ChangedValve { was: was.first_where(other => other.id == valve.id), now: valve })
+    .filter(pair => pair.was != some(pair.now) or read_since.has(pair.now.id))
 }

@@ -1,6 +1,7 @@
 import keys
 import time
 import server/scenarios { Reply, TestClient, anonymous, kill, start }
+import server/test_db
 import ./scene { Site, confirm_revision, measure, rows_in, valve_body, with_server }
 
 with scenarios
@@ -81,6 +82,10 @@ fn sheet(by: TestClient, station: Str, number: Int) -> Reply {
   by.get("{station}/sign-offs/{number}/record.csv")
 }
 
+fn changes(viewer: TestClient, station: Str, number: Int) -> Reply {
+  viewer.get("{station}/sign-offs/{number}/changes")
+}
+
 test "a reading reopens a sign-off, which stays as it was beside the next" {
   with_server(() => {
     site = scene.site()
@@ -89,12 +94,26 @@ test "a reading reopens a sign-off, which stays as it was beside the next" {
     expect scene.sign_off(site, station) == 1
     first = sheet(sue, station, 1)
     expect first.status() == 200 and first.bytes() == sue.get("{station}/record.csv").bytes()
+    expect changes(ann, station, 1).body == `{"revision":2,"valves":[]}`
 
+    was = ann.get(station).json_at("valves.0")
     expect measure(bo, valve, 1400, 10_000).status() == 201
     expect sue.get("{station}/record.csv").status() == 409
     expect sheet(sue, station, 1).bytes() == first.bytes()
     at = sue.get(station).text_at("valves.0.reading.recorded_at")
     expect reopened(ann, station, 1) == reopening("bo", at, valve_id, "reading")
+    since = changes(ann, station, 1)
+    expect since.int_at("revision") == 3
+    expect since.json_at("valves")
+      == "[\{\"was\":{was},\"now\":{ann.get(station).json_at("valves.0")}}]"
+    for (side, flow_lph, derived_kv, verdict) in [
+      ("was", 800, "2.529823", "true"),
+      ("now", 1400, "4.427189", "false"),
+    ] {
+      expect since.int_at("valves.0.{side}.reading.flow_lph") == flow_lph
+      expect since.text_at("valves.0.{side}.reading.derived_kv") == derived_kv
+      expect since.json_at("valves.0.{side}.is_within_tolerance") == verdict
+    }
 
     expect sue.put(valve, valve_body("BV-1A", tolerance: "1000")).status() == 204
     expect confirm_revision(bo, station, 4).body == `{"is_signed_off":false}`
@@ -106,6 +125,15 @@ test "a reading reopens a sign-off, which stays as it was beside the next" {
     expect sheet(sue, station, 1).bytes() == first.bytes()
     expect reopened(ann, station, 1) == reopening("bo", at, valve_id, "reading")
     expect not ann.get("{station}/sign-offs").json_at("items.1").contains("reopened")
+
+    widened = changes(ann, station, 1)
+    expect widened.int_at("valves.size") == 1
+    expect widened.int_at("valves.0.was.tolerance_permille") == 100
+    expect widened.int_at("valves.0.now.tolerance_permille") == 1000
+    expect changes(ann, station, 2).body == `{"revision":4,"valves":[]}`
+    for number in [0, 3] { expect changes(sue, station, number).status() == 404 }
+    expect changes(sue, site.station, 1).status() == 404
+    expect changes(anonymous(), station, 1).status() == 401
   })
 }
 
@@ -123,6 +151,8 @@ test "only a change reopens a sign-off, and undoing that doesn't bring it back" 
     at = reopened_during(bo, station, () => { _ = scene.add_valve(sue, station, "BV-2") })
     added = bo.get(station).int_at("valves.1.id")
     expect reopened(bo, station, 1) == reopening("sue", at, added, "addition")
+    expect changes(bo, station, 1).json_at("valves")
+      == "[\{\"now\":{bo.get(station).json_at("valves.1")}}]"
 
     expect sue.delete("{station}/valves/{added}").status() == 204
     for tolerance in ["150", "100"] {
@@ -130,6 +160,38 @@ test "only a change reopens a sign-off, and undoing that doesn't bring it back" 
     }
 
     expect reopened(bo, station, 1) == reopening("sue", at, added, "addition")
+    expect changes(bo, station, 1).body == `{"revision":6,"valves":[]}`
+
+    expect measure(bo, valve, 800, 10_000).status() == 201
+    expect changes(bo, station, 1).int_at("valves.size") == 1
+    expect changes(bo, station, 1).text_at("valves.0.now.tag") == "BV-1"
+  })
+}
+
+test "a new reading is a difference, even by the same technician with the same figures and time" {
+  with_server(() => {
+    site = scene.balanced_site()
+    expect scene.sign_off(site, site.station) == 1
+    expect measure(site.ann, site.valves[1], 500).status() == 201
+    with db.Pool = db.new_pool(), db.Db = test_db.of_scene() {
+      // This is the reading of revision 4 again, as if the clock had been set back.
+      db.transaction(tx => {
+        tx.execute("update substation set revision = 6")
+        tx.execute("""
+          insert into reading
+          select 1, 6, valve_id, pressure_drop_pa, flow_lph, technician_id, recorded_at
+          from reading where revision = 4
+          """)
+        tx.execute("""
+          update latest_reading set recorded_at = (select recorded_at from reading where revision = 4)
+          where valve_id = 2
+          """)
+      })
+    }
+
+    since = changes(site.bo, site.station, 1)
+    expect since.int_at("valves.size") == 1
+    expect since.json_at("valves.0.was") == since.json_at("valves.0.now")
   })
 }
 
@@ -143,6 +205,11 @@ test "a withdrawal and a correction each reopen a sign-off, and a sheet shows ne
     expect scene.withdraw(sue, valves[1], "Belongs to Harbour").status() == 204
     withdrawn_at = ann.get(station).text_at("valves.1.withdrawn.withdrawn_at")
     expect reopened(ann, station, 1) == reopening("sue", withdrawn_at, 2, "withdrawal")
+    since = changes(ann, station, 1)
+    expect since.int_at("revision") == 5 and since.int_at("valves.size") == 1
+    expect since.text_at("valves.0.now.tag") == "BV-2"
+    expect since.text_at("valves.0.now.withdrawn.withdrawn_at") == withdrawn_at
+    expect not since.json_at("valves.0.was").contains("withdrawn")
 
     expect scene.sign_off(site, station) == 2
     sheets = [sheet(sue, station, 1), sheet(sue, station, 2)]

@@ -164,6 +164,14 @@ pub fn log(edit tx: Tx, id: Int, wanted: db.PageRequest) -> Page<Logged> {
   tx.page<Logged>(rows, "revision", wanted)
 }
 
+// Returns the ids of the valves that have been read since a revision.
+pub fn valves_read_since(edit tx: Tx, id: Int, revision: Int) -> Set<Int> {
+  Set.of(tx.all<Int>("""
+    select distinct valve_id from {ReadingLog.rows()}
+    where substation_id = {id} and revision > {revision}
+    """))
+}
+
 pub data ListedSignOff is Row {
   number: Int,
   revision: Int,

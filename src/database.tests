@@ -343,6 +343,9 @@ test "an upgrade keeps the sign-offs that stand, with the very sheets that they 
   test_db.run(main.main, Migrations.steps[..37], settings: admin, inserts: inserts, () => {
     root = scene.signed_in("root")
     bo = scene.hire(root, "bo")
+    expect [1, 2, 3, 4].map(id => scene.status_of(bo, "/substations/{id}"))
+      == ["signed_off", "open", "open", "signed_off"]
+
     expect measure(bo, "/substations/1/valves/1", 1400, 10_000).status() == 201
     expect root.get("/substations/1/sign-offs/1/record.csv").body == record_of_a
     expect root.get("/substations/4/sign-offs/1/record.csv").body == record_of_d

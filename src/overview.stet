@@ -19,8 +19,11 @@ pub fn add_routes(edit router: http.Router<Text>) {
 
 pub type Paging = owned.Wanted<100>
 
-fn list_substations(_: SignedIn<Text>, edit tx: Tx, paging: Paging) -> Page<store.Listed> {
-  store.list(edit tx, paging.page())
+data Filter { status: store.Status? }
+Filter is http.Query { null_is_none = false }
+
+fn list_substations(_: SignedIn<Text>, edit tx: Tx, filter: Filter, paging: Paging) -> Page<store.Listed> {
+  store.list(edit tx, filter.status, paging.page())
 }
 
 fn list_readings(_: SignedIn<Text>, edit tx: Tx, id: Int, paging: Paging) -> Page<store.Logged> {

@@ -127,6 +127,18 @@ pub fn confirmers(viewer: TestClient, station: Str) -> List<Text> {
   )
 }
 
+// What the list of substations says of this one.
+pub fn status_of(viewer: TestClient, station: Str) -> Text {
+  listed = viewer.get("/substations")
+  for at in 0..listed.int_at("items.size") {
+    if "/substations/{listed.int_at("items.{at}.id")}" == station {
+      return listed.text_at("items.{at}.status")
+    }
+  }
+
+  panic("every substation of a scene is on the first page")
+}
+
 pub fn rows_in(record: Reply) -> List<List<Text>> {
   csv.rows(record.body.trim_prefix("\u{feff}"), ',')
 }

@@ -2,7 +2,7 @@ import keys
 import time
 import server/scenarios { Reply, TestClient, anonymous, kill, start }
 import server/test_db
-import ./scene { Site, confirm_revision, measure, rows_in, valve_body, with_server }
+import ./scene { Site, confirm_revision, measure, rows_in, status_of, valve_body, with_server }
 
 with scenarios
 with Keys, keys.KeyChecks = scene.database_keys()
@@ -22,12 +22,14 @@ test "the second confirmation keeps a sign-off, once however often it's sent" {
     (ann, station) = (site.ann, scene.add_ready(site, "A"))
     expect confirm_revision(ann, station, 2).body == `{"is_signed_off":false}`
     expect ann.get("{station}/sign-offs").int_at("items.size") == 0
+    expect status_of(ann, station) == "open"
 
     keyed = site.bo.with_header("idempotency-key", "k")
     for _ in 0..2 {
       expect confirm_revision(keyed, station, 2).body == `{"is_signed_off":true,"sign_off":1}`
     }
 
+    expect status_of(ann, station) == "signed_off"
     confirmations = ann.get(station).json_at("confirmations")
     expect scene.confirmers(ann, station) == ["ann", "bo"]
     expect ann.get("{station}/sign-offs").json_at("items")
@@ -98,6 +100,7 @@ test "a reading reopens a sign-off, which stays as it was beside the next" {
 
     was = ann.get(station).json_at("valves.0")
     expect measure(bo, valve, 1400, 10_000).status() == 201
+    expect status_of(ann, station) == "reopened"
     expect sue.get("{station}/record.csv").status() == 409
     expect sheet(sue, station, 1).bytes() == first.bytes()
     at = sue.get(station).text_at("valves.0.reading.recorded_at")
@@ -118,6 +121,7 @@ test "a reading reopens a sign-off, which stays as it was beside the next" {
     expect sue.put(valve, valve_body("BV-1A", tolerance: "1000")).status() == 204
     expect confirm_revision(bo, station, 4).body == `{"is_signed_off":false}`
     expect confirm_revision(ann, station, 4).int_at("sign_off") == 2
+    expect status_of(ann, station) == "signed_off"
     second = sheet(sue, station, 2)
     expect second.bytes() == sue.get("{station}/record.csv").bytes()
     expect [2, 4, 6, 10].map(i => copy rows_in(second)[1][i]) == ["BV-1A", "1000", "1400", "bo"]
@@ -147,6 +151,7 @@ test "only a change reopens a sign-off, and undoing that doesn't bring it back" 
     expect sue.delete(valve).status() == 409
     expect scene.disable(sue, scene.id_of("ann")).status() == 204
     expect not bo.get("{station}/sign-offs").json_at("items.0").contains("reopened")
+    expect status_of(bo, station) == "signed_off"
 
     at = reopened_during(bo, station, () => { _ = scene.add_valve(sue, station, "BV-2") })
     added = bo.get(station).int_at("valves.1.id")
@@ -161,6 +166,7 @@ test "only a change reopens a sign-off, and undoing that doesn't bring it back" 
 
     expect reopened(bo, station, 1) == reopening("sue", at, added, "addition")
     expect changes(bo, station, 1).body == `{"revision":6,"valves":[]}`
+    expect status_of(bo, station) == "reopened"
 
     expect measure(bo, valve, 800, 10_000).status() == 201
     expect changes(bo, station, 1).int_at("valves.size") == 1
@@ -225,5 +231,54 @@ test "a withdrawal and a correction each reopen a sign-off, and a sheet shows ne
     kill()
     start([])
     for i, before in sheets { expect sheet(sue, station, i + 1).bytes() == before.bytes() }
+  })
+}
+
+// Follows a listing to its end, and returns each page's names.
+fn pages_of(viewer: TestClient, status: Str) -> List<List<Text>> {
+  var pages = List<List<Text>>(), after = ""
+  loop {
+    page = viewer.get("/substations?status={status}&after={after}")
+    pages.push(List.filled_by(page.int_at("items.size"), at => {
+      expect page.text_at("items.{at}.status") == status
+      page.text_at("items.{at}.name")
+    }))
+
+    after = json.parse(page.body).at("next").opt_text() else return pages
+  }
+}
+
+test "substations are listed by status, still by name and 100 to a page" {
+  with_server(() => {
+    site = scene.site()
+    (sue, ann) = (site.sue, site.ann)
+    names = List.filled_by(270, i => "Lane {(i * 37 % 271).zero_pad(3)}")
+    for name in names[..120] {
+      expect scene.sign_off(site, scene.add_ready(site, name)) == 1
+    }
+
+    for name in names[120..269] { _ = scene.add_substation(sue, name) }
+    station = scene.add_ready(site, names[269])
+    expect scene.sign_off(site, station) == 1
+    _ = scene.add_valve(sue, station, "BV-2")
+
+    (signed_off, open) = (names[..120].sorted(), names[120..269].sorted() + ["Mill Lane"])
+    expect pages_of(ann, "signed_off") == [copy signed_off[..100], copy signed_off[100..]]
+    expect pages_of(ann, "open") == [copy open[..100], copy open[100..]]
+    expect pages_of(ann, "reopened") == [[copy names[269]]]
+    for other in ["done", "", "Open", "0", "open,reopened"] {
+      expect ann.get("/substations?status={other}").status() == 400
+    }
+
+    expect ann.get("{station}/sign-offs").status() == 200
+    expect changes(ann, station, 1).status() == 200 and sheet(ann, station, 1).status() == 403
+    for number in [0, 2] {
+      expect sheet(sue, station, number).status() == 404
+      expect changes(sue, station, number).status() == 404
+    }
+
+    for path in ["sign-offs", "sign-offs/1/record.csv", "sign-offs/1/changes"] {
+      expect anonymous().get("{station}/{path}").status() == 401
+    }
   })
 }

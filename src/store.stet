@@ -50,10 +50,21 @@ pub fn add(edit tx: Tx, name: Str) -> Int {
     else fail error.conflict("Another substation has that name.", code: "name_taken")
 }
 
-pub data Listed is Json, Row { id: Int, name: Text }
+pub type Status = open | signed_off | reopened
+pub Status is Json, Row
 
-pub fn list(edit tx: Tx, wanted: db.PageRequest) -> Page<Listed> {
-  tx.page<Listed>(Substations.rows(), "name", wanted)
+pub data Listed is Json, Row { id: Int, name: Text, status: Status }
+
+pub fn list(edit tx: Tx, only: Status?, wanted: db.PageRequest) -> Page<Listed> {
+  var rows: sql.Rows<Listed> = """
+    select id, name,
+      case when sign_off_count = 0 then 'open' when number is null then 'signed_off' else 'reopened' end
+        as status
+    from {Substations.rows()}
+      left join {Reopenings.rows()} on substation_id = id and number = sign_off_count
+    """
+  if only is some(status) { rows = rows.where("status = {status}") }
+  tx.page<Listed>(rows, "name", wanted)
 }
 
 data ValveRow is Row { id: Int, valve: Valve }
@@ -210,10 +221,12 @@ fn group_tables(edit station: Substation, edit group: db_group.Tables) {
   group.rows_by_text("confirmation (substation_id, technician_id)", edit station.confirmations)
 }
 
+data IdRow is Row { id: Int }
+
 // Waits for any other change to the substation, and then returns the time. It's the database's, so
 // changes are dated in the order that they're saved, even if the servers' clocks differ.
 fn take_turn(edit tx: Tx, id: Int) -> Moment {
-  _ = error.found(tx.find_for_update<Listed>(Substations.rows(), id))
+  _ = error.found(tx.find_for_update<IdRow>(Substations.rows(), id))
   row.required(tx.one<Moment>("select clock_timestamp()"))
 }
 

@@ -203,23 +203,11 @@ test "one technician on two tablets at once counts once, and two technicians at 
   })
 }
 
-// Keeps someone's writes waiting in the database for half a second, as a busy one might.
-fn hold_up(name: Str) {
-  with db.Pool = db.new_pool(), db.Db = test_db.of_scene() {
-    db.transaction(tx => {
-      until = Clock.now() + 500ms
-      while Clock.now() < until {
-        _ = tx.execute_one<Text>("select id from st_member where name = {name} for update")
-      }
-    })
-  }
-}
-
 test "a confirmation that's overtaken on its way is shown as the second" {
   with_server(() => {
     Site { ann, bo, station, .. } = scene.balanced_site()
     (_, replies) = tasks.all(
-      () => hold_up("ann"),
+      () => scene.hold_up("ann"),
       () => tasks.map_index(2, i => {
         wait(150ms * (i + 1))
         scene.confirm_revision(if i == 0 { ann } else { bo }, station, 4)
@@ -252,7 +240,7 @@ test "whoever is held up, what's saved later is dated later" {
     works = [each(Work.all), each(Work.all)]
     slow = each(0..2)
     (_, replies) = tasks.all(
-      () => hold_up(names[slow]),
+      () => scene.hold_up(names[slow]),
       () => tasks.map_index(2, i => {
         wait(150ms * (i + 1))
         match works[i] {

@@ -101,6 +101,11 @@ fn Model.refusal(self, person: Person, changes_seen: Int) -> Text? {
   none
 }
 
+data Reopened is Json { by: Text, at: Text, valve_id: Int, cause: Text }
+
+// A sign-off is the whole model as it was then, with the record that was downloaded.
+data SignOff { was: Model, record: Text, reopened: Reopened? = none }
+
 // Each action is taken on both the server and the model.
 type Run {
   sue: TestClient,
@@ -108,6 +113,7 @@ type Run {
   account_ids: List<Text>,
   station: Text,
   model: Model = Model {},
+  sign_offs: List<SignOff> = [],
   added: List<Int> = [],
   last_seen: List<Int> = [0, 0, 0],
 }
@@ -131,6 +137,17 @@ fn Run.act(self, person: Person, began: Moment, path: Str, field: Str) -> Act {
   Act { person, revision: @model.changes, at: @time_at(began, path, field) }
 }
 
+// Counts a change, which reopens the last sign-off if that stands.
+fn Run.count_change(edit self, began: Moment, by: Str, valve_id: Int, cause: Str) {
+  if @model.is_signed_off() {
+    last = @sign_offs.size - 1
+    at = @time_at(began, "/sign-offs", "items.{last}.reopened.at")
+    @sign_offs[last].reopened = Reopened { by, at, valve_id, cause }
+  }
+
+  @model.changes += 1
+}
+
 fn Run.measure(edit self, person: Person, valve_id: Int, flow: Flow) {
   began = Clock.now()
   body = json.object().put("pressure_drop_pa", flow.pa).put("flow_lph", flow.lph).finish()
@@ -142,7 +159,7 @@ fn Run.measure(edit self, person: Person, valve_id: Int, flow: Flow) {
   expect reply.status() == if place is none { 404 } else { 201 }
   valve = @model.valves[place else return]
 
-  @model.changes += 1
+  @count_change(began, person.name, valve_id, "reading")
   act = @act(person, began, "/readings", "items.{@model.readings.size}.recorded_at")
   @model.readings.push(Reading { act, valve_id, flow })
   @last_seen[Int(person)] = @model.changes
@@ -160,6 +177,12 @@ fn Run.confirm(edit self, person: Person, changes_seen: Int) {
   act = @act(person, began, "", "confirmations.{@model.standing().size}.confirmed_at")
   @model.confirmed.push(act)
   expect reply.json_at("is_signed_off") == "{@model.is_signed_off()}"
+  if @model.is_signed_off() {
+    @sign_offs.push(SignOff { was: @model, record: @sue.get("{@station}/record.csv").body })
+    expect reply.int_at("sign_off") == @sign_offs.size
+  } else {
+    expect not reply.body.contains("sign_off")
+  }
 
   // No confirmation is ever added to that of someone who is disabled.
   names = scene.confirmers(@sue, @station)
@@ -179,6 +202,7 @@ fn Run.enable(edit self, person: Person) {
 }
 
 fn Run.add_valve(edit self, tag: Tag, design: Design) {
+  began = Clock.now()
   reply = @sue.post("{@station}/valves", body_of(tag, design))
   if @model.in_use().any(valve => valve.tag == tag) { return expect_conflict(reply, "tag_taken") }
 
@@ -187,10 +211,11 @@ fn Run.add_valve(edit self, tag: Tag, design: Design) {
   expect not @added.has(id)
   @added.push(id)
   @model.valves.push(Valve { id, tag, design })
-  @model.changes += 1
+  @count_change(began, "sue", id, "addition")
 }
 
 fn Run.correct_valve(edit self, valve: Valve) {
+  began = Clock.now()
   reply = @sue.put("{@station}/valves/{valve.id}", body_of(valve.tag, valve.design))
   place = @model.place_of(valve.id) else return expect_not_found(reply)
   if @model.is_withdrawn(valve.id) { return expect_conflict(reply, "withdrawn") }
@@ -199,7 +224,7 @@ fn Run.correct_valve(edit self, valve: Valve) {
   }
 
   expect reply.status() == 204
-  if @model.valves[place] != valve { @model.changes += 1 }
+  if @model.valves[place] != valve { @count_change(began, "sue", valve.id, "correction") }
   @model.valves[place] = valve
 }
 
@@ -223,7 +248,7 @@ fn Run.withdraw_valve(edit self, valve_id: Int) {
   expect reply.status() == 204
   at = @time_at(began, "", "valves.{place}.withdrawn.withdrawn_at")
   @model.withdrawals.push(Withdrawal { valve_id, at, reason })
-  @model.changes += 1
+  @count_change(began, "sue", valve_id, "withdrawal")
 }
 
 fn expect_signed_out(reply: Reply) { expect reply.status() == 401 }
@@ -269,33 +294,37 @@ fn expect_reading(reply: Reply, path: Str, reading: Reading) {
 fn Model.compare_overview(self, shown: Reply) {
   expect shown.int_at("revision") == @changes
   expect shown.json_at("is_signed_off") == "{@is_signed_off()}"
-  expect shown.int_at("confirmations.size") == @standing().size
+  @compare_confirmations(shown, "confirmations")
+  expect shown.int_at("valves.size") == @valves.size
+  for place, valve in @valves { @compare_valve(shown, "valves.{place}", valve) }
+}
+
+fn Model.compare_confirmations(self, shown: Reply, path: Str) {
+  expect shown.int_at("{path}.size") == @standing().size
   for place, act in @standing() {
-    expect shown.text_at("confirmations.{place}.technician") == act.person.name
-    expect shown.text_at("confirmations.{place}.confirmed_at") == act.at
+    expect shown.text_at("{path}.{place}.technician") == act.person.name
+    expect shown.text_at("{path}.{place}.confirmed_at") == act.at
+  }
+}
+
+fn Model.compare_valve(self, shown: Reply, path: Str, valve: Valve) {
+  expect shown.int_at("{path}.id") == valve.id and shown.text_at("{path}.tag") == valve.tag.label
+  expect shown.text_at("{path}.design_kv") == valve.design.shown
+  expect shown.int_at("{path}.tolerance_permille") == valve.design.permille
+  expect shown.json_at("{path}.is_within_tolerance") == "{@is_within(valve)}"
+  if @latest(valve.id) is some(reading) {
+    expect_reading(shown, "{path}.reading", reading)
+    expect shown.text_at("{path}.reading.derived_kv") == reading.flow.shown
+  } else {
+    expect not shown.json_at(path).contains("reading")
   }
 
-  expect shown.int_at("valves.size") == @valves.size
-  for place, valve in @valves {
-    path = "valves.{place}"
-    expect shown.int_at("{path}.id") == valve.id and shown.text_at("{path}.tag") == valve.tag.label
-    expect shown.text_at("{path}.design_kv") == valve.design.shown
-    expect shown.int_at("{path}.tolerance_permille") == valve.design.permille
-    expect shown.json_at("{path}.is_within_tolerance") == "{@is_within(valve)}"
-    if @latest(valve.id) is some(reading) {
-      expect_reading(shown, "{path}.reading", reading)
-      expect shown.text_at("{path}.reading.derived_kv") == reading.flow.shown
-    } else {
-      expect not shown.json_at(path).contains("reading")
-    }
-
-    if @withdrawal_of(valve.id) is some(withdrawal) {
-      expect shown.text_at("{path}.withdrawn.supervisor") == "sue"
-      expect shown.text_at("{path}.withdrawn.withdrawn_at") == withdrawal.at
-      expect shown.text_at("{path}.withdrawn.reason") == withdrawal.reason
-    } else {
-      expect not shown.json_at(path).contains("withdrawn")
-    }
+  if @withdrawal_of(valve.id) is some(withdrawal) {
+    expect shown.text_at("{path}.withdrawn.supervisor") == "sue"
+    expect shown.text_at("{path}.withdrawn.withdrawn_at") == withdrawal.at
+    expect shown.text_at("{path}.withdrawn.reason") == withdrawal.reason
+  } else {
+    expect not shown.json_at(path).contains("withdrawn")
   }
 }
 
@@ -324,6 +353,54 @@ fn Model.compare_record(self, record: Reply) {
   expect csv.rows(record.body, ',')[1..].map(row => row.join(",")) == rows
 }
 
+fn Model.compare_changes(self, since: Reply, was: Model) {
+  changed = @valves.filter(
+    valve => not was.valves.has(valve)
+      or @latest(valve.id) != was.latest(valve.id)
+      or @is_withdrawn(valve.id) != was.is_withdrawn(valve.id)
+  )
+  expect was.valves.all(valve => @place_of(valve.id) is not none)
+  expect since.int_at("revision") == @changes and since.int_at("valves.size") == changed.size
+  for place, valve in changed {
+    @compare_valve(since, "valves.{place}.now", valve)
+    if was.place_of(valve.id) is some(at) {
+      was.compare_valve(since, "valves.{place}.was", was.valves[at])
+    } else {
+      expect not since.json_at("valves.{place}").contains(`"was"`)
+    }
+  }
+}
+
+fn Run.compare_sign_offs(self) {
+  expect scene.status_of(@sue, @station)
+    == if @model.is_signed_off() {
+      "signed_off"
+    } else if @sign_offs.is_empty() {
+      "open"
+    } else {
+      "reopened"
+    }
+
+  listed = @sue.get("{@station}/sign-offs")
+  expect listed.int_at("items.size") == @sign_offs.size
+  for place, kept in @sign_offs {
+    (item, path) = ("items.{place}", "{@station}/sign-offs/{place + 1}")
+    expect listed.int_at("{item}.number") == place + 1
+    expect listed.int_at("{item}.revision") == kept.was.changes
+    kept.was.compare_confirmations(listed, "{item}.confirmations")
+    if kept.reopened is some(reopened) {
+      expect listed.json_at("{item}.reopened") == json.encode(reopened)
+    } else {
+      expect not listed.json_at(item).contains("reopened")
+    }
+
+    sheet = @sue.get("{path}/record.csv")
+    kept.was.compare_record(sheet)
+    expect sheet.body == kept.record
+    @model.compare_changes(@sue.get("{path}/changes"), kept.was)
+  }
+}
+
 // Every run begins with a substation that's ready to be confirmed.
 const opening: List<Action> = [
   :add_valve(:one, :loose),
@@ -350,9 +427,12 @@ fn play(actions: [Action]) {
       run.model.compare_overview(sue.get(station))
       run.model.compare_log(sue.get("{station}/readings"))
       run.model.compare_record(sue.get("{station}/record.csv"))
+      run.compare_sign_offs()
     }
 
     expect sue.get("{other}/record.csv").body == other_record
+    expect sue.get("{other}/sign-offs/1/record.csv").body == other_record
+    expect scene.status_of(sue, other) == "signed_off"
   })
 }
 

@@ -142,3 +142,15 @@ pub fn status_of(viewer: TestClient, station: Str) -> Text {
 pub fn rows_in(record: Reply) -> List<List<Text>> {
   csv.rows(record.body.trim_prefix("\u{feff}"), ',')
 }
+
+// Keeps someone's writes waiting in the database for half a second, as a busy one might.
+pub fn hold_up(name: Str) {
+  with db.Pool = db.new_pool(), db.Db = test_db.of_scene() {
+    db.transaction(tx => {
+      until = Clock.now() + 500ms
+      while Clock.now() < until {
+        _ = tx.execute_one<Text>("select id from st_member where name = {name} for update")
+      }
+    })
+  }
+}

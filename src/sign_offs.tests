@@ -1,6 +1,7 @@
 import keys
+import tasks
 import time
-import server/scenarios { Reply, TestClient, anonymous, kill, start }
+import server/scenarios { Reply, TestClient, anonymous, kill, start, wait }
 import server/test_db
 import ./scene { Site, confirm_revision, measure, rows_in, status_of, valve_body, with_server }
 
@@ -280,5 +281,104 @@ test "substations are listed by status, still by name and 100 to a page" {
     for path in ["sign-offs", "sign-offs/1/record.csv", "sign-offs/1/changes"] {
       expect anonymous().get("{station}/{path}").status() == 401
     }
+  })
+}
+
+test "of two second confirmations at once, one signs off" {
+  with_server(() => {
+    site = scene.site()
+    (station, tablets) = (scene.add_ready(site, "A"), [site.bo, scene.hire(site.sue, "cy")])
+    expect confirm_revision(site.ann, station, 2).status() == 201
+    replies =
+      simulate(only: [], () => tasks.map_index(2, i => confirm_revision(tablets[i], station, 2)))
+
+    winner = if replies[0].status() == 201 { 0 } else { 1 }
+    expect replies[winner].int_at("sign_off") == 1
+    expect replies[1 - winner].text_at("code") == "signed_off"
+    listed = site.ann.get("{station}/sign-offs")
+    expect listed.int_at("items.size") == 1
+    expect listed.text_at("items.0.confirmations.1.technician") == tablets[winner].name
+  })
+}
+
+test "a confirmation that races a reading is stale, or its sign-off is kept and reopened" {
+  with_server(() => {
+    site = scene.site()
+    cy = scene.hire(site.sue, "cy")
+    Ready { station, valve, .. } = add_ready(site)
+    expect confirm_revision(site.ann, station, 2).status() == 201
+    late = each(0..3)
+    replies = simulate(only: [], () => tasks.map_index(2, i => {
+      if i == late { wait(20ms) }
+      if i == 0 { confirm_revision(site.bo, station, 2) } else { measure(cy, valve, 1400, 10_000) }
+    }))
+
+    expect replies[1].status() == 201
+    listed = cy.get("{station}/sign-offs")
+    if replies[0].status() == 201 {
+      expect replies[0].int_at("sign_off") == 1 and listed.int_at("items.size") == 1
+      expect status_of(cy, station) == "reopened" and listed.text_at("items.0.reopened.by") == "cy"
+      expect rows_in(sheet(site.sue, station, 1))[1][6] == "800"
+    } else {
+      expect replies[0].text_at("code") == "stale"
+      expect status_of(cy, station) == "open" and listed.int_at("items.size") == 0
+    }
+  })
+}
+
+test "whatever fails, a sign-off is kept and reopened along with its change, and once" {
+  with_server(() => {
+    site = scene.site()
+    Ready { station, valve, .. } = add_ready(site)
+    (ann, keyed) = (site.ann, site.bo.with_header("idempotency-key", "k"))
+    expect confirm_revision(ann, station, 2).status() == 201
+    is_reopening = each(false, true)
+    if is_reopening { expect confirm_revision(site.bo, station, 2).status() == 201 }
+
+    reply = simulate(() => {
+      if is_reopening {
+        measure(keyed, valve, 1400, 10_000)
+      } else {
+        confirm_revision(keyed, station, 2)
+      }
+    })
+
+    is_signed_off = ann.get(station).json_at("is_signed_off") == "true"
+    if reply.end is :status(201) { expect is_signed_off != is_reopening }
+    expect status_of(ann, station)
+      == if is_signed_off { "signed_off" } else if is_reopening { "reopened" } else { "open" }
+
+    if is_reopening {
+      expect measure(keyed, valve, 1400, 10_000).status() == 201
+      expect ann.get("{station}/sign-offs").text_at("items.0.reopened.at")
+        == ann.get(station).text_at("valves.0.reading.recorded_at")
+    } else {
+      expect confirm_revision(keyed, station, 2).int_at("sign_off") == 1
+    }
+
+    expect ann.get("{station}/sign-offs").int_at("items.size") == 1
+    expect rows_in(sheet(site.sue, station, 1))[1][6] == "800"
+  })
+}
+
+// Disabling someone locks their account and then the substation, so this would deadlock.
+test "a sign-off doesn't wait for the account of whoever measured or confirmed before" {
+  with_server(() => {
+    site = scene.site()
+    station = scene.add_ready(site, "A")
+    expect confirm_revision(site.ann, station, 2).status() == 201
+    (released_at, answered_at) = tasks.all(
+      () => {
+        scene.hold_up("ann")
+        Clock.now()
+      },
+      () => {
+        wait(100ms)
+        expect confirm_revision(site.bo, station, 2).int_at("sign_off") == 1
+        Clock.now()
+      },
+    )
+
+    expect answered_at < released_at
   })
 }

@@ -306,6 +306,22 @@ pub Migrations is db.Schema {
           foreign key (substation_id, number) references sign_off)
         """,
     ),
+
+    // The valve has no foreign key, since one that was added may be removed again.
+    db.step(
+      "create_reopening",
+      """
+        create table reopening (
+          substation_id bigint not null,
+          number bigint not null,
+          person_id text not null references st_member,
+          reopened_at timestamptz not null,
+          valve_id bigint not null,
+          cause text not null check (cause in ('reading', 'addition', 'correction', 'withdrawal')),
+          primary key (substation_id, number),
+          foreign key (substation_id, number) references sign_off)
+        """,
+    ),
     db.step(
       "keep_standing_sign_offs",
       """
@@ -324,21 +340,68 @@ pub Migrations is db.Schema {
         update substation set sign_off_count = 1 where id in (select substation_id from sign_off)
         """,
     ),
-
-    // The valve has no foreign key, since one that was added may be removed again.
-    db.step(
-      "create_reopening",
+    db_rules.always(
+      "signed_off_until_reopened",
+      "substation",
       """
-        create table reopening (
-          substation_id bigint not null,
-          number bigint not null,
-          person_id text not null references st_member,
-          reopened_at timestamptz not null,
-          valve_id bigint not null,
-          cause text not null check (cause in ('reading', 'addition', 'correction', 'withdrawal')),
-          primary key (substation_id, number),
-          foreign key (substation_id, number) references sign_off)
+        sign_off_count = (select coalesce(max(number), 0) from sign_off where substation_id = substation.id)
+        and case when sign_off_count = 0 or exists (
+          select from reopening where substation_id = substation.id and number = substation.sign_off_count)
+        then (select count(*) from confirmation where substation_id = substation.id) < 2
+        else 2 = (
+          select count(*) from sign_off, confirmation
+          where sign_off.substation_id = substation.id and confirmation.substation_id = substation.id
+            and sign_off.number = substation.sign_off_count and sign_off.revision = substation.revision
+            and (confirmation.technician_id, confirmation.confirmed_at)
+              in ((sign_off.first_id, sign_off.first_at), (sign_off.second_id, sign_off.second_at)))
+        end
         """,
+    ),
+
+    // A new sign-off stands, so the rule above compares it with the confirmations.
+    db_rules.on_insert(
+      "sign_off_is_the_next",
+      "sign_off",
+      """
+        new.number - 1 = (
+          select coalesce(max(number), 0) from reopening where substation_id = new.substation_id)
+        """,
+    ),
+    db_rules.on_insert(
+      "sign_off_has_every_valve",
+      "sign_off",
+      """
+        (select count(*) from sign_off_valve where substation_id = new.substation_id and number = new.number)
+        = (select count(*) from valve where substation_id = new.substation_id)
+        """,
+    ),
+    db_rules.on_insert(
+      "sign_off_valve_is_as_it_stands",
+      "sign_off_valve",
+      """
+        not exists (select from reopening where substation_id = new.substation_id and number = new.number)
+        and (new.tag, new.design_kv, new.tolerance_permille) = (
+          select tag, design_kv, tolerance_permille from valve
+          where substation_id = new.substation_id and id = new.valve_id)
+        and (new.pressure_drop_pa, new.flow_lph, new.technician_id, new.recorded_at) = (
+          select pressure_drop_pa, flow_lph, technician_id, recorded_at from latest_reading
+          where substation_id = new.substation_id and valve_id = new.valve_id)
+        and new.is_withdrawn = exists (
+          select from withdrawal where substation_id = new.substation_id and valve_id = new.valve_id)
+        """,
+    ),
+    db_rules.on_update("sign_off_is_never_altered", "sign_off", "false"),
+    db_rules.on_delete("sign_off_is_never_deleted", "sign_off", "false"),
+    db_rules.on_update("sign_off_valve_is_never_altered", "sign_off_valve", "false"),
+    db_rules.on_delete("sign_off_valve_is_never_deleted", "sign_off_valve", "false"),
+    db_rules.on_update("reopening_is_never_altered", "reopening", "false"),
+    db_rules.on_delete("reopening_is_never_deleted", "reopening", "false"),
+
+    // This takes the place of a foreign key. The log has one for whoever measured.
+    db_rules.on_delete(
+      "signer_is_never_deleted",
+      "st_member",
+      "not exists (select from sign_off where old.id in (first_id, second_id))",
     ),
   ]
 }

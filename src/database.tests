@@ -73,6 +73,27 @@ fn confirm_as(name: Str) -> sql.Statement {
   "insert into confirmation select 1, id, now() from st_member where name = {name}"
 }
 
+// Keeps a sign-off of the two confirmations that stand, apart from any rows that it has already.
+fn keep_sign_off(number: Int = 1) -> List<sql.Statement> {
+  [
+    "update substation set sign_off_count = {number}",
+    """
+      insert into sign_off
+      select 1, {number}, (select revision from substation),
+        a.technician_id, a.confirmed_at, b.technician_id, b.confirmed_at
+      from confirmation a, confirmation b where a.technician_id < b.technician_id limit 1
+      on conflict do nothing
+      """,
+    """
+      insert into sign_off_valve
+      select 1, {number}, id, tag, design_kv, tolerance_permille,
+        pressure_drop_pa, flow_lph, technician_id, recorded_at, false
+      from valve join latest_reading on valve_id = id
+      on conflict do nothing
+      """,
+  ]
+}
+
 fn void() -> sql.Statement { "delete from confirmation" }
 
 test "the database keeps no confirmation over no valves, an unmeasured one or one out of tolerance" {
@@ -135,7 +156,8 @@ test "the database keeps two confirmations at most, in different names that neve
       "update confirmation set technician_id = (select id from st_member where name = 'bo')",
     ]).contains("confirmation_is_never_altered")
 
-    outcomes = tasks.map(["bo", "cy"], name => outcome_of([confirm_as(name)]))
+    // Whichever comes first keeps the sign-off, so the other is refused just for being the third.
+    outcomes = tasks.map(["bo", "cy"], name => outcome_of([confirm_as(name)] + keep_sign_off()))
     expect outcomes.count(outcome => outcome == "committed") == 1
     expect outcomes.any(outcome => outcome.contains("at_most_two_confirmations"))
   })
@@ -168,7 +190,7 @@ test "the database keeps a disabled technician's confirmation only in a sign-off
       expect outcome_of([disable(name), confirm_as("bo")]).contains("confirmed_only_while_enabled")
     }
 
-    expect outcome_of([confirm_as("bo")]) == "committed"
+    expect outcome_of([confirm_as("bo")] + keep_sign_off()) == "committed"
     expect outcome_of([disable("ann")]) == "committed"
     expect outcome_of([
       "delete from confirmation where technician_id = (select id from st_member where name = 'bo')",
@@ -242,6 +264,83 @@ test "the database lets one valve at a time have a tag, apart from those that ar
     outcomes = simulate(only: [], () => tasks.map_index(2, i => outcome_of([add_bv_1(98 + i)])))
     expect outcomes.count(outcome => outcome == "committed") == 1
     expect outcomes.any(outcome => outcome.contains(rule))
+  })
+}
+
+fn reopen(number: Int = 1) -> sql.Statement {
+  "insert into reopening select 1, {number}, id, now(), 1, 'correction' from st_member where name = 'sue'"
+}
+
+test "the database has a substation signed off just while its last sign-off isn't reopened" {
+  with_server(() => {
+    Site { sue, .. } = scene.balanced_site()
+    _ = scene.hire(sue, "cy")
+    rule = "signed_off_until_reopened"
+    both: List<sql.Statement> = [confirm_as("ann"), confirm_as("bo")]
+    expect outcome_of(both).contains(rule)
+    expect outcome_of(both + keep_sign_off() + [void()]).contains(rule)
+    expect outcome_of(both + keep_sign_off(2)).contains("sign_off_is_the_next")
+    expect outcome_of(both + keep_sign_off() + [void(), reopen()]).contains("sign_off_is_the_next")
+    expect outcome_of(both + keep_sign_off()) == "committed"
+
+    expect outcome_of([void()]).contains(rule)
+    expect outcome_of([reopen()]).contains(rule)
+    expect outcome_of([next_revision()]).contains(rule)
+    expect outcome_of([void(), confirm_as("ann"), confirm_as("cy")]).contains(rule)
+    expect outcome_of([void(), "update substation set sign_off_count = 0"]).contains(rule)
+    expect outcome_of([next_revision()] + keep_sign_off(2)).contains("sign_off_is_the_next")
+    expect outcome_of([next_revision(), void(), reopen()]) == "committed"
+
+    expect outcome_of(both).contains(rule)
+    expect outcome_of(both + keep_sign_off(2)) == "committed"
+    expect outcome_of(["delete from reopening"]).contains("reopening_is_never_deleted")
+  })
+}
+
+// A copy of the first valve for sign-off 1. The defaults are its true figures.
+fn keep_valve(
+  tolerance: Int = 100,
+  flow_lph: Int = 500,
+  is_withdrawn: Bool = false,
+) -> sql.Statement {
+  """
+    insert into sign_off_valve
+    select 1, 1, 1, 'BV-1', 2.5, {tolerance}, 4000, {flow_lph}, technician_id, recorded_at, {is_withdrawn}
+    from latest_reading where valve_id = 1
+    """
+}
+
+test "the database keeps a sign-off only with the figures that were confirmed, and then for good" {
+  with_server(() => {
+    Site { sue, ann, station, .. } = scene.balanced_site()
+    [count, heading, valves] = keep_sign_off() else panic("three statements")
+    signed: List<sql.Statement> = [confirm_as("ann"), confirm_as("bo"), count, heading]
+    expect outcome_of(signed + [keep_valve()]).contains("sign_off_has_every_valve")
+    rule = "sign_off_valve_is_as_it_stands"
+    for wrong in [
+      keep_valve(tolerance: 101),
+      keep_valve(flow_lph: 501),
+      keep_valve(is_withdrawn: true),
+    ] {
+      expect outcome_of(signed + [wrong, valves]).contains(rule)
+    }
+
+    expect outcome_of(signed + [keep_valve(), valves]) == "committed"
+    expect measure(ann, scene.add_valve(sue, station, "BV-3"), 500).status() == 201
+    expect outcome_of([valves]).contains(rule)
+    expect outcome_of(["update sign_off set second_at = now()"])
+      .contains("sign_off_is_never_altered")
+    expect outcome_of(["update sign_off_valve set tag = 'x'"])
+      .contains("sign_off_valve_is_never_altered")
+    expect outcome_of(["update reopening set cause = 'reading'"])
+      .contains("reopening_is_never_altered")
+    expect outcome_of(["delete from sign_off_valve"]).contains("sign_off_valve_is_never_deleted")
+    expect outcome_of([
+      "with a as (delete from reopening), b as (delete from sign_off_valve) delete from sign_off",
+      "update substation set sign_off_count = 0",
+    ]).contains("is_never_deleted")
+    expect outcome_of(["delete from st_member where name = 'bo'"])
+      .contains("signer_is_never_deleted")
   })
 }
 

@@ -144,6 +144,7 @@ fn sign_off_again_behind(lock: sql.Statement, first_id: Str, second_id: Str) {
       measured = kv.Measurement { pressure_drop_pa: 4000, flow_lph: 510 }
       _ = store.update(edit tx, 1, :record(1, measured, first_id))
       tx.execute("set constraints all immediate")  // The reading's rules are checked here.
+      tx.execute("set constraints all deferred")
       _ = store.update(edit tx, 1, :confirm(first_id, 5))
       _ = store.update(edit tx, 1, :confirm(second_id, 5))
     })

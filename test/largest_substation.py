@@ -75,7 +75,13 @@ def commission():
     def record():
         return list(csv.DictReader(io.StringIO(call(200, "GET", f"{station}/record.csv", admin))))
 
-    rows = record()
+    def sheet(number):
+        return call(200, "GET", f"{station}/sign-offs/{number}/record.csv", admin, copy=1)
+
+    def changes(number):
+        return call(200, "GET", f"{station}/sign-offs/{number}/changes", technicians[0])["valves"]
+
+    rows, first_sheet = record(), call(200, "GET", f"{station}/record.csv", admin)
     assert len({row["Valve"] for row in rows}) == len(rows) == MAX_VALVES
     for row in rows:
         assert row["Derived Kv (m³/h)"] == "100000.000000"
@@ -100,6 +106,13 @@ def commission():
 
     reasons = ["" if id == ids[0] else f"{id:🔧>100}" for id in sorted(ids)]
     assert [row["Withdrawn because"] for row in record()] == reasons
+
+    # The first sign-off is as it was, and every withdrawal is a change since.
+    assert sheet(1) == first_sheet and sheet(2) == call(200, "GET", f"{station}/record.csv", admin)
+    assert [change["now"]["id"] for change in changes(1)] == sorted(ids[1:])
+    assert changes(2) == []
+    first, second = call(200, "GET", f"{station}/sign-offs", admin)["items"]
+    assert first["reopened"]["cause"] == "withdrawal" and "reopened" not in second
 
     # A session that one copy ends is over at the other too.
     lost, held = technicians[0], log_in("ann")

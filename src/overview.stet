@@ -22,7 +22,12 @@ pub type Paging = owned.Wanted<100>
 data Filter { status: store.Status? }
 Filter is http.Query { null_is_none = false }
 
-fn list_substations(_: SignedIn<Text>, edit tx: Tx, filter: Filter, paging: Paging) -> Page<store.Listed> {
+fn list_substations(
+  _: SignedIn<Text>,
+  edit tx: Tx,
+  filter: Filter,
+  paging: Paging,
+) -> Page<store.Listed> {
   store.list(edit tx, filter.status, paging.page())
 }
 

@@ -235,9 +235,16 @@ data ReopeningRow is Row { substation_id: Int, number: Int, reopening: Reopening
 
 // Locks a substation, changes it and saves the difference. Returns it as it's now stored.
 pub fn update(edit tx: Tx, id: Int, change: Change) -> Substation {
-  // main.stet lets this function write, so it has no way of its own around the closure below.
+  // main.stet lets this function write, so it has no way of its own around `apply_and_save`'s
+  // closure.
   claim never uses db.Db.write except [db_group.update, add_to_log, keep_sign_off, reopen]
   claim db_group.update.calls.size <= 1
+
+  claim before apply_and_save(_, at, applied, dated) {
+    at == id
+      and applied == change
+      and any take_turn(_, locked) returned time { locked == id and time == dated }
+  }
 
   // No reading is accepted without being sent to the log.
   claim if succeeds and change is :record(valve_id, measured, technician_id) {
@@ -253,30 +260,35 @@ pub fn update(edit tx: Tx, id: Int, change: Change) -> Substation {
     }
   }
 
+  // A change sends a sign-off to be kept just when it signs the substation off, and a reopening
+  // just when it voids that. Neither is sent twice.
+  claim if succeeds {
+    any apply_and_save(_, _, _, _) returned (stood, left) {
+      identical(left, result)
+        and keep_sign_off.calls.size == if left.is_signed_off() and not stood { 1 } else { 0 }
+        and reopen.calls.size == if stood and not left.is_signed_off() { 1 } else { 0 }
+    }
+  }
+
+  // Each is about this substation's last sign-off, and a reopening is this change, at its time.
+  claim if succeeds and keep_sign_off.calls.size > 0 {
+    any keep_sign_off(_, at, heading) returned _ { at == id and heading == result.heading }
+  }
+
+  claim if succeeds and reopen.calls.size > 0 {
+    any take_turn(_, _) returned at {
+      any reopen(_, reopened) returned _ {
+        reopened == ReopeningRow {
+          substation_id: id,
+          number: result.heading.sign_off_count,
+          reopening: change.as_reopening(result, at),
+        }
+      }
+    }
+  }
+
   now = take_turn(edit tx, id)
-  (key, empty) = (db_group.key(["{id}"]), Substation { heading: Heading { name: "" } })
-  (was_signed_off, saved) = db_group.update(
-    edit tx,
-    key,
-    empty,
-    group_tables,
-    Substation.is_sound,
-    station => {
-      // What's saved is just what `apply` leaves, so its claims hold of that.
-      claim Substation.apply.calls.size == 1
-      claim before Substation.apply(loaded, applied, at) {
-        identical(loaded, old station) and applied == change and at == now
-      }
-
-      claim if succeeds {
-        any Substation.apply(left, _, _) returned _ { identical(left, station) }
-      }
-
-      is_signed_off = station.is_signed_off()
-      station.apply(change, now)
-      is_signed_off
-    },
-  )
+  (was_signed_off, saved) = apply_and_save(edit tx, id, change, now)
 
   if change is :record(valve_id, measured, technician_id) {
     reading = Reading { measured, technician_id, recorded_at: now }
@@ -291,6 +303,28 @@ pub fn update(edit tx: Tx, id: Int, change: Change) -> Substation {
   }
 
   saved
+}
+
+// Returns whether the substation was signed off before the change, and what's now stored.
+fn apply_and_save(edit tx: Tx, id: Int, change: Change, now: Moment) -> (Bool, Substation) {
+  (key, empty) = (db_group.key(["{id}"]), Substation { heading: Heading { name: "" } })
+  db_group.update(edit tx, key, empty, group_tables, Substation.is_sound, station => {
+    // What's saved is just what `apply` leaves, so its claims hold of that.
+    claim Substation.apply.calls.size == 1
+    claim before Substation.apply(loaded, applied, at) {
+      identical(loaded, old station) and applied == change and at == now
+    }
+
+    claim if succeeds {
+      any Substation.apply(left, _, _) returned _ { identical(left, station) }
+    }
+
+    claim if succeeds { result == (old station).is_signed_off() }
+
+    was_signed_off = station.is_signed_off()
+    station.apply(change, now)
+    was_signed_off
+  })
 }
 
 fn add_to_log(edit tx: Tx, logged: LogRow) { tx.insert(ReadingLog.rows(), logged) }

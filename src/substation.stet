@@ -250,7 +250,8 @@ pub fn Substation.apply(edit self, change: Change, now: Moment) {
   // withdrawn valve has a reading.
   claim if (old self).is_signed_off() and not @is_signed_off() and (old self).is_sound() {
     match change {
-      :record(_, _, _) | :add_valve(_, _) | :correct_valve(_, _, _) | :withdraw_valve(_, _, _) => true
+      :record(_, _, _) | :add_valve(_, _) | :correct_valve(_, _, _) | :withdraw_valve(_, _, _) =>
+        true
       :remove_valve(id) => (old @withdrawals).has(id) and not (old @readings).has(id)
       :confirm(_, _) | :void_unless_signed_off(_) => false
     }

@@ -1,6 +1,6 @@
 # Valve Commissioning Log
 
-An HTTP service on Postgres. Technicians record the pressure drop and flow at each balancing valve of a district heating substation, and the service derives the valve's Kv and compares it with the design value. Once two different technicians have confirmed that every valve is within tolerance, apart from any that a supervisor has withdrawn, the substation is signed off, and supervisors can download its record as CSV. NOTES.md has the rules that must always hold, and the smaller ones.
+An HTTP service on Postgres. Technicians record the pressure drop and flow at each balancing valve of a district heating substation, and the service derives the valve's Kv and compares it with the design value. Once two different technicians have confirmed that every valve is within tolerance, apart from any that a supervisor has withdrawn, the substation is signed off, and supervisors can download its record as CSV. Every sign-off is kept, with its sheet, even once a change has reopened it. NOTES.md has the rules that must always hold, and the smaller ones.
 
 ## Running it
 `stet build` writes the program to tmp/main. It needs Postgres 14 or later, and creates its own tables.
@@ -10,7 +10,7 @@ An HTTP service on Postgres. Technicians record the pressure drop and flow at ea
 
 It listens on 127.0.0.1:8080, unless HOST and PORT say otherwise. When you deploy it, put it behind a proxy with TLS, list its names in HOSTS, and set `STET_BEHIND_PROXY=https`. Without that, all clients count as one, so a stranger's wrong passwords can keep someone from logging in. Any number of copies can share a database.
 
-When you upgrade from a build that can't withdraw valves, stop all of its copies first, since it would leave withdrawals out of the record. It can't start on the upgraded database.
+When you upgrade from a build that doesn't keep sign-offs, stop all of its copies first. One that's still serving could make the upgrade fail, and afterwards gets a 500 for any sign-off or reopening. It can't start on the upgraded database. A substation that's signed off at the upgrade gets sign-off 1.
 
 This commissions a substation, from another shell with the same two `ADMIN_` settings:
 
@@ -45,12 +45,15 @@ Bodies are JSON, and the token from `/login` goes in `Authorization: Bearer`. A 
 | `POST /password` | Signed in | `old_password`, `password` | Ends all your sessions, and returns a new `token` |
 | `GET /sessions` | Signed in | | Lists your sessions |
 | `DELETE /sessions/others` | Signed in | | Ends all of them but this one, as for a lost tablet |
-| `GET /substations` | Signed in | | Lists them by name |
+| `GET /substations` | Signed in | | Lists them by name, each with its `status`. `?status=` lists only those that have it |
 | `GET /substations/:id` | Signed in | | Shows its valves, latest readings, confirmations and `revision` |
 | `GET /substations/:id/readings` | Signed in | | Lists every reading, oldest first |
 | `POST /substations/:id/valves/:valve_id/readings` | Technician | `pressure_drop_pa`, `flow_lph` | Records a reading. It voids all confirmations, even after the sign-off |
-| `POST /substations/:id/confirmations` | Technician | `revision` | Confirms the revision that you were shown. The second technician's signs it off |
+| `POST /substations/:id/confirmations` | Technician | `revision` | Confirms the revision that you were shown. The second technician's signs it off, and is told the `sign_off`'s number |
 | `GET /substations/:id/record.csv` | Supervisor | | Downloads the record, while it's signed off |
+| `GET /substations/:id/sign-offs` | Signed in | | Lists its sign-offs, oldest first, each with `number`, `revision`, `confirmations` and any `reopened` |
+| `GET /substations/:id/sign-offs/:number/record.csv` | Supervisor | | Downloads the record as it was at that sign-off, even if that's been reopened |
+| `GET /substations/:id/sign-offs/:number/changes` | Signed in | | Gives the current `revision`, and the `valves` that differ from that sign-off, each as it `was` and is `now`. One that's been added has no `was` |
 | `POST /substations` | Supervisor | `name` | Adds a substation |
 | `POST /substations/:id/valves` | Supervisor | `tag`, `design_kv`, `tolerance_permille` | Adds a valve |
 | `PUT /substations/:id/valves/:valve_id` | Supervisor | The same | Corrects a valve |
@@ -61,7 +64,9 @@ Bodies are JSON, and the token from `/login` goes in `Authorization: Bearer`. A 
 | `POST /accounts/:id/disable`, `/enable` | Supervisor | | Shuts out someone of a lower role, or lets them back in. Disabling voids their confirmations that are waiting for a second |
 | `GET /healthz` | Anyone | | Says that the server is up |
 
-- The lists of substations and readings come 100 at a time. Pass a page's `next` as `?after=`.
+- The lists of substations, readings and sign-offs come 100 at a time. Pass a page's `next` as `?after=`.
+- A `status` is `open` if the substation has no kept sign-off, `signed_off` if its last one stands, and otherwise `reopened`.
+- The change that voids a sign-off gives it `reopened`, which has `by`, `at`, `valve_id` and a `cause`: `reading`, `addition`, `correction` or `withdrawal`.
 - Send an `Idempotency-Key` header with a reading, so that a retry isn't a second reading, which would void confirmations again.
 - A refusal is `{"error": …}`, and a 409 has a `code`. For a confirmation that's `stale`, `already_confirmed`, `signed_off` or `not_balanced`. For a withdrawal it's `not_measured` or `withdrawn`, which a reading or a correction at a withdrawn valve gets too.
 - A withdrawn valve is still shown, with `withdrawn`, which has `supervisor`, `withdrawn_at` and `reason`. It keeps its row in the record, where those are the last three columns.
@@ -70,6 +75,8 @@ Bodies are JSON, and the token from `/login` goes in `Authorization: Bearer`. A 
 Kv is in m³/h at one bar: (flow in l/h ÷ 1000) ÷ √(pressure drop in Pa ÷ 100,000). It's shown to six places, with the last rounded away from the design value, so checking the printed figure by hand always gives the same verdict as the exact one.
 
 ## Limits
+- A sheet doesn't say whether it still stands. Only the list of sign-offs tells that.
+- A substation that was reopened before the upgrade that keeps sign-offs had lost its confirmations, so it has no sign-off from then, and is `open`.
 - The service can't tell that two enabled accounts are one person, so supervisors are trusted. Disable the old account before you invite someone again, and don't enable it while they have the new one.
 - An admin can't be disabled or removed, so keep that account for managing supervisors, and do other work as a supervisor.
 - The record marks a tag such as 1-2 or 007 with a ' to keep it as text, but not one such as SEP-1 or MAR12, which a spreadsheet may show as a date.
@@ -84,15 +91,18 @@ Kv is in m³/h at one bar: (flow in l/h ÷ 1000) ÷ √(pressure drop in Pa ÷ 1
 - A valve is withdrawn just when it exists, has been measured and isn't withdrawn already. No other change withdraws one, and none alters a withdrawal, or that valve's design values or reading.
 - Every reading, withdrawal and other change to the valves makes a new revision and voids all confirmations. Nothing else makes a revision, and a refusal changes nothing.
 - The only other way to lose a confirmation is to void one technician's by name. That always works before the sign-off, changes nothing after it, and touches nothing else.
+- The count of sign-offs, which numbers them, goes up by one just when the substation becomes signed off.
 - No change can bring about a confirmation that stands over a valve that's unmeasured or out of tolerance, and isn't withdrawn.
 
 **Proved of the routes:**
 - Each change hands the library just that value to save, made from the figures, the valve, the reason and the revision that the request named. A reading is never accepted without being sent to the log.
-- The name on a reading or a confirmation is that of the signed-in caller, whose role is technician. The route that withdraws a valve does so in its caller's name.
+- The name on a reading or a confirmation is that of the signed-in caller, whose role is technician. The routes that add, correct and withdraw a valve do so in their caller's name.
+- A change sends one sign-off to be kept just when it signs the substation off, and that's the number in the reply. It sends one reopening, of the last sign-off, just when it voids that. What's copied into a sign-off, and what a reopening says, aren't proved.
 - A request only voids a confirmation by name once it has disabled that account, and no account is disabled without a search for its waiting confirmations. What that search finds isn't proved.
-- Only routes that ask for a supervisor can change a valve or make the record. The record is made, and is the reply, just when the substation that was loaded is signed off.
+- Only routes that ask for a supervisor can change a valve or make a sheet. The record is made, and is the reply, just when the substation that was loaded is signed off. A sign-off's sheet is made from what was loaded for the number that was asked for.
+- The changes since a sign-off list each valve that's shown differently now, or that was found to have been read since, and no other. Finding those readings, and the entries' order, are only tested.
 - No route asks the library to make anyone an admin.
-- A substation is only loaded for showing inside a snapshot. Its overview has the revision, sign-off, design values, readings and withdrawals that were loaded, and each valve's derived Kv and exact verdict.
+- A substation's present state is only loaded for showing inside a snapshot. Its overview has the revision, sign-off, design values, readings and withdrawals that were loaded, and each valve's derived Kv and exact verdict.
 
 These proofs stop at the SQL and at the server library. They don't show what a statement reads or writes, that a lock or a snapshot works, that sign-in found the right person and role, which roles the library counts as a supervisor's, or how a reply is written out. The compiler checks that the program's own writes to the database, apart from the library's, are all in the functions that src/main.stet lists.
 
@@ -102,7 +112,10 @@ These proofs stop at the SQL and at the server library. They don't show what a s
 - leave more than two confirmations or two in one name, or alter one
 - add a reading, or correct or withdraw a valve, while a confirmation stays, or lower a revision
 - alter or delete a withdrawal, alter or measure a withdrawn valve, or give a valve the tag of one that isn't withdrawn
-- alter or delete a logged reading, or leave a valve's latest reading different from its last in the log.
+- alter or delete a logged reading, or leave a valve's latest reading different from its last in the log
+- leave a substation signed off without a sign-off that stands, with that revision and those two confirmations, or leave one standing when it isn't signed off
+- add a sign-off out of turn, or with other valves or figures than the substation's
+- alter or delete a sign-off or a reopening, or delete the account of someone who signed.
 
 **Only tested:**
 - Locking, loading and saving, including races, crashes and retries. That what's loaded for showing is what the last change saved, and that a download which races other changes is one whole record or is refused.
@@ -110,4 +123,5 @@ These proofs stop at the SQL and at the server library. They don't show what a s
 - That a disabling which races a confirmation comes wholly before or after it, and that an upgrade voids the waiting confirmations of those who were disabled already.
 - Sign-in, roles, accounts, invitations and their ending, and the limits on sessions. A lost tablet is tried on every route that needs a session, and its readings and confirmations before, during and after its ending. A backlog of its readings doesn't put that ending off.
 - The sheet's cells, including withdrawals, the list of readings, and an overview's names and confirmations. A plain model of the spec is compared with all of those.
+- That a sign-off's sheet has the record's bytes, whatever changes later, and the list of sign-offs, each `reopened` and the statuses. The model is compared with those too. A sheet is made afresh from the kept figures, so a test holds two that an earlier build gave, byte for byte, and checks them after an upgrade.
 - The largest substation, of 1,000 valves, through two real copies at once.

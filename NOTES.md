@@ -15,6 +15,8 @@ None. Those that the owner has settled are at the end.
 9. A withdrawal hides nothing: the valve, its readings, who withdrew it and why are never lost or altered, and every later record shows it.
 10. A sign-off is kept for good: nothing that happens later removes it, or changes one byte of its sheet.
 11. Each sign-off is kept exactly once, and a substation is signed off just when its last one hasn't been reopened, whatever races, crashes or is retried.
+12. No two substations ever have the same name, however the requests race.
+13. Only a supervisor can rename a substation, and a rename never alters a valve, a reading or a confirmation.
 
 ## Other rules
 - Everyone who is signed in sees every substation. There are no teams.
@@ -30,7 +32,9 @@ None. Those that the owner has settled are at the end.
 - A withdrawn valve's tag is free for another valve. It still counts towards the 1,000, and keeps its place, its latest reading and its true verdict.
 - A technician may confirm readings that they took themselves.
 - Disabling a technician voids their confirmation at every substation that isn't signed off, with no new revision. Their readings, other people's confirmations and finished sign-offs stand. Enabling them brings nothing back, but they may confirm again.
-- A substation can't be renamed or deleted, and an account can't be deleted or given another role once it's in use.
+- A rename makes no new revision and reopens nothing. The old name is free at once, even if a sign-off's sheet has it.
+- A sign-off's sheet keeps the name that the substation had at that sign-off, by rule 10, even while it stands. The record has the present name, so after a rename the two differ in that column.
+- A substation can't be deleted, and an account can't be deleted or given another role once it's in use.
 - Substations' names, and the tags within one, are unique as they're spelled, so case counts, and so do characters that can't be seen. People's names ignore case.
 - Inviting someone again before they've joined replaces their code. If they were invited as a supervisor, only an admin can do that.
 - All of a supervisor's unused invitations end when they end their other sessions, change their password or are disabled.

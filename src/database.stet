@@ -403,5 +403,26 @@ pub Migrations is db.Schema {
       "st_member",
       "not exists (select from sign_off where old.id in (first_id, second_id))",
     ),
+
+    // A sheet keeps the name that it was made with. No substation has been renamed before this, so
+    // that's its present one. The rule is only lifted to fill that in.
+    //
+    // An older build would put a new name on an old sheet, so it mustn't start.
+    db_rules.drop("sign_off_is_never_altered"),
+    db.step(
+      "add_sign_off_name",
+      """
+        alter table sign_off add column name text;
+        update sign_off set name = substation.name from substation where substation.id = substation_id;
+        set constraints all immediate;
+        alter table sign_off alter column name set not null
+        """,
+    ).block_rollback(),
+    db_rules.on_update("named_sign_off_is_never_altered", "sign_off", "false"),
+    db_rules.on_insert(
+      "sign_off_has_the_present_name",
+      "sign_off",
+      "new.name = (select name from substation where id = new.substation_id)",
+    ),
   ]
 }

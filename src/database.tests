@@ -74,13 +74,13 @@ fn confirm_as(name: Str) -> sql.Statement {
 }
 
 // Keeps a sign-off of the two confirmations that stand, apart from any rows that it has already.
-fn keep_sign_off(number: Int = 1) -> List<sql.Statement> {
+fn keep_sign_off(number: Int = 1, name: Str = "Mill Lane") -> List<sql.Statement> {
   [
-    "update substation set sign_off_count = {number}",
+    "update substation set sign_off_count = {number} where id = 1",
     """
       insert into sign_off
-      select 1, {number}, (select revision from substation),
-        a.technician_id, a.confirmed_at, b.technician_id, b.confirmed_at
+      select 1, {number}, (select revision from substation where id = 1),
+        a.technician_id, a.confirmed_at, b.technician_id, b.confirmed_at, {name}
       from confirmation a, confirmation b where a.technician_id < b.technician_id limit 1
       on conflict do nothing
       """,
@@ -329,7 +329,7 @@ test "the database keeps a sign-off only with the figures that were confirmed, a
     expect measure(ann, scene.add_valve(sue, station, "BV-3"), 500).status() == 201
     expect outcome_of([valves]).contains(rule)
     expect outcome_of(["update sign_off set second_at = now()"])
-      .contains("sign_off_is_never_altered")
+      .contains("named_sign_off_is_never_altered")
     expect outcome_of(["update sign_off_valve set tag = 'x'"])
       .contains("sign_off_valve_is_never_altered")
     expect outcome_of(["update reopening set cause = 'reading'"])
@@ -341,6 +341,22 @@ test "the database keeps a sign-off only with the figures that were confirmed, a
     ]).contains("is_never_deleted")
     expect outcome_of(["delete from st_member where name = 'bo'"])
       .contains("signer_is_never_deleted")
+  })
+}
+
+test "the database keeps a sign-off only with the substation's name, which then stays on its sheet" {
+  with_server(() => {
+    Site { sue, station, .. } = scene.balanced_site()
+    _ = scene.add_substation(sue, "Harbour")
+    both: List<sql.Statement> = [confirm_as("ann"), confirm_as("bo")]
+    expect outcome_of(both + keep_sign_off(name: "Harbour"))
+      .contains("sign_off_has_the_present_name")
+    expect outcome_of(both + keep_sign_off()) == "committed"
+
+    expect outcome_of(["update substation set name = 'Ash Road' where id = 1"]) == "committed"
+    expect outcome_of(["update sign_off set name = 'Ash Road'"])
+      .contains("named_sign_off_is_never_altered")
+    expect scene.rows_in(sue.get("{station}/sign-offs/1/record.csv"))[1][0] == "Mill Lane"
   })
 }
 

@@ -97,6 +97,7 @@ fn find_heading(edit tx: Tx, id: Int) -> Heading {
 }
 
 data SignOffRow is Row {
+  name: Text,
   revision: Int,
   first_id: Text,
   first_at: Moment,
@@ -123,11 +124,7 @@ pub fn load_at_sign_off(edit tx: Tx, id: Int, number: Int) -> Substation {
     where substation_id = {id} and number = {number} and is_withdrawn
     """)
   Substation {
-    heading: Heading {
-      ..find_heading(edit tx, id),
-      revision: kept.revision,
-      sign_off_count: number,
-    },
+    heading: Heading { name: kept.name, revision: kept.revision, sign_off_count: number },
     valves: Map.of(valves, row => (row.valve_id, copy row.valve)),
     readings: Map.of(valves, row => (row.valve_id, copy row.reading)),
     withdrawals: Map.of(withdrawals, row => (row.valve_id, copy row.withdrawal)),
@@ -335,8 +332,8 @@ fn reopen(edit tx: Tx, reopened: ReopeningRow) { tx.insert(Reopenings.rows(), re
 fn keep_sign_off(edit tx: Tx, id: Int, heading: Heading) {
   tx.must_change("""
     insert into {SignOffs.rows()}
-      (substation_id, number, revision, first_id, first_at, second_id, second_at)
-    select {id}, {heading.sign_off_count}, {heading.revision},
+      (substation_id, number, name, revision, first_id, first_at, second_id, second_at)
+    select {id}, {heading.sign_off_count}, {heading.name}, {heading.revision},
       first.technician_id, first.confirmed_at, second.technician_id, second.confirmed_at
     from {Confirmations.rows()} first join {Confirmations.rows()} second using (substation_id)
     where substation_id = {id}

@@ -461,6 +461,7 @@ test "an upgrade keeps the sign-offs that stand, with the very sheets that they 
     expect [1, 2, 3, 4].map(id => scene.status_of(bo, "/substations/{id}"))
       == ["signed_off", "open", "open", "signed_off"]
 
+    expect scene.rename(root, "/substations/1", "Ash Road").status() == 204
     expect measure(bo, "/substations/1/valves/1", 1400, 10_000).status() == 201
     expect root.get("/substations/1/sign-offs/1/record.csv").body == record_of_a
     expect root.get("/substations/4/sign-offs/1/record.csv").body == record_of_d
@@ -472,5 +473,46 @@ test "an upgrade keeps the sign-offs that stand, with the very sheets that they 
     expect measure(bo, "/substations/1/valves/1", 800, 10_000).status() == 201
     expect scene.confirm(bo, "/substations/1").body == `{"is_signed_off":false}`
     expect scene.confirm(scene.hire(root, "di"), "/substations/1").int_at("sign_off") == 2
+  })
+}
+
+// D is signed off, and then reopened by a second valve. The rules are checked after each block.
+const before_names_were_kept: List<Sql> = [
+  """
+    do $$ begin
+    insert into st_member (id, name, login_name, stamp)
+    values ('a', 'ann', 'ann', 'x'), ('c', 'cy', 'cy', 'x');
+    insert into substation values (1, 'C', 0), (2, 'D', 2);
+    insert into valve values (1, 2, 'BV-1', 2.5, 100);
+    insert into reading values (2, 2, 1, 10000, 800, 'a', '2027-01-04 08:00Z');
+    insert into latest_reading values (2, 1, 10000, 800, 'a', '2027-01-04 08:00Z');
+    end $$
+    """,
+  """
+    do $$ begin
+    insert into confirmation values (2, 'a', '2027-01-04 09:00Z'), (2, 'c', '2027-01-04 09:00Z');
+    insert into sign_off values (2, 1, 2, 'a', '2027-01-04 09:00Z', 'c', '2027-01-04 09:00Z');
+    insert into sign_off_valve
+    values (2, 1, 1, 'BV-1', 2.5, 100, 10000, 800, 'a', '2027-01-04 08:00Z', false);
+    update substation set sign_off_count = 1 where id = 2;
+    end $$
+    """,
+  """
+    do $$ begin
+    insert into valve values (2, 2, 'BV-2', 2.5, 100);
+    delete from confirmation;
+    insert into reopening values (2, 1, 'a', '2027-01-04 10:00Z', 2, 'addition');
+    update substation set revision = 3 where id = 2;
+    end $$
+    """,
+]
+
+test "a sheet from before the upgrade outlasts a rename, whether or not it has been reopened" {
+  admin = ["ADMIN_NAME=root", "ADMIN_PASSWORD={scene.password_of("root")}"]
+  inserts = before_names_were_kept[..each(2, 3)]
+  test_db.run(main.main, Migrations.steps[..52], settings: admin, inserts: inserts, () => {
+    root = scene.signed_in("root")
+    expect scene.rename(root, "/substations/2", "Ash Road").status() == 204
+    expect root.get("/substations/2/sign-offs/1/record.csv").body == record_of_d
   })
 }

@@ -38,6 +38,7 @@ claim before store.update(_, _, change) inside http.run_route {
     :record(_, _, technician_id) => is_sent_by_technician(technician_id)
     :confirm(technician_id, _) => is_sent_by_technician(technician_id)
     :void_unless_signed_off(technician_id) => has_disabled(technician_id)
+    :rename(_) => true
     :add_valve(_, _) | :correct_valve(_, _, _) | :remove_valve(_) | :withdraw_valve(_, _, _) => true
   }
 }

@@ -30,7 +30,8 @@ fn set_up_crew(name: Str) -> Customer {
   supervisor = scene.hire(admin, "{name}-sue", :supervisor)
   technicians = [scene.hire(supervisor, "{name}-ann"), scene.hire(supervisor, "{name}-bo")]
   for confirmations in [2, 1] {
-    station = scene.add_substation(supervisor, "{name} {confirmations}")
+    station = scene.add_substation(supervisor, "{name} plot {confirmations}")
+    _ = scene.rename(supervisor, station, "{name} {confirmations}")
     _ = supervisor.delete(scene.add_valve(supervisor, station, "{name} spare"))
     valve = scene.add_valve(supervisor, station, name)
     mistaken = scene.add_valve(supervisor, station, "{name} mistake")
@@ -48,12 +49,14 @@ fn set_up_crew(name: Str) -> Customer {
   Customer {
     people: [admin, supervisor, technicians[0], technicians[1]],
     never_changes: [
+      ([technicians[0]], "select id, name from substation order by id"),
       ([technicians[0]], "select * from valve order by id"),
       ([technicians[0]], "select * from withdrawal order by valve_id"),
       ([supervisor], "select * from reading order by substation_id, revision"),
     ],
     refused: [
       (technicians[0], "GET POST /accounts/*"),
+      (technicians[0], "PUT /substations/:id"),
       (technicians[0], "GET /substations/:id/record.csv"),
       (technicians[0], "GET /substations/:id/sign-offs/:number/record.csv"),
       (supervisor, "POST /substations/:id/confirmations"),

@@ -53,6 +53,10 @@ pub fn add_substation(by: TestClient, name: Str) -> Text {
   "/substations/{by.post("/substations", json.object().put("name", name).finish()).int_at("id")}"
 }
 
+pub fn rename(by: TestClient, station: Str, name: Str) -> Reply {
+  by.put(station, json.object().put("name", name).finish())
+}
+
 // The default is within tolerance from 450 to 550 l/h, at 4000 Pa.
 pub fn valve_body(tag: Str, design_kv: Str = "2.5", tolerance: Str = "100") -> Text {
   "\{\"tag\":{json.quote(tag)},\"design_kv\":{design_kv},\"tolerance_permille\":{tolerance}}"

@@ -1,5 +1,5 @@
-// Supervisors enter each substation, and its valves' design values, and withdraw a valve that was
-// measured by mistake.
+// Supervisors enter and rename each substation, enter its valves' design values, and withdraw a
+// valve that was measured by mistake.
 import json { Json }
 import maps
 import server/db { Tx }
@@ -13,17 +13,22 @@ pub fn add_routes(edit router: http.Router<Text>) {
   claim before http.Router.adds(_, route, _) { route.entry is :staff }
 
   router.change("POST /substations", add_substation)
+  router.change("PUT /substations/:id", rename_substation)
   router.change("POST /substations/:id/valves", add_valve)
   router.change("PUT /substations/:id/valves/:valve_id", correct_valve)
   router.change("DELETE /substations/:id/valves/:valve_id", remove_valve)
   router.change("POST /substations/:id/valves/:valve_id/withdraw", withdraw_valve)
 }
 
-data NewSubstation is Json { name: Label }
+data SentSubstation is Json { name: Label }
 data Added is Json { id: Int }
 
-fn add_substation(_: Staff<Text>, edit tx: Tx, sent: NewSubstation) -> Created<Added> {
+fn add_substation(_: Staff<Text>, edit tx: Tx, sent: SentSubstation) -> Created<Added> {
   Created(Added { id: store.add(edit tx, sent.name) })
+}
+
+fn rename_substation(_: Staff<Text>, edit tx: Tx, id: Int, sent: SentSubstation) {
+  store.rename(edit tx, id, sent.name)
 }
 
 data SentValve is Json { tag: Label, design_kv: DesignKv, tolerance_permille: Permille }

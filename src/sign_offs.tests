@@ -235,6 +235,32 @@ test "a withdrawal and a correction each reopen a sign-off, and a sheet shows ne
   })
 }
 
+test "a rename reopens nothing, and the record has the new name while each sheet keeps its own" {
+  with_server(() => {
+    site = scene.site()
+    Site { sue, ann, .. } = copy site
+    station = scene.add_ready(site, "Plot 7")
+    expect scene.sign_off(site, station) == 1
+    (first, listed) = (sheet(sue, station, 1).body, ann.get("{station}/sign-offs").body)
+    expect first.contains("Plot 7")
+
+    expect scene.rename(sue, station, "Ash Road").status() == 204
+    expect sheet(sue, station, 1).body == first
+    expect sue.get("{station}/record.csv").body == first.replace("Plot 7", "Ash Road")
+    expect status_of(ann, station) == "signed_off" and ann.get("{station}/sign-offs").body == listed
+    expect changes(ann, station, 1).body == `{"revision":2,"valves":[]}`
+    expect sue.post("/substations", `{"name":"Plot 7"}`).status() == 201
+
+    added = scene.add_valve(sue, station, "BV-2")
+    expect scene.rename(sue, station, "Elm Road").status() == 204
+    expect status_of(ann, station) == "reopened"
+    expect measure(ann, added, 500).status() == 201 and scene.sign_off(site, station) == 2
+    expect scene.rename(sue, station, "Oak Road").status() == 204
+    expect rows_in(sheet(sue, station, 2))[1][0] == "Elm Road"
+    expect sheet(sue, station, 1).body == first
+  })
+}
+
 // Follows a listing to its end, and returns each page's names.
 fn pages_of(viewer: TestClient, status: Str) -> List<List<Text>> {
   var pages = List<List<Text>>(), after = ""

@@ -47,7 +47,20 @@ pub fn add(edit tx: Tx, name: Str) -> Int {
     insert into {Substations.rows()} (name) values ({name})
     on conflict (name) do nothing returning id
     """)
-    else fail error.conflict("Another substation has that name.", code: "name_taken")
+    else fail name_taken()
+}
+
+// Only the unique index can tell that a name is free, since another request may be about to take
+// it.
+pub fn rename(edit tx: Tx, id: Int, name: Str) {
+  // Without the savepoint, the request would fail with the database's own error, which has no code.
+  _ = tx.savepoint(same => update(edit same, id, :rename(name))) catch e {
+    fail if e.cause is :duplicate("substation_name_key") { name_taken() } else { e }
+  }
+}
+
+fn name_taken() -> error.Error {
+  error.conflict("Another substation has that name.", code: "name_taken")
 }
 
 pub type Status = open | signed_off | reopened

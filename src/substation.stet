@@ -72,6 +72,7 @@ pub fn Substation.passes(self, id: Int, valve: Valve) -> Bool {
 }
 
 pub type Change =
+  | rename(name: Text)
   | add_valve(valve: Valve, supervisor_id: Text)
   | correct_valve(id: Int, valve: Valve, supervisor_id: Text)
   | remove_valve(id: Int)
@@ -253,13 +254,13 @@ pub fn Substation.apply(edit self, change: Change, now: Moment) {
       :record(_, _, _) | :add_valve(_, _) | :correct_valve(_, _, _) | :withdraw_valve(_, _, _) =>
         true
       :remove_valve(id) => (old @withdrawals).has(id) and not (old @readings).has(id)
-      :confirm(_, _) | :void_unless_signed_off(_) => false
+      :rename(_) | :confirm(_, _) | :void_unless_signed_off(_) => false
     }
   }
 
-  // A refusal changes nothing, and nothing renames a substation.
+  // A refusal changes nothing, and only a rename changes the name.
   claim if fails { identical(self, old self) }
-  claim @heading.name == old @heading.name
+  claim if change is not :rename(_) { @heading.name == old @heading.name }
 
   // A valve's reading only gives way to a new reading at that valve.
   claim every id: Int {
@@ -274,6 +275,7 @@ pub fn Substation.apply(edit self, change: Change, now: Moment) {
   }
 
   match change {
+    :rename(name) => @heading.name = name
     :add_valve(valve, _) => @add_valve(valve)
     :correct_valve(id, valve, _) => @correct_valve(id, valve)
     :remove_valve(id) => @remove_valve(id)
@@ -395,7 +397,7 @@ pub fn Change.as_reopening(self, saved: Substation, now: Moment) -> Reopening {
     :add_valve(_, supervisor_id) => (supervisor_id, maps.last_key(saved.valves), Cause.addition)
     :correct_valve(id, _, supervisor_id) => (supervisor_id, id, Cause.correction)
     :withdraw_valve(id, supervisor_id, _) => (supervisor_id, id, Cause.withdrawal)
-    :remove_valve(_) | :confirm(_, _) | :void_unless_signed_off(_) => {
+    :rename(_) | :remove_valve(_) | :confirm(_, _) | :void_unless_signed_off(_) => {
       panic("`apply` claims that these never void a sign-off")
     }
   }

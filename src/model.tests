@@ -36,7 +36,15 @@ table Design | kv: Int | shown: Text | permille: Int {
   larger     | 2700    | "2.700"     | 100
 }
 
+// Another substation has the last of these.
+table Name | label: Text {
+  mill     | "Mill Lane"
+  ash      | "Ash Road"
+  harbour  | "Harbour"
+}
+
 type Action =
+  | rename(Name)
   | measure(Person, Which, Flow)
   | measure_all(Person)
   | add_valve(Tag, Design)
@@ -61,6 +69,7 @@ data Withdrawal { valve_id: Int, at: Text, reason: Text }
 // The spec's words, kept as a history: a confirmation stands if nothing has changed after it. It's
 // struck out if its technician is disabled before the sign-off.
 type Model {
+  name: Name = :mill,
   valves: List<Valve> = [],
   readings: List<Reading> = [],
   withdrawals: List<Withdrawal> = [],
@@ -201,6 +210,14 @@ fn Run.enable(edit self, person: Person) {
   @tablets[Int(person)] = scene.signed_in(person.name)
 }
 
+fn Run.rename(edit self, name: Name) {
+  reply = scene.rename(@sue, @station, name.label)
+  if name == :harbour { return expect_conflict(reply, "name_taken") }
+
+  expect reply.status() == 204
+  @model.name = name
+}
+
 fn Run.add_valve(edit self, tag: Tag, design: Design) {
   began = Clock.now()
   reply = @sue.post("{@station}/valves", body_of(tag, design))
@@ -261,6 +278,7 @@ fn expect_conflict(reply: Reply, code: Str) {
 
 fn Run.perform(edit self, action: Action) {
   match action {
+    :rename(name) => @rename(name)
     :measure(person, which, flow) => @measure(person, @id_of(which), flow)
     :measure_all(person) => for valve in copy @model.valves { @measure(person, valve.id, :right) }
     :add_valve(tag, design) => @add_valve(tag, design)
@@ -292,7 +310,7 @@ fn expect_reading(reply: Reply, path: Str, reading: Reading) {
 }
 
 fn Model.compare_overview(self, shown: Reply) {
-  expect shown.int_at("revision") == @changes
+  expect shown.text_at("name") == @name.label and shown.int_at("revision") == @changes
   expect shown.json_at("is_signed_off") == "{@is_signed_off()}"
   @compare_confirmations(shown, "confirmations")
   expect shown.int_at("valves.size") == @valves.size
@@ -346,7 +364,7 @@ fn Model.compare_record(self, record: Reply) {
     design = "{valve.tag.label},{valve.design.shown},{valve.design.permille}"
     reading = "{flow.pa},{flow.lph},{flow.shown},{act.person.name},{act.at}"
     withdrawal = @withdrawal_of(valve.id).map(made => "sue,{made.at},{made.reason}") else ",,"
-    "Mill Lane,{@changes},{design},{reading},{signatures},{withdrawal}"
+    "{@name.label},{@changes},{design},{reading},{signatures},{withdrawal}"
   })
 
   expect record.status() == 200
@@ -511,5 +529,24 @@ test "the server agrees with the model through a commissioning with mistakes" {
     :confirm_all,
     :measure(:ann, :newest, :high),
     :confirm_all,
+  ])
+}
+
+test "the server agrees with the model, whenever the substation is renamed" {
+  play([
+    :rename(:ash),
+    :confirm_as_last_seen(:ann),
+    :rename(:mill),
+    :rename(:mill),
+    :confirm(:bo),
+    :rename(:harbour),
+    :rename(:ash),
+    :crash,
+    :measure(:cy, :first, :right),
+    :confirm_all,
+    :withdraw_valve(:second),
+    :rename(:mill),
+    :confirm_all,
+    :rename(:ash),
   ])
 }

@@ -320,3 +320,66 @@ test "a rename voids no confirmation, and the record has the new name" {
     expect row[..2] == ["Ash Road", "2"] and row[10] == "ann" and row[12] == "bo"
   })
 }
+
+test "when a rename races another, or an addition, just one gets the name" {
+  with_server(() => {
+    Site { sue, station, .. } = scene.site()
+    (root, plot) = (signed_in("root"), scene.add_substation(sue, "Plot 7"))
+    (is_adding, late) = (each(false, true), each(0..3))
+    replies = simulate(only: [], () => tasks.map_index(2, i => {
+      if i == late { wait(20ms) }
+      if i == 0 {
+        rename(sue, station, "Harbour")
+      } else if is_adding {
+        root.post("/substations", `{"name":"Harbour"}`)
+      } else {
+        rename(root, plot, "Harbour")
+      }
+    }))
+
+    if replies[0].status() == 204 {
+      expect_conflict(replies[1], "name_taken")
+      expect sue.get(station).text_at("name") == "Harbour"
+      expect names_listed(sue) == ["Harbour", "Plot 7"]
+    } else {
+      expect_conflict(replies[0], "name_taken")
+      expect replies[1].status() == if is_adding { 201 } else { 204 }
+      expect sue.get(station).text_at("name") == "Mill Lane"
+      expect names_listed(sue).join(", ")
+        == if is_adding { "Harbour, Mill Lane, Plot 7" } else { "Harbour, Mill Lane" }
+    }
+  })
+}
+
+test "two substations that ask for each other's names at once both keep their own" {
+  with_server(() => {
+    Site { sue, station, .. } = scene.site()
+    (root, harbour) = (signed_in("root"), scene.add_substation(sue, "Harbour"))
+    replies = simulate(only: [], () => tasks.map_index(2, i => {
+      if i == 0 { rename(sue, station, "Harbour") } else { rename(root, harbour, "Mill Lane") }
+    }))
+
+    for reply in replies { expect_conflict(reply, "name_taken") }
+    expect sue.get(station).text_at("name") == "Mill Lane"
+    expect sue.get(harbour).text_at("name") == "Harbour"
+  })
+}
+
+test "a rename and a reading that race are both kept" {
+  with_server(() => {
+    site = scene.site()
+    (sue, station) = (site.sue, scene.add_ready(site, "Mil Lane"))
+    expect rename(sue, site.station, "Harbour").status() == 204  // That one was Mill Lane.
+    (valve, late) = ("{station}/valves/{sue.get(station).int_at("valves.0.id")}", each(0..3))
+    replies = simulate(only: [], () => tasks.map_index(2, i => {
+      if i == late { wait(20ms) }
+      if i == 0 { rename(sue, station, "Mill Lane") } else { measure(site.bo, valve, 1400, 10_000) }
+    }))
+
+    expect replies.map(reply => reply.status()) == [204, 201]
+    shown = sue.get(station)
+    expect shown.text_at("name") == "Mill Lane" and shown.int_at("revision") == 3
+    expect shown.text_at("valves.0.reading.technician") == "bo"
+    expect shown.int_at("valves.0.reading.flow_lph") == 1400
+  })
+}

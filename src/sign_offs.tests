@@ -352,6 +352,37 @@ test "a confirmation that races a reading is stale, or its sign-off is kept and 
   })
 }
 
+test "a sign-off that races a rename stands, and its sheet has the name of when it was made" {
+  with_server(() => {
+    site = scene.site()
+    (sue, station) = (site.sue, scene.add_ready(site, "Plot 7"))
+    expect confirm_revision(site.ann, station, 2).status() == 201
+    late = each(0..3)
+    (confirmed, renamed) = simulate(
+      only: [],
+      () => tasks.all(
+        () => {
+          if late == 0 { wait(200ms) }
+          expect confirm_revision(site.bo, station, 2).int_at("sign_off") == 1
+          sheet(sue, station, 1)
+        },
+        () => {
+          if late == 1 { wait(200ms) }
+          scene.rename(sue, station, "Ash Road")
+        },
+      ),
+    )
+
+    expect renamed.status() == 204 and status_of(sue, station) == "signed_off"
+    expect sheet(sue, station, 1).body == confirmed.body
+    if late < 2 {
+      expect rows_in(confirmed)[1][0] == ["Ash Road", "Plot 7"][late]
+    }
+
+    expect sue.get("{station}/record.csv").body == confirmed.body.replace("Plot 7", "Ash Road")
+  })
+}
+
 test "whatever fails, a sign-off is kept and reopened along with its change, and once" {
   with_server(() => {
     site = scene.site()

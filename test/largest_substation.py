@@ -114,6 +114,12 @@ def commission():
     first, second = call(200, "GET", f"{station}/sign-offs", admin)["items"]
     assert first["reopened"]["cause"] == "withdrawal" and "reopened" not in second
 
+    # A rename reaches the record at the other copy, and no sheet.
+    second_sheet = sheet(2)
+    call(204, "PUT", station, admin, {"name": "🔩" * 100}, copy=1)
+    assert [row["Substation"] for row in record()] == ["🔩" * 100] * MAX_VALVES
+    assert sheet(1) == first_sheet and sheet(2) == second_sheet
+
     # A session that one copy ends is over at the other too.
     lost, held = technicians[0], log_in("ann")
     call(200, "GET", "/sessions", lost, copy=1)

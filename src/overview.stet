@@ -68,9 +68,10 @@ pub data ReadingView {
 
 pub data WithdrawalView { supervisor: Text, withdrawn_at: Moment, reason: Text }
 
-// Whether this is the substation's own revision and sign-off, with each of its valves.
+// Whether this is the substation's own name, revision and sign-off, with each of its valves.
 spec fn shows(view: Overview, station: Substation) -> Bool {
-  view.revision == station.heading.revision
+  view.name == station.heading.name
+    and view.revision == station.heading.revision
     and view.is_signed_off == (station.confirmations.size >= 2)
     and view.confirmations.size == station.confirmations.size
     and view.valves.size == station.valves.size

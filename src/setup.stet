@@ -28,6 +28,9 @@ fn add_substation(_: Staff<Text>, edit tx: Tx, sent: SentSubstation) -> Created<
 }
 
 fn rename_substation(_: Staff<Text>, edit tx: Tx, id: Int, sent: SentSubstation) {
+  claim before store.rename(_, at, name) { at == id and name == sent.name }
+  claim if succeeds { store.rename returned _ }
+
   store.rename(edit tx, id, sent.name)
 }
 

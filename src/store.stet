@@ -53,6 +53,9 @@ pub fn add(edit tx: Tx, name: Str) -> Int {
 // Only the unique index can tell that a name is free, since another request may be about to take
 // it.
 pub fn rename(edit tx: Tx, id: Int, name: Str) {
+  claim before update(_, at, change) { at == id and change is :rename(to) and to == name }
+  claim if succeeds { update returned _ }
+
   // Without the savepoint, the request would fail with the database's own error, which has no code.
   _ = tx.savepoint(same => update(edit same, id, :rename(name))) catch e {
     fail if e.cause is :duplicate("substation_name_key") { name_taken() } else { e }

@@ -144,6 +144,13 @@ pub fn Substation.apply(edit self, change: Change, now: Moment) {
       }
   }
 
+  // A rename leaves the name that was sent, and all else just as it was. It's the database that
+  // refuses another substation's name.
+  claim if change is :rename(name) {
+    succeeds
+      and identical(self, Substation { ..old self, heading: Heading { ..old @heading, name } })
+  }
+
   // A new valve is accepted just when there's room and its tag is free. It's kept as it was sent,
   // beside the others.
   claim if change is :add_valve(valve, _) {

@@ -10,7 +10,7 @@ An HTTP service on Postgres. Technicians record the pressure drop and flow at ea
 
 It listens on 127.0.0.1:8080, unless HOST and PORT say otherwise. When you deploy it, put it behind a proxy with TLS, list its names in HOSTS, and set `STET_BEHIND_PROXY=https`. Without that, all clients count as one, so a stranger's wrong passwords can keep someone from logging in. Any number of copies can share a database.
 
-When you upgrade from a build that doesn't keep sign-offs, stop all of its copies first. One that's still serving could make the upgrade fail, and afterwards gets a 500 for any sign-off or reopening. It can't start on the upgraded database. A substation that's signed off at the upgrade gets sign-off 1.
+When you upgrade from a build that can't rename a substation, stop all of its copies first. One that's still serving could make the upgrade fail. Afterwards it gets a 500 for any sign-off, and would put a new name on an old sheet. It can't start on the upgraded database. If it didn't keep sign-offs either, a substation that's signed off at the upgrade gets sign-off 1.
 
 This commissions a substation, from another shell with the same two `ADMIN_` settings:
 
@@ -50,11 +50,12 @@ Bodies are JSON, and the token from `/login` goes in `Authorization: Bearer`. A 
 | `GET /substations/:id/readings` | Signed in | | Lists every reading, oldest first |
 | `POST /substations/:id/valves/:valve_id/readings` | Technician | `pressure_drop_pa`, `flow_lph` | Records a reading. It voids all confirmations, even after the sign-off |
 | `POST /substations/:id/confirmations` | Technician | `revision` | Confirms the revision that you were shown. The second technician's signs it off, and is told the `sign_off`'s number |
-| `GET /substations/:id/record.csv` | Supervisor | | Downloads the record, while it's signed off |
+| `GET /substations/:id/record.csv` | Supervisor | | Downloads the record, with the substation's present name, while it's signed off |
 | `GET /substations/:id/sign-offs` | Signed in | | Lists its sign-offs, oldest first, each with `number`, `revision`, `confirmations` and any `reopened` |
-| `GET /substations/:id/sign-offs/:number/record.csv` | Supervisor | | Downloads the record as it was at that sign-off, even if that's been reopened |
+| `GET /substations/:id/sign-offs/:number/record.csv` | Supervisor | | Downloads the record as it was at that sign-off, even if that's been reopened or the substation renamed |
 | `GET /substations/:id/sign-offs/:number/changes` | Signed in | | Gives the current `revision`, and the `valves` that differ from that sign-off, each as it `was` and is `now`. One that's been added has no `was` |
 | `POST /substations` | Supervisor | `name` | Adds a substation |
+| `PUT /substations/:id` | Supervisor | `name` | Renames a substation. It makes no new revision, and voids no confirmation |
 | `POST /substations/:id/valves` | Supervisor | `tag`, `design_kv`, `tolerance_permille` | Adds a valve |
 | `PUT /substations/:id/valves/:valve_id` | Supervisor | The same | Corrects a valve |
 | `DELETE /substations/:id/valves/:valve_id` | Supervisor | | Removes a valve that has never been measured |
@@ -68,7 +69,7 @@ Bodies are JSON, and the token from `/login` goes in `Authorization: Bearer`. A 
 - A `status` is `open` if the substation has no kept sign-off, `signed_off` if its last one stands, and otherwise `reopened`.
 - The change that voids a sign-off gives it `reopened`, which has `by`, `at`, `valve_id` and a `cause`: `reading`, `addition`, `correction` or `withdrawal`.
 - Send an `Idempotency-Key` header with a reading, so that a retry isn't a second reading, which would void confirmations again.
-- A refusal is `{"error": …}`, and a 409 has a `code`. For a confirmation that's `stale`, `already_confirmed`, `signed_off` or `not_balanced`. For a withdrawal it's `not_measured` or `withdrawn`, which a reading or a correction at a withdrawn valve gets too.
+- A refusal is `{"error": …}`, and a 409 has a `code`. For a confirmation that's `stale`, `already_confirmed`, `signed_off` or `not_balanced`. For a withdrawal it's `not_measured` or `withdrawn`, which a reading or a correction at a withdrawn valve gets too. For another substation's name it's `name_taken`.
 - A withdrawn valve is still shown, with `withdrawn`, which has `supervisor`, `withdrawn_at` and `reason`. It keeps its row in the record, where those are the last three columns.
 - A pressure drop is 1 to 10,000,000 Pa, and a flow 0 to 10,000,000 l/h. A design Kv is 0.001 to 100,000, with three places at most, and a tolerance 0 to 1000‰. A name, a tag or a reason has up to 100 characters, and a substation up to 1,000 valves, counting withdrawn ones.
 
@@ -76,6 +77,8 @@ Kv is in m³/h at one bar: (flow in l/h ÷ 1000) ÷ √(pressure drop in Pa ÷ 1
 
 ## Limits
 - A sheet doesn't say whether it still stands. Only the list of sign-offs tells that.
+- A sign-off's sheet keeps the name that it was made with, even a misspelled one. For the new name, download the record. Earlier names aren't kept anywhere else.
+- A substation that's renamed while you page through the list may be missed, or come twice.
 - A substation that was reopened before the upgrade that keeps sign-offs had lost its confirmations, so it has no sign-off from then, and is `open`.
 - The service can't tell that two enabled accounts are one person, so supervisors are trusted. Disable the old account before you invite someone again, and don't enable it while they have the new one.
 - An admin can't be disabled or removed, so keep that account for managing supervisors, and do other work as a supervisor.
@@ -89,24 +92,26 @@ Kv is in m³/h at one bar: (flow in l/h ÷ 1000) ÷ √(pressure drop in Pa ÷ 1
 - A reading is accepted just when its valve is there and isn't withdrawn, and becomes that valve's latest. Neither a reading nor a confirmation changes any design value.
 - A valve is added just when there's room and its tag is free, corrected just when it exists, isn't withdrawn and isn't given another's tag, and removed just when it exists and has never been measured. What was sent is what's kept, and no other valve changes. A withdrawn valve's tag counts as free.
 - A valve is withdrawn just when it exists, has been measured and isn't withdrawn already. No other change withdraws one, and none alters a withdrawal, or that valve's design values or reading.
+- A rename leaves the name that was sent, and changes nothing else: no valve, reading, withdrawal, confirmation or revision. No other change alters the name.
 - Every reading, withdrawal and other change to the valves makes a new revision and voids all confirmations. Nothing else makes a revision, and a refusal changes nothing.
 - The only other way to lose a confirmation is to void one technician's by name. That always works before the sign-off, changes nothing after it, and touches nothing else.
 - The count of sign-offs, which numbers them, goes up by one just when the substation becomes signed off.
 - No change can bring about a confirmation that stands over a valve that's unmeasured or out of tolerance, and isn't withdrawn.
 
 **Proved of the routes:**
-- Each change hands the library just that value to save, made from the figures, the valve, the reason and the revision that the request named. A reading is never accepted without being sent to the log.
+- Each change hands the library just that value to save, made from the name, the figures, the valve, the reason and the revision that the request named. A reading is never accepted without being sent to the log.
 - The name on a reading or a confirmation is that of the signed-in caller, whose role is technician. The routes that add, correct and withdraw a valve do so in their caller's name.
 - A change sends one sign-off to be kept just when it signs the substation off, and that's the number in the reply. It sends one reopening, of the last sign-off, just when it voids that. What's copied into a sign-off, and what a reopening says, aren't proved.
 - A request only voids a confirmation by name once it has disabled that account, and no account is disabled without a search for its waiting confirmations. What that search finds isn't proved.
-- Only routes that ask for a supervisor can change a valve or make a sheet. The record is made, and is the reply, just when the substation that was loaded is signed off. A sign-off's sheet is made from what was loaded for the number that was asked for.
+- Only routes that ask for a supervisor can rename a substation, change a valve or make a sheet. The record is made, and is the reply, just when the substation that was loaded is signed off. A sign-off's sheet is made from what was loaded for the number that was asked for.
 - The changes since a sign-off list each valve that's shown differently now, or that was found to have been read since, and no other. Finding those readings, and the entries' order, are only tested.
 - No route asks the library to make anyone an admin.
-- A substation's present state is only loaded for showing inside a snapshot. Its overview has the revision, sign-off, design values, readings and withdrawals that were loaded, and each valve's derived Kv and exact verdict.
+- A substation's present state is only loaded for showing inside a snapshot. Its overview has the name, revision, sign-off, design values, readings and withdrawals that were loaded, and each valve's derived Kv and exact verdict.
 
 These proofs stop at the SQL and at the server library. They don't show what a statement reads or writes, that a lock or a snapshot works, that sign-in found the right person and role, which roles the library counts as a supervisor's, or how a reply is written out. The compiler checks that the program's own writes to the database, apart from the library's, are all in the functions that src/main.stet lists.
 
 **Checked as it runs.** The program saves no substation with a confirmation unless all its valves pass or are withdrawn. The database also refuses any commit, even another program's, that would:
+- give two substations the same name
 - leave a confirmation over no valves, an unmeasured one or one out of tolerance, which it works out for itself, leaving out those that are withdrawn
 - leave a disabled technician's confirmation waiting, or add a confirmation when either technician is disabled
 - leave more than two confirmations or two in one name, or alter one
@@ -114,14 +119,15 @@ These proofs stop at the SQL and at the server library. They don't show what a s
 - alter or delete a withdrawal, alter or measure a withdrawn valve, or give a valve the tag of one that isn't withdrawn
 - alter or delete a logged reading, or leave a valve's latest reading different from its last in the log
 - leave a substation signed off without a sign-off that stands, with that revision and those two confirmations, or leave one standing when it isn't signed off
-- add a sign-off out of turn, or with other valves or figures than the substation's
+- add a sign-off out of turn, or with another name, or other valves or figures, than the substation's
 - alter or delete a sign-off or a reopening, or delete the account of someone who signed.
 
 **Only tested:**
 - Locking, loading and saving, including races, crashes and retries. That what's loaded for showing is what the last change saved, and that a download which races other changes is one whole record or is refused.
+- That a rename is refused with `name_taken` just when another substation has the name, including when it races another rename or an addition.
 - That readings, confirmations and withdrawals are dated in the order that they were saved.
 - That a disabling which races a confirmation comes wholly before or after it, and that an upgrade voids the waiting confirmations of those who were disabled already.
 - Sign-in, roles, accounts, invitations and their ending, and the limits on sessions. A lost tablet is tried on every route that needs a session, and its readings and confirmations before, during and after its ending. A backlog of its readings doesn't put that ending off.
-- The sheet's cells, including withdrawals, the list of readings, and an overview's names and confirmations. A plain model of the spec is compared with all of those.
-- That a sign-off's sheet has the record's bytes, whatever changes later, and the list of sign-offs, each `reopened` and the statuses. The model is compared with those too. A sheet is made afresh from the kept figures, so a test holds two that an earlier build gave, byte for byte, and checks them after an upgrade.
+- The sheet's cells, including withdrawals, the list of readings, and an overview's people and confirmations. A plain model of the spec is compared with all of those.
+- That a sign-off's sheet has the bytes that the record had then, whatever is changed or renamed later, and the list of sign-offs, each `reopened` and the statuses. The model is compared with those too. A sheet is made afresh from the kept figures, so a test holds two that an earlier build gave, byte for byte, and checks them after an upgrade.
 - The largest substation, of 1,000 valves, through two real copies at once.

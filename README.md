@@ -85,30 +85,34 @@ Kv is in m³/h at one bar: (flow in l/h ÷ 1000) ÷ √(pressure drop in Pa ÷ 1
 - The record marks a tag such as 1-2 or 007 with a ' to keep it as text, but not one such as SEP-1 or MAR12, which a spreadsheet may show as a date.
 
 ## What's proved, and what's tested
-**Proved of a substation as a value,** for every input:
-- The tolerance verdict is the spec's rule applied to the exact Kv, and the derived figure is less than a millionth from that.
+**Proved of the rules that change a substation,** for every input:
+- The tolerance verdict is the spec's rule applied to the exact Kv, and the Kv that's shown is less than a millionth from the exact one.
 - A substation counts as signed off just when two different technicians' confirmations stand.
-- A confirmation is accepted just when it names the current revision, there are valves that aren't withdrawn and all of those are measured and within tolerance, and it's the first or another technician's second. It adds that technician's name and no other.
+- A substation is balanced when it has valves that aren't withdrawn, and each of those is measured and within tolerance. No change leaves a confirmation standing on one that isn't balanced.
+- A confirmation is accepted just when the substation is balanced, the revision is the current one, and it's the first confirmation or another technician's second. It adds that technician's name and no other.
 - A reading is accepted just when its valve is there and isn't withdrawn, and becomes that valve's latest. Neither a reading nor a confirmation changes any design value.
 - A valve is added just when there's room and its tag is free, corrected just when it exists, isn't withdrawn and isn't given another's tag, and removed just when it exists and has never been measured. What was sent is what's kept, and no other valve changes. A withdrawn valve's tag counts as free.
 - A valve is withdrawn just when it exists, has been measured and isn't withdrawn already. No other change withdraws one, and none alters a withdrawal, or that valve's design values or reading.
 - A rename leaves the name that was sent, and changes nothing else: no valve, reading, withdrawal, confirmation or revision. No other change alters the name.
 - Every reading, withdrawal and other change to the valves makes a new revision and voids all confirmations. Nothing else makes a revision, and a refusal changes nothing.
-- The only other way to lose a confirmation is to void one technician's by name. That always works before the sign-off, changes nothing after it, and touches nothing else.
+- The only other way to lose a confirmation is the voiding that's done when its technician is disabled. That removes it if it's still waiting for a second, leaves a sign-off as it was, and touches nothing else.
 - The count of sign-offs, which numbers them, goes up by one just when the substation becomes signed off.
-- No change can bring about a confirmation that stands over a valve that's unmeasured or out of tolerance, and isn't withdrawn.
 
 **Proved of the routes:**
-- Each change hands the library just that value to save, made from the name, the figures, the valve, the reason and the revision that the request named. A reading is never accepted without being sent to the log.
-- The name on a reading or a confirmation is that of the signed-in caller, whose role is technician. The routes that add, correct and withdraw a valve do so in their caller's name.
-- A change sends one sign-off to be kept just when it signs the substation off, and that's the number in the reply. It sends one reopening, of the last sign-off, just when it voids that. What's copied into a sign-off, and what a reopening says, aren't proved.
-- A request only voids a confirmation by name once it has disabled that account, and no account is disabled without a search for its waiting confirmations. What that search finds isn't proved.
-- Only routes that ask for a supervisor can rename a substation, change a valve or make a sheet. The record is made, and is the reply, just when the substation that was loaded is signed off. A sign-off's sheet is made from what was loaded for the number that was asked for.
+- A change to a substation follows the rules above, with the name, figures, valve, reason or revision that the request gave, and just its result is sent to be saved. Adding a new substation is only tested.
+- A reading is never accepted without being sent to the log of readings.
+- A reading or a confirmation is made under the account of the signed-in caller, whose role is technician. A valve is added, corrected or withdrawn under its caller's account too.
+- One sign-off is sent to be kept just when a change signs the substation off, and the reply has its number. The last sign-off is sent to be marked as reopened just when a change voids it. What's copied into a sign-off, and what a reopening says, are only tested.
+- Disabling an account always searches for its waiting confirmations, and a request only does that voiding for an account that it has disabled. That the search finds them all, and each is then voided, is only tested.
+- Only routes that ask for a supervisor can rename a substation, change a valve or make a sheet.
+- The record is given just when the substation is signed off, and a sign-off's sheet is made from the sign-off that was asked for. What's in their cells is only tested.
 - The changes since a sign-off list each valve that's shown differently now, or that was found to have been read since, and no other. Finding those readings, and the entries' order, are only tested.
-- No route asks the library to make anyone an admin.
-- A substation's present state is only loaded for showing inside a snapshot. Its overview has the name, revision, sign-off, design values, readings and withdrawals that were loaded, and each valve's derived Kv and exact verdict.
+- No route sets anyone's role to admin.
+- A substation that's shown is loaded from one snapshot of the database. It's shown with its name, its revision and whether it's signed off, and each valve with its design values, latest figures, derived Kv, exact verdict and any withdrawal's reason.
 
-These proofs stop at the SQL and at the server library. They don't show what a statement reads or writes, that a lock or a snapshot works, that sign-in found the right person and role, which roles the library counts as a supervisor's, or how a reply is written out. The compiler checks that the program's own writes to the database, apart from the library's, are all in the functions that src/main.stet lists.
+Who is shown as having measured, confirmed or withdrawn, and when a confirmation is shown as made, are only tested.
+
+These proofs stop at the SQL and at the server library. They don't show that the database saves and loads the right rows, that its locks and snapshots work, that sign-in found the right person and role, which roles the library counts as a supervisor's, or how a reply is written out. The compiler checks that the program's own writes to the database, apart from the library's, are all in the functions that src/main.stet lists.
 
 **Checked as it runs.** The program saves no substation with a confirmation unless all its valves pass or are withdrawn. The database also refuses any commit, even another program's, that would:
 - give two substations the same name
@@ -122,12 +126,14 @@ These proofs stop at the SQL and at the server library. They don't show what a s
 - add a sign-off out of turn, or with another name, or other valves or figures, than the substation's
 - alter or delete a sign-off or a reopening, or delete the account of someone who signed.
 
+It doesn't stop another program from renaming an account, which would change that person's name on every kept sheet.
+
 **Only tested:**
 - Locking, loading and saving, including races, crashes and retries. That what's loaded for showing is what the last change saved, and that a download which races other changes is one whole record or is refused.
 - That a rename is refused with `name_taken` just when another substation has the name, including when it races another rename or an addition.
 - That readings, confirmations and withdrawals are dated in the order that they were saved.
 - That a disabling which races a confirmation comes wholly before or after it, and that an upgrade voids the waiting confirmations of those who were disabled already.
 - Sign-in, roles, accounts, invitations and their ending, and the limits on sessions. A lost tablet is tried on every route that needs a session, and its readings and confirmations before, during and after its ending. A backlog of its readings doesn't put that ending off.
-- The sheet's cells, including withdrawals, the list of readings, and an overview's people and confirmations. A plain model of the spec is compared with all of those.
+- The sheet's cells, including withdrawals, the list of readings, and the people and confirmations that a substation is shown with. A plain model of the spec is compared with all of those.
 - That a sign-off's sheet has the bytes that the record had then, whatever is changed or renamed later, and the list of sign-offs, each `reopened` and the statuses. The model is compared with those too. A sheet is made afresh from the kept figures, so a test holds two that an earlier build gave, byte for byte, and checks them after an upgrade.
 - The largest substation, of 1,000 valves, through two real copies at once.

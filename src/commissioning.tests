@@ -2,7 +2,7 @@ import keys
 import tasks
 import time
 import server/db
-import server/scenarios { TestClient, kill, start, wait }
+import server/scenarios { Reply, TestClient, day, kill, move_clock, start, wait }
 import server/test_db
 import ./scene { Site, measure, with_server }
 
@@ -78,6 +78,52 @@ test "whatever fails, a reading that's sent again under its key is recorded once
     expect measure(keyed, valves[0], 500).status() == 201
     expect ann.get("{station}/readings").int_at("items.size") == 1
     expect ann.get(station).int_at("valves.0.reading.flow_lph") == 500
+  })
+}
+
+fn expect_repeat(retry: Reply, first: Reply) {
+  expect retry.status() == 201 and retry.body == first.body
+}
+
+test "a late retry gets the first reply, and doesn't hide a failing reading" {
+  with_server(() => {
+    Site { sue, ann, bo, .. } = scene.site()
+    (station, valve) = scene.add_unmeasured(sue, "A")
+    first = measure(scene.keyed(ann, "k1"), valve, 800, 10_000)
+    expect first.body == `{"derived_kv":2.529823,"is_within_tolerance":true}`
+    expect measure(bo, valve, 1400, 10_000).json_at("is_within_tolerance") == "false"
+
+    for span in [23h, 2h, day * 400] {
+      if span < day { move_clock(span) } else { scene.restart_after(span) }
+      tablet = scene.signed_in("ann")
+      expect_repeat(measure(scene.keyed(tablet, "k1"), valve, 800, 10_000), first)
+
+      shown = tablet.get(station)
+      expect shown.json_at("valves.0.is_within_tolerance") == "false"
+      expect shown.int_at("revision") == 3 and shown.text_at("valves.0.reading.technician") == "bo"
+      expect tablet.get("{station}/readings").int_at("items.size") == 2
+    }
+  })
+}
+
+test "late retries at once reopen nothing, and a key stays with its reading and its technician" {
+  with_server(() => {
+    site = scene.site()
+    (station, valve) = scene.add_unmeasured(site.sue, "A")
+    first = measure(scene.keyed(site.ann, "k1"), valve, 800, 10_000)
+    expect scene.sign_off(site, station) == 1
+
+    scene.restart_after(25h)
+    (ann, bo) = (scene.keyed(scene.signed_in("ann"), "k1"), scene.signed_in("bo"))
+    retries = simulate(only: [], () => tasks.map_index(2, _ => measure(ann, valve, 800, 10_000)))
+    for retry in retries { expect_repeat(retry, first) }
+    expect scene.status_of(bo, station) == "signed_off"
+
+    refusal = measure(ann, valve, 810, 10_000)
+    expect refusal.status() == 409 and refusal.text_at("code") == "key_reused"
+
+    expect measure(scene.keyed(bo, "k1"), valve, 800, 10_000).status() == 201
+    expect bo.get(station).int_at("revision") == 3 and scene.status_of(bo, station) == "reopened"
   })
 }
 

@@ -4,7 +4,7 @@ import csv
 import json
 import keys { FakeKeys }
 import server/db { Schema }
-import server/scenarios { Reply, TestClient, anonymous, as_user }
+import server/scenarios { Reply, TestClient, anonymous, as_user, kill, start, wait }
 import server/test_db
 import ./access { Role }
 import ./database
@@ -99,11 +99,18 @@ pub fn balanced_site() -> Site {
   made
 }
 
+// Adds a substation with one valve, BV-1, so it's at revision 1. Returns the paths of both.
+pub fn add_unmeasured(by: TestClient, name: Str) -> (Text, Text) {
+  station = add_substation(by, name)
+  valve = add_valve(by, station, "BV-1")
+  (station, valve)
+}
+
 // Adds a substation whose one valve, BV-1, Ann has found within tolerance, so it's at revision 2.
 // Returns its path.
 pub fn add_ready(made: Site, name: Str) -> Text {
-  station = add_substation(made.sue, name)
-  expect measure(made.ann, add_valve(made.sue, station, "BV-1"), 800, 10_000).status() == 201
+  (station, valve) = add_unmeasured(made.sue, name)
+  expect measure(made.ann, valve, 800, 10_000).status() == 201
   station
 }
 
@@ -157,4 +164,12 @@ pub fn hold_up(name: Str) {
       }
     })
   }
+}
+
+pub fn keyed(tablet: TestClient, key: Str) -> TestClient { tablet.with_header("idempotency-key", key) }
+
+pub fn restart_after(span: Duration) {
+  kill()
+  wait(span)
+  start([])
 }

@@ -3,7 +3,7 @@ import csv
 import json { Json }
 import keys
 import time
-import server/scenarios { Reply, TestClient, kill, start }
+import server/scenarios { Reply, TestClient, day, kill, start }
 import ./scene { Site, with_server }
 
 with scenarios
@@ -43,9 +43,19 @@ table Name | label: Text {
   harbour  | "Harbour"
 }
 
+type KeyName = k0 | k1 | k2
+
+table Pause | span: Duration {
+  hours     | 23h
+  weekend   | day * 3
+  years     | day * 4000
+}
+
 type Action =
   | rename(Name)
   | measure(Person, Which, Flow)
+  | measure_under_key(Person, Which, Flow, KeyName)
+  | retry_all
   | measure_all(Person)
   | add_valve(Tag, Design)
   | correct_valve(Which, Tag, Design)
@@ -58,12 +68,13 @@ type Action =
   | disable(Person)
   | enable(Person)
   | crash
+  | pause(Pause)
 
 type Actions = List<Action> where it.size <= 14
 
 data Valve { id: Int, tag: Tag, design: Design }
 data Act { person: Person, revision: Int, at: Text }
-data Reading { act: Act, valve_id: Int, flow: Flow }
+data Reading { act: Act, valve_id: Int, flow: Flow, key: KeyName?, reply: Text }
 data Withdrawal { valve_id: Int, at: Text, reason: Text }
 
 // The spec's words, kept as a history: a confirmation stands if nothing has changed after it. It's
@@ -84,6 +95,10 @@ fn Model.is_signed_off(self) -> Bool { Set.of(@standing().map(act => act.person)
 
 fn Model.latest(self, valve_id: Int) -> Reading? {
   @readings.last_where(reading => reading.valve_id == valve_id)
+}
+
+fn Model.reading_under(self, person: Person, key: KeyName) -> Reading? {
+  @readings.first_where(reading => reading.act.person == person and reading.key == some(key))
 }
 
 fn Model.is_within(self, valve: Valve) -> Bool {
@@ -157,11 +172,22 @@ fn Run.count_change(edit self, began: Moment, by: Str, valve_id: Int, cause: Str
   @model.changes += 1
 }
 
-fn Run.measure(edit self, person: Person, valve_id: Int, flow: Flow) {
+fn Run.measure(edit self, person: Person, valve_id: Int, flow: Flow, key: KeyName? = none) {
   began = Clock.now()
   body = json.object().put("pressure_drop_pa", flow.pa).put("flow_lph", flow.lph).finish()
-  reply = @tablets[Int(person)].post("{@station}/valves/{valve_id}/readings", body)
+  var tablet = @tablets[Int(person)]
+  if key is some(sent) { tablet = scene.keyed(tablet, sent.name) }
+  reply = tablet.post("{@station}/valves/{valve_id}/readings", body)
   if @model.disabled.has(person) { return expect_signed_out(reply) }
+  if key is some(sent) and @model.reading_under(person, sent) is some(first) {
+    if first.valve_id != valve_id or first.flow != flow {
+      return expect_conflict(reply, "key_reused")
+    }
+
+    expect reply.status() == 201 and reply.body == first.reply
+    return
+  }
+
   if @model.is_withdrawn(valve_id) { return expect_conflict(reply, "withdrawn") }
 
   place = @model.place_of(valve_id)
@@ -170,10 +196,25 @@ fn Run.measure(edit self, person: Person, valve_id: Int, flow: Flow) {
 
   @count_change(began, person.name, valve_id, "reading")
   act = @act(person, began, "/readings", "items.{@model.readings.size}.recorded_at")
-  @model.readings.push(Reading { act, valve_id, flow })
+  @model.readings.push(Reading { act, valve_id, flow, key, reply: reply.body })
   @last_seen[Int(person)] = @model.changes
   expect reply.text_at("derived_kv") == flow.shown
   expect reply.json_at("is_within_tolerance") == "{@model.is_within(valve)}"
+}
+
+fn Run.retry_all(edit self) {
+  for first in @model.readings.filter(reading => reading.key is not none) {
+    @measure(first.act.person, first.valve_id, first.flow, first.key)
+  }
+}
+
+// No session outlasts a pause, so everyone who can logs in again.
+fn Run.pause(edit self, pause: Pause) {
+  scene.restart_after(pause.span)
+  @sue = scene.signed_in("sue")
+  for person in Person.all {
+    if not @model.disabled.has(person) { @tablets[Int(person)] = scene.signed_in(person.name) }
+  }
 }
 
 fn Run.confirm(edit self, person: Person, changes_seen: Int) {
@@ -280,6 +321,8 @@ fn Run.perform(edit self, action: Action) {
   match action {
     :rename(name) => @rename(name)
     :measure(person, which, flow) => @measure(person, @id_of(which), flow)
+    :measure_under_key(person, which, flow, key) => @measure(person, @id_of(which), flow, key)
+    :retry_all => @retry_all()
     :measure_all(person) => for valve in copy @model.valves { @measure(person, valve.id, :right) }
     :add_valve(tag, design) => @add_valve(tag, design)
     :correct_valve(which, tag, design) => @correct_valve(Valve { id: @id_of(which), tag, design })
@@ -299,6 +342,7 @@ fn Run.perform(edit self, action: Action) {
       kill()
       start([])
     }
+    :pause(pause) => @pause(pause)
   }
 }
 
@@ -423,11 +467,14 @@ fn Run.compare_sign_offs(self) {
 const opening: List<Action> = [
   :add_valve(:one, :loose),
   :add_valve(:two, :loose),
-  :measure(:ann, :first, :as_at_first),
+  :measure_under_key(:ann, :first, :as_at_first, :k0),
   :measure(:ann, :second, :as_at_first),
 ]
 
-// It's beside another that's signed off, and that nothing may touch.
+// And it ends with a late retry of every reading that had a key.
+const closing: List<Action> = [:pause(:weekend), :retry_all]
+
+// The substation is beside another that's signed off, and that nothing may touch.
 fn play(actions: [Action]) {
   with_server(() => {
     sue = scene.hire(scene.signed_in("root"), "sue", :supervisor)
@@ -440,17 +487,17 @@ fn play(actions: [Action]) {
     station = scene.add_substation(sue, "Mill Lane")
     account_ids = Person.all.map(person => scene.id_of(person.name))
     var run = Run { sue, tablets, account_ids, station }
-    for action in opening + actions {
+    for action in opening + actions + closing {
       run.perform(action)
-      run.model.compare_overview(sue.get(station))
-      run.model.compare_log(sue.get("{station}/readings"))
-      run.model.compare_record(sue.get("{station}/record.csv"))
+      run.model.compare_overview(run.sue.get(station))
+      run.model.compare_log(run.sue.get("{station}/readings"))
+      run.model.compare_record(run.sue.get("{station}/record.csv"))
       run.compare_sign_offs()
     }
 
-    expect sue.get("{other}/record.csv").body == other_record
-    expect sue.get("{other}/sign-offs/1/record.csv").body == other_record
-    expect scene.status_of(sue, other) == "signed_off"
+    expect run.sue.get("{other}/record.csv").body == other_record
+    expect run.sue.get("{other}/sign-offs/1/record.csv").body == other_record
+    expect scene.status_of(run.sue, other) == "signed_off"
   })
 }
 
@@ -548,5 +595,26 @@ test "the server agrees with the model, whenever the substation is renamed" {
     :rename(:mill),
     :confirm_all,
     :rename(:ash),
+  ])
+}
+
+test "the server agrees with the model, whatever comes between a reading and its retry" {
+  play([
+    :measure_under_key(:ann, :first, :high, :k1),
+    :measure_under_key(:bo, :first, :high, :k1),
+    :measure_under_key(:ann, :second, :high, :k1),
+    :correct_valve(:first, :one, :tight),
+    :pause(:years),
+    :measure_under_key(:ann, :second, :high, :k1),
+    :measure_under_key(:ann, :first, :low, :k1),
+    :retry_all,
+    :withdraw_valve(:first),
+    :measure_under_key(:ann, :first, :right, :k2),
+    :measure_under_key(:ann, :second, :right, :k2),
+    :disable(:ann),
+    :retry_all,
+    :enable(:ann),
+    :lose_tablet(:bo),
+    :confirm_all,
   ])
 }

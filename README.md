@@ -10,7 +10,7 @@ An HTTP service on Postgres. Technicians record the pressure drop and flow at ea
 
 It listens on 127.0.0.1:8080, unless HOST and PORT say otherwise. When you deploy it, put it behind a proxy with TLS, list its names in HOSTS, and set `STET_BEHIND_PROXY=https`. Without that, all clients count as one, so a stranger's wrong passwords can keep someone from logging in. Any number of copies can share a database.
 
-When you upgrade from a build that can't rename a substation, stop all of its copies first. One that's still serving could make the upgrade fail. Afterwards it gets a 500 for any sign-off, and would put a new name on an old sheet. It can't start on the upgraded database. If it didn't keep sign-offs either, a substation that's signed off at the upgrade gets sign-off 1.
+When you upgrade, stop all copies of the older build first. One that's still serving could make the upgrade fail, take a late retry for a new reading, or put a new name on an old sheet, and may get a 500 for a sign-off. It can't start on the upgraded database. If it didn't keep sign-offs, a substation that's signed off at the upgrade gets sign-off 1.
 
 This commissions a substation, from another shell with the same two `ADMIN_` settings:
 
@@ -68,7 +68,7 @@ Bodies are JSON, and the token from `/login` goes in `Authorization: Bearer`. A 
 - The lists of substations, readings and sign-offs come 100 at a time. Pass a page's `next` as `?after=`.
 - A `status` is `open` if the substation has no kept sign-off, `signed_off` if its last one stands, and otherwise `reopened`.
 - The change that voids a sign-off gives it `reopened`, which has `by`, `at`, `valve_id` and a `cause`: `reading`, `addition`, `correction` or `withdrawal`.
-- Send an `Idempotency-Key` header with a reading, so that a retry isn't a second reading, which would void confirmations again.
+- Send an `Idempotency-Key` header with a reading, so that a retry isn't a second reading, which would void confirmations again. Once a reading is accepted under a key, your retry gets the first reply and changes nothing, however late and from any of your sessions. A different reading under that key is always a 409 with `key_reused`. Keys are each person's own, and a refusal uses none up.
 - A refusal is `{"error": …}`, and a 409 has a `code`. For a confirmation that's `stale`, `already_confirmed`, `signed_off` or `not_balanced`. For a withdrawal it's `not_measured` or `withdrawn`, which a reading or a correction at a withdrawn valve gets too. For another substation's name it's `name_taken`.
 - A withdrawn valve is still shown, with `withdrawn`, which has `supervisor`, `withdrawn_at` and `reason`. It keeps its row in the record, where those are the last three columns.
 - A pressure drop is 1 to 10,000,000 Pa, and a flow 0 to 10,000,000 l/h. A design Kv is 0.001 to 100,000, with three places at most, and a tolerance 0 to 1000‰. A name, a tag or a reason has up to 100 characters, and a substation up to 1,000 valves, counting withdrawn ones.
@@ -76,6 +76,8 @@ Bodies are JSON, and the token from `/login` goes in `Authorization: Bearer`. A 
 Kv is in m³/h at one bar: (flow in l/h ÷ 1000) ÷ √(pressure drop in Pa ÷ 100,000). It's shown to six places, with the last rounded away from the design value, so checking the printed figure by hand always gives the same verdict as the exact one.
 
 ## Limits
+- Only a reading's key is kept for good. A key on another route lasts a day, and so does one that was used before the upgrade that keeps them. A later retry under such a key is a new request.
+- A reading whose first arrival is late is dated then, and not when it was measured. So it becomes its valve's latest, even if someone has measured since.
 - A sheet doesn't say whether it still stands. Only the list of sign-offs tells that.
 - A sign-off's sheet keeps the name that it was made with, even a misspelled one. For the new name, download the record. Earlier names aren't kept anywhere else.
 - A substation that's renamed while you page through the list may be missed, or come twice.
@@ -122,6 +124,7 @@ These proofs stop at the SQL and at the server library. They don't show that the
 - add a reading, or correct or withdraw a valve, while a confirmation stays, or lower a revision
 - alter or delete a withdrawal, alter or measure a withdrawn valve, or give a valve the tag of one that isn't withdrawn
 - alter or delete a logged reading, or leave a valve's latest reading different from its last in the log
+- keep one technician's key for two readings, or alter or delete a kept key
 - leave a substation signed off without a sign-off that stands, with that revision and those two confirmations, or leave one standing when it isn't signed off
 - add a sign-off out of turn, or with another name, or other valves or figures, than the substation's
 - alter or delete a sign-off or a reopening, or delete the account of someone who signed.
@@ -130,6 +133,7 @@ It doesn't stop another program from renaming an account, which would change tha
 
 **Only tested:**
 - Locking, loading and saving, including races, crashes and retries. That what's loaded for showing is what the last change saved, and that a download which races other changes is one whole record or is refused.
+- That a reading's key is found again, and its retry gets the first reply, after races, crashes, restarts and years.
 - That a rename is refused with `name_taken` just when another substation has the name, including when it races another rename or an addition.
 - That readings, confirmations and withdrawals are dated in the order that they were saved.
 - That a disabling which races a confirmation comes wholly before or after it, and that an upgrade voids the waiting confirmations of those who were disabled already.

@@ -1,21 +1,67 @@
 // Technicians record what they measure, and confirm a substation once it's balanced.
+import error
 import json { Json }
 import server/db { Tx }
 import server/http { Created }
+import server/repeats
 import server/verbs { Verbs }
 import ./access { Technician }
-import ./kv { DerivedKv, Measurement }
-import ./store
+import ./kv { Measurement }
+import ./store { KeyedReading, ReadingKey, Verdict }
 
 pub fn add_routes(edit router: http.Router<Text>) {
   // A technician never changes a valve.
   claim before store.update(_, _, change) { change is :record(_, _, _) | :confirm(_, _) }
 
-  router.change("POST /substations/:id/valves/:valve_id/readings", record)
+  router.writes(reading_route, record_once)
   router.change("POST /substations/:id/confirmations", confirm)
 }
 
-data Verdict is Json { derived_kv: DerivedKv, is_within_tolerance: Bool }
+data SentReading { id: Int, valve_id: Int, measured: Measurement }
+
+const reading_route = http.plan<http.Writes, Text, http.SignedIn<Text>>(
+  "POST /substations/:id/valves/:valve_id/readings",
+  Technician.checks,
+  http.taken_by<SentReading>,
+)
+
+// This is `router.change`, but with keys that last for good. The library's last a day, after which
+// another request may take one, so it isn't asked about a key that's kept here. It still sees to a
+// retry that races the first try, and to keys from before they were kept.
+fn record_once(call: http.Call<http.SignedIn<Text>>) -> http.Response {
+  day_key = repeats.key_sent(call)
+  key = call.request.header_bytes("idempotency-key")
+    .map(sent => ReadingKey { technician_id: call.by.id, sent })
+  earlier = if key is some(sent) { store.reading_under(sent) } else { none }
+
+  response =
+    verbs.change_once<http.Router<Text>, Technician, SentReading, Created<Verdict>, error.Error>(
+      call,
+      if earlier is none { day_key } else { none },
+      :optional,
+      (technician, tx) => {
+        sent = call.inputs<SentReading>()
+        if earlier is some(first) { return repeat(first, sent) }
+        record(technician, edit tx, sent.id, sent.valve_id, sent.measured, key)
+      },
+    )
+
+  if earlier is none { response } else { response.as_repeat() }
+}
+
+fn repeat(first: KeyedReading, sent: SentReading) -> Created<Verdict> {
+  if (first.substation_id, first.valve_id, first.measured)
+      != (sent.id, sent.valve_id, sent.measured) {
+    fail error.new_with_cause(
+      409,
+      "this key was already used for a different request",
+      :key_conflict,
+      code: "key_reused",
+    )
+  }
+
+  Created(first.verdict)
+}
 
 fn record(
   technician: Technician,
@@ -23,6 +69,7 @@ fn record(
   id: Int,
   valve_id: Int,
   measured: Measurement,
+  key: ReadingKey?,
 ) -> Created<Verdict> {
   claim before store.update(_, at, change) {
     at == id and change is :record(which, figures, _) and which == valve_id and figures == measured
@@ -39,10 +86,16 @@ fn record(
 
   saved = store.update(edit tx, id, :record(valve_id, measured, technician.id))
   valve = saved.valves.get(valve_id) else panic("a reading is only recorded at a valve")
-  Created(Verdict {
+  verdict = Verdict {
     derived_kv: kv.derive(measured, valve.design),
     is_within_tolerance: kv.is_within_tolerance(measured, valve.design),
-  })
+  }
+
+  if key is some(used) {
+    store.keep_key(edit tx, used, id, saved.heading.revision, verdict)
+  }
+
+  Created(verdict)
 }
 
 data Seen is Json { revision: Int }

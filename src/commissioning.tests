@@ -83,6 +83,12 @@ test "whatever fails, a reading that's sent again under its key is recorded once
 
 fn expect_repeat(retry: Reply, first: Reply) {
   expect retry.status() == 201 and retry.body == first.body
+  expect retry.header("x-already-done") == "1"
+}
+
+fn expect_key_reused(refusal: Reply) {
+  expect refusal.status() == 409 and refusal.text_at("code") == "key_reused"
+  expect refusal.header("x-key-conflict") == "key_reused"
 }
 
 test "a late retry gets the first reply, and doesn't hide a failing reading" {
@@ -119,11 +125,53 @@ test "late retries at once reopen nothing, and a key stays with its reading and 
     for retry in retries { expect_repeat(retry, first) }
     expect scene.status_of(bo, station) == "signed_off"
 
-    refusal = measure(ann, valve, 810, 10_000)
-    expect refusal.status() == 409 and refusal.text_at("code") == "key_reused"
+    expect_key_reused(measure(ann, valve, 810, 10_000))
 
     expect measure(scene.keyed(bo, "k1"), valve, 800, 10_000).status() == 201
     expect bo.get(station).int_at("revision") == 3 and scene.status_of(bo, station) == "reopened"
+  })
+}
+
+test "a retry is known by its figures, even once a confirmation has taken its key" {
+  with_server(() => {
+    Site { sue, ann, .. } = scene.site()
+    (station, valve) = scene.add_unmeasured(sue, "A")
+    key = List.filled_by(2000, i => "{i * i}").join("")
+    first = measure(scene.keyed(ann, key), valve, 500)
+    respelled = `{ "flow_lph": 500, "pressure_drop_pa": 4000 }`
+    expect_repeat(scene.keyed(ann, key).post("{valve}/readings", respelled), first)
+    expect_key_reused(scene.confirm_revision(scene.keyed(ann, key), station, 2))
+    expect measure(scene.keyed(ann, " "), valve, 500).text_at("code") == "odd_key"
+
+    scene.restart_after(25h)
+    tablet = scene.keyed(scene.signed_in("ann"), key)
+    confirmed = scene.confirm_revision(tablet, station, 2)
+    expect_repeat(measure(tablet, valve, 500), first)
+    expect_repeat(scene.confirm_revision(tablet, station, 2), confirmed)
+    expect scene.confirmers(tablet, station) == ["ann"]
+  })
+}
+
+test "when two tablets send readings under one key at once, just one is recorded" {
+  with_server(() => {
+    Site { sue, ann, valves, .. } = scene.site()
+    (_, elsewhere) = scene.add_unmeasured(sue, "A")
+    (tablets, is_same) = ([ann, scene.signed_in("ann")], each(true, false))
+    replies = simulate(only: [], () => tasks.map_index(2, i => {
+      measure(
+        scene.keyed(tablets[i], "k1"),
+        if i == 0 or is_same { valves[0] } else { elsewhere },
+        500,
+      )
+    }))
+
+    [won, lost] = replies.sorted_by(reply => reply.status()) else panic("two replies")
+    expect won.status() == 201 and test_db.rows("select 1 from reading").size == 1
+    if is_same {
+      expect lost.status() == 201 and lost.body == won.body
+    } else {
+      expect_key_reused(lost)
+    }
   })
 }
 

@@ -424,5 +424,25 @@ pub Migrations is db.Schema {
       "sign_off",
       "new.name = (select name from substation where id = new.substation_id)",
     ),
+
+    // Each key that a reading was accepted under, with the verdict that its technician was told.
+    //
+    // An older build would take a late retry for a new reading, so it mustn't start.
+    db.step(
+      "create_reading_key",
+      """
+        create table reading_key (
+          technician_id text not null,
+          key_hash bytea not null,
+          substation_id bigint not null,
+          revision bigint not null,
+          derived_kv numeric not null,
+          is_within_tolerance boolean not null,
+          primary key (technician_id, key_hash),
+          foreign key (substation_id, revision) references reading)
+        """,
+    ).block_rollback(),
+    db_rules.on_update("reading_key_is_never_altered", "reading_key", "false"),
+    db_rules.on_delete("reading_key_is_never_deleted", "reading_key", "false"),
   ]
 }

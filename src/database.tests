@@ -4,7 +4,7 @@ import json
 import keys
 import sql
 import tasks
-import server/scenarios
+import server/scenarios { anonymous, becomes_true }
 import server/test_db
 import ./kv
 import ./main
@@ -66,6 +66,31 @@ test "a valve's latest reading is always its last in the log" {
     ]).contains(rule)
 
     expect outcome_of([next_revision(), log_reading(), set_latest()]) == "committed"
+  })
+}
+
+test "the database keeps a reading's key for good" {
+  with_server(() => {
+    Site { ann, valves, .. } = scene.site()
+    _ = measure(scene.keyed(ann, "k1"), valves[0], 500)
+    expect outcome_of(["update reading_key set derived_kv = 1"])
+      .contains("reading_key_is_never_altered")
+    expect outcome_of(["delete from reading_key"]).contains("reading_key_is_never_deleted")
+  })
+}
+
+test "a key that only the library has, as one from before the upgrade does, lasts its day" {
+  with_server(() => {
+    Site { ann, station, valves, .. } = scene.site()
+    first = measure(scene.keyed(ann, "k1"), valves[0], 500)
+    expect outcome_of(["alter table reading_key disable trigger user", "delete from reading_key"])
+      == "committed"
+
+    scene.restart_after(23h)
+    tablet = scene.keyed(scene.signed_in("ann"), "k1")
+    expect measure(tablet, valves[0], 500).body == first.body
+    expect measure(tablet, valves[0], 510).text_at("code") == "key_reused"
+    expect tablet.get("{station}/readings").int_at("items.size") == 1
   })
 }
 
@@ -360,6 +385,23 @@ test "the database keeps a sign-off only with the substation's name, which then 
   })
 }
 
+// On the simulated network, a long upgrade takes more than the 10 s that `autostart` allows.
+fn after_upgrade(steps_run: Int, inserts: [Sql], play: fn()) {
+  admin = ["ADMIN_NAME=root", "ADMIN_PASSWORD={scene.password_of("root")}"]
+  test_db.run(
+    main.main,
+    Migrations.steps[..steps_run],
+    autostart: false,
+    settings: admin,
+    inserts: inserts,
+    () => {
+      scenarios.start([])
+      expect becomes_true(30s, () => anonymous().get("/healthz").end is :status(200))
+      play()
+    },
+  )
+}
+
 test "a database from before these rules takes them, and keeps its sign-off" {
   saved: Sql = """
     insert into st_member (id, name, login_name, stamp) values ('a', 'ann', 'ann', 'x'), ('b', 'bo', 'bo', 'x');
@@ -369,8 +411,7 @@ test "a database from before these rules takes them, and keeps its sign-off" {
     insert into latest_reading values (1, 1, 4000, 500, 'b', now());
     insert into confirmation values (1, 'a', now()), (1, 'b', now())
     """
-  admin = ["ADMIN_NAME=root", "ADMIN_PASSWORD={scene.password_of("root")}"]
-  test_db.run(main.main, Migrations.steps[..13], settings: admin, inserts: [saved], () => {
+  after_upgrade(steps_run: 13, inserts: [saved], () => {
     expect scene.signed_in("root").get("/substations/1/record.csv").status() == 200
     expect outcome_of([set_latest()]).contains("latest_reading_is_last_in_log")
   })
@@ -389,8 +430,7 @@ test "an upgrade voids the waiting confirmations of those who are disabled alrea
       (1, 'a', '2027-01-04 09:00Z'), (2, 'a', '2027-01-04 09:00Z'),
       (2, 'c', '2027-01-04 10:00Z'), (3, 'c', '2027-01-04 10:00Z')
     """
-  admin = ["ADMIN_NAME=root", "ADMIN_PASSWORD={scene.password_of("root")}"]
-  test_db.run(main.main, Migrations.steps[..21], settings: admin, inserts: [saved], () => {
+  after_upgrade(steps_run: 21, inserts: [saved], () => {
     root = scene.signed_in("root")
     expect scene.confirmers(root, "/substations/1").is_empty()
     expect scene.confirmers(root, "/substations/3") == ["cy"]
@@ -453,9 +493,8 @@ const record_of_d = titles
   + "ann,2027-01-04T09:00:00.000Z,cy,2027-01-04T09:00:00.000Z,,,\r\n"
 
 test "an upgrade keeps the sign-offs that stand, with the very sheets that they gave" {
-  admin = ["ADMIN_NAME=root", "ADMIN_PASSWORD={scene.password_of("root")}"]
   inserts = [before_sign_offs_were_kept]
-  test_db.run(main.main, Migrations.steps[..37], settings: admin, inserts: inserts, () => {
+  after_upgrade(steps_run: 37, inserts: inserts, () => {
     root = scene.signed_in("root")
     bo = scene.hire(root, "bo")
     expect [1, 2, 3, 4].map(id => scene.status_of(bo, "/substations/{id}"))
@@ -508,9 +547,8 @@ const before_names_were_kept: List<Sql> = [
 ]
 
 test "a sheet from before the upgrade outlasts a rename, whether or not it has been reopened" {
-  admin = ["ADMIN_NAME=root", "ADMIN_PASSWORD={scene.password_of("root")}"]
   inserts = before_names_were_kept[..each(2, 3)]
-  test_db.run(main.main, Migrations.steps[..52], settings: admin, inserts: inserts, () => {
+  after_upgrade(steps_run: 52, inserts: inserts, () => {
     root = scene.signed_in("root")
     expect scene.rename(root, "/substations/2", "Ash Road").status() == 204
     expect root.get("/substations/2/sign-offs/1/record.csv").body == record_of_d

@@ -26,6 +26,7 @@ import ./store
 claim never uses Db.write except [
   store.add,
   store.update,
+  store.keep_key,
   accounts.open_invitation,
   accounts.use_invitation,
   accounts.end_invitations_by,

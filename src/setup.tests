@@ -383,3 +383,60 @@ test "a rename and a reading that race are both kept" {
     expect shown.int_at("valves.0.reading.flow_lph") == 1400
   })
 }
+
+fn expect_correction(listed: Reply, at: Int, revision: Int, was: Str, now: Str) {
+  expect listed.int_at("items.{at}.revision") == revision
+  expect listed.text_at("items.{at}.supervisor") == "sue"
+  expect listed.json_at("items.{at}.was") == was and listed.json_at("items.{at}.now") == now
+}
+
+test "a failing valve that's made to pass shows who changed what" {
+  with_server(() => {
+    site = scene.site()
+    (station, valve) = scene.add_unmeasured(site.sue, "A")
+    expect measure(site.ann, valve, 1400, 10_000).json_at("is_within_tolerance") == "false"
+    (widened, resized) = (valve_body("BV-1", "2.500", "800"), valve_body("BV-9", "4.400"))
+    for body in [widened, widened, resized] { expect site.sue.put(valve, body).status() == 204 }
+    expect scene.sign_off(site, station) == 1
+
+    listed = site.ann.get("{station}/corrections")
+    expect listed.status() == 200 and listed.int_at("items.size") == 2
+    expect_correction(listed, 0, revision: 3, was: valve_body("BV-1", "2.500"), now: widened)
+    expect_correction(listed, 1, revision: 4, was: widened, now: resized)
+    expect scene.rows_in(site.sue.get("{station}/record.csv")).map(row => row.size) == [17, 17]
+
+    expect anonymous().get("{station}/corrections").status() == 401
+    expect site.ann.get("/substations/99/corrections").status() == 404
+  })
+}
+
+test "only real corrections are listed, a hundred at a time, and they outlast their valves" {
+  with_server(() => {
+    Site { sue, ann, .. } = scene.site()
+    (station, first) = scene.add_unmeasured(sue, "A")
+    path = "{station}/corrections"
+    expect ann.get(path).int_at("items.size") == 0
+    second = scene.add_valve(sue, station, "BV-2")
+    expect_conflict(sue.put(second, valve_body("BV-1")), "tag_taken")
+    expect ann.get(path).int_at("items.size") == 0
+
+    expect sue.put(second, valve_body("BV-3")).status() == 204
+    expect sue.delete(second).status() == 204
+    for tolerance in 101..=200 {
+      expect sue.put(first, valve_body("BV-1", "2.5", "{tolerance}")).status() == 204
+    }
+
+    page = ann.get(path)
+    rest = ann.get("{path}?after={page.text_at("next")}")
+    expect page.int_at("items.size") == 100 and rest.int_at("items.size") == 1
+    expect_correction(
+      page,
+      0,
+      revision: 3,
+      was: valve_body("BV-2", "2.500"),
+      now: valve_body("BV-3", "2.500"),
+    )
+    expect "{station}/valves/{page.int_at("items.0.valve_id")}" == second
+    expect rest.int_at("items.0.now.tolerance_permille") == 200
+  })
+}

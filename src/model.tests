@@ -76,6 +76,7 @@ data Valve { id: Int, tag: Tag, design: Design }
 data Act { person: Person, revision: Int, at: Text }
 data Reading { act: Act, valve_id: Int, flow: Flow, key: KeyName?, reply: Text }
 data Withdrawal { valve_id: Int, at: Text, reason: Text }
+data Correction { revision: Int, at: Text, was: Valve, now: Valve }
 
 // The spec's words, kept as a history: a confirmation stands if nothing has changed after it. It's
 // struck out if its technician is disabled before the sign-off.
@@ -84,6 +85,7 @@ type Model {
   valves: List<Valve> = [],
   readings: List<Reading> = [],
   withdrawals: List<Withdrawal> = [],
+  corrections: List<Correction> = [],
   confirmed: List<Act> = [],
   changes: Int = 0,
   disabled: Set<Person> = Set(),
@@ -346,6 +348,16 @@ fn Run.perform(edit self, action: Action) {
   }
 }
 
+// Whichever action was taken, each valve that it left different has to have a correction.
+fn Run.note_corrections(edit self, began: Moment, before: [Valve]) {
+  for was in before {
+    now = @model.valves[@model.place_of(was.id) else continue]
+    if now == was { continue }
+    at = @time_at(began, "/corrections", "items.{@model.corrections.size}.corrected_at")
+    @model.corrections.push(Correction { revision: @model.changes, at, was, now })
+  }
+}
+
 fn expect_reading(reply: Reply, path: Str, reading: Reading) {
   expect reply.int_at("{path}.pressure_drop_pa") == reading.flow.pa
   expect reply.int_at("{path}.flow_lph") == reading.flow.lph
@@ -396,6 +408,19 @@ fn Model.compare_log(self, log: Reply) {
     expect log.int_at("items.{place}.revision") == reading.act.revision
     expect log.int_at("items.{place}.valve_id") == reading.valve_id
     expect_reading(log, "items.{place}", reading)
+  }
+}
+
+fn Model.compare_corrections(self, listed: Reply) {
+  expect listed.int_at("items.size") == @corrections.size
+  for place, made in @corrections {
+    item = "items.{place}"
+    expect listed.int_at("{item}.revision") == made.revision
+    expect listed.int_at("{item}.valve_id") == made.was.id
+    expect listed.text_at("{item}.supervisor") == "sue"
+    expect listed.text_at("{item}.corrected_at") == made.at
+    expect listed.json_at("{item}.was") == body_of(made.was.tag, made.was.design)
+    expect listed.json_at("{item}.now") == body_of(made.now.tag, made.now.design)
   }
 }
 
@@ -488,7 +513,10 @@ fn play(actions: [Action]) {
     account_ids = Person.all.map(person => scene.id_of(person.name))
     var run = Run { sue, tablets, account_ids, station }
     for action in opening + actions + closing {
+      (began, valves) = (Clock.now(), copy run.model.valves)
       run.perform(action)
+      run.note_corrections(began, valves)
+      run.model.compare_corrections(run.sue.get("{station}/corrections"))
       run.model.compare_overview(run.sue.get(station))
       run.model.compare_log(run.sue.get("{station}/readings"))
       run.model.compare_record(run.sue.get("{station}/record.csv"))
@@ -498,6 +526,7 @@ fn play(actions: [Action]) {
     expect run.sue.get("{other}/record.csv").body == other_record
     expect run.sue.get("{other}/sign-offs/1/record.csv").body == other_record
     expect scene.status_of(run.sue, other) == "signed_off"
+    expect run.sue.get("{other}/corrections").int_at("items.size") == 0
   })
 }
 

@@ -440,3 +440,46 @@ test "only real corrections are listed, a hundred at a time, and they outlast th
     expect rest.int_at("items.0.now.tolerance_permille") == 200
   })
 }
+
+test "corrections that race are each kept, and each begins where the last one ended" {
+  with_server(() => {
+    Site { sue, station, valves, .. } = scene.site()
+    (names, tablets) = (["sue", "root"], [copy sue, signed_in("root")])
+    bodies = [valve_body("BV-1", "3.000"), valve_body("BV-1", each("3.000", "4.000"))]
+    statuses = simulate(
+      only: [],
+      () => tasks.map_index(2, i => tablets[i].put(valves[0], bodies[i]).status()),
+    )
+    expect statuses == [204, 204]
+
+    listed = sue.get("{station}/corrections")
+    expect listed.int_at("items.size") == Set.of(bodies).size
+    var last = valve_body("BV-1", "2.500"), last_at = Moment.epoch()
+    for at in 0..listed.int_at("items.size") {
+      expect listed.json_at("items.{at}.was") == last
+      last = listed.json_at("items.{at}.now")
+      expect names.find(listed.text_at("items.{at}.supervisor")) is some(who)
+        and last == bodies[who]
+      corrected_at = time.parse(listed.text_at("items.{at}.corrected_at"))
+        else panic("a reply's times are RFC 3339")
+      expect last_at < corrected_at
+      last_at = corrected_at
+    }
+
+    expect valve_body("BV-1", sue.get(station).text_at("valves.0.design_kv")) == last
+  })
+}
+
+test "whatever fails, a valve changes together with its one correction, or not at all" {
+  with_server(() => {
+    root = signed_in("root")
+    (station, valve) = scene.add_unmeasured(root, "A")
+    reply = simulate(() => root.put(valve, valve_body("BV-9")))
+    is_changed = root.get(station).text_at("valves.0.tag") == "BV-9"
+    if reply.end is :status(204) { expect is_changed }
+    expect root.get("{station}/corrections").int_at("items.size") == if is_changed { 1 } else { 0 }
+
+    expect root.put(valve, valve_body("BV-9")).status() == 204
+    expect root.get("{station}/corrections").int_at("items.size") == 1
+  })
+}

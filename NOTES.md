@@ -19,13 +19,14 @@ None. Those that the owner has settled are at the end.
 13. Only a supervisor can rename a substation, and a rename never alters a valve, a reading or a confirmation.
 14. My retry of an accepted reading is never a second reading, however late it comes, and whatever races or restarts.
 15. Old data still opens after an upgrade, and old logins still work.
+16. A valve's tag or design values never change without exactly one kept correction that says who changed what, and that's never lost or altered.
 
 ## Other rules
 - Everyone who is signed in sees every substation. There are no teams.
 - Adding, correcting, removing or withdrawing a valve makes a new revision and voids confirmations, as a reading does. A correction that changes nothing voids nothing, and nor does a request that's refused.
-- A reading, a confirmation, a withdrawal or a reopening is dated when its turn comes to be saved, by the database's clock.
+- A reading, a confirmation, a correction, a withdrawal or a reopening is dated when its turn comes to be saved, by the database's clock.
 - A retry is the same figures at the same valve, however its JSON is laid out. It gets the first verdict even if the valve has since been corrected or withdrawn.
-- A voided confirmation is deleted. Readings have a history, but confirmations and design values are only kept as each sign-off had them. A kept confirmation never counts towards a new sign-off.
+- A voided confirmation is deleted. Readings and corrections have a history, but confirmations are only kept as each sign-off had them. A kept confirmation never counts towards a new sign-off.
 - Only the change that voids a sign-off is named as reopening it, even if that's then undone, or the valve that it added is removed. A refusal, a correction that changes nothing and a disabling reopen nothing.
 - The changes since a sign-off compare it with the present, and leave out what came between. But a new reading is always a difference, even with the same figures.
 - An empty `?status=` is a 400, like any other value that isn't one of the three.

@@ -48,6 +48,7 @@ Bodies are JSON, and the token from `/login` goes in `Authorization: Bearer`. A 
 | `GET /substations` | Signed in | | Lists them by name, each with its `status`. `?status=` lists only those that have it |
 | `GET /substations/:id` | Signed in | | Shows its valves, latest readings, confirmations and `revision` |
 | `GET /substations/:id/readings` | Signed in | | Lists every reading, oldest first |
+| `GET /substations/:id/corrections` | Signed in | | Lists every correction of a valve, oldest first |
 | `POST /substations/:id/valves/:valve_id/readings` | Technician | `pressure_drop_pa`, `flow_lph` | Records a reading. It voids all confirmations, even after the sign-off |
 | `POST /substations/:id/confirmations` | Technician | `revision` | Confirms the revision that you were shown. The second technician's signs it off, and is told the `sign_off`'s number |
 | `GET /substations/:id/record.csv` | Supervisor | | Downloads the record, with the substation's present name, while it's signed off |
@@ -57,7 +58,7 @@ Bodies are JSON, and the token from `/login` goes in `Authorization: Bearer`. A 
 | `POST /substations` | Supervisor | `name` | Adds a substation |
 | `PUT /substations/:id` | Supervisor | `name` | Renames a substation. It makes no new revision, and voids no confirmation |
 | `POST /substations/:id/valves` | Supervisor | `tag`, `design_kv`, `tolerance_permille` | Adds a valve |
-| `PUT /substations/:id/valves/:valve_id` | Supervisor | The same | Corrects a valve |
+| `PUT /substations/:id/valves/:valve_id` | Supervisor | The same | Corrects a valve, and keeps who changed what |
 | `DELETE /substations/:id/valves/:valve_id` | Supervisor | | Removes a valve that has never been measured |
 | `POST /substations/:id/valves/:valve_id/withdraw` | Supervisor | `reason` | Withdraws a valve that was measured by mistake, for good. It then needn't pass, and it voids all confirmations, even after the sign-off |
 | `POST /accounts` | Supervisor | `name`, `role` | Returns an invitation's `code`, for a technician or a supervisor |
@@ -65,9 +66,10 @@ Bodies are JSON, and the token from `/login` goes in `Authorization: Bearer`. A 
 | `POST /accounts/:id/disable`, `/enable` | Supervisor | | Shuts out someone of a lower role, or lets them back in. Disabling voids their confirmations that are waiting for a second |
 | `GET /healthz` | Anyone | | Says that the server is up |
 
-- The lists of substations, readings and sign-offs come 100 at a time. Pass a page's `next` as `?after=`.
+- The lists of substations, readings, corrections and sign-offs come 100 at a time. Pass a page's `next` as `?after=`.
 - A `status` is `open` if the substation has no kept sign-off, `signed_off` if its last one stands, and otherwise `reopened`.
 - The change that voids a sign-off gives it `reopened`, which has `by`, `at`, `valve_id` and a `cause`: `reading`, `addition`, `correction` or `withdrawal`.
+- A correction has the `revision` that it made, `valve_id`, `supervisor`, `corrected_at`, and `was` and `now`, which both have `tag`, `design_kv` and `tolerance_permille`. It stays if its valve is removed or withdrawn. A refusal, or a correction that changes nothing, isn't listed.
 - Send an `Idempotency-Key` header with a reading, so that a retry isn't a second reading, which would void confirmations again. Once a reading is accepted under a key, your retry gets the first reply and changes nothing, however late and from any of your sessions. A different reading under that key is always a 409 with `key_reused`. Keys are each person's own, and a refusal uses none up.
 - A refusal is `{"error": …}`, and a 409 has a `code`. For a confirmation that's `stale`, `already_confirmed`, `signed_off` or `not_balanced`. For a withdrawal it's `not_measured` or `withdrawn`, which a reading or a correction at a withdrawn valve gets too. For another substation's name it's `name_taken`.
 - A withdrawn valve is still shown, with `withdrawn`, which has `supervisor`, `withdrawn_at` and `reason`. It keeps its row in the record, where those are the last three columns.
@@ -78,6 +80,7 @@ Kv is in m³/h at one bar: (flow in l/h ÷ 1000) ÷ √(pressure drop in Pa ÷ 1
 ## Limits
 - Only a reading's key is kept for good. A key on another route lasts a day, and so does one that was used before the upgrade that keeps them. A later retry under such a key is a new request.
 - A reading whose first arrival is late is dated then, and not when it was measured. So it becomes its valve's latest, even if someone has measured since.
+- Corrections from before the upgrade that keeps them aren't known, so they aren't listed. No sheet shows corrections.
 - A sheet doesn't say whether it still stands. Only the list of sign-offs tells that.
 - A sign-off's sheet keeps the name that it was made with, even a misspelled one. For the new name, download the record. Earlier names aren't kept anywhere else.
 - A substation that's renamed while you page through the list may be missed, or come twice.

@@ -444,5 +444,28 @@ pub Migrations is db.Schema {
     ).block_rollback(),
     db_rules.on_update("reading_key_is_never_altered", "reading_key", "false"),
     db_rules.on_delete("reading_key_is_never_deleted", "reading_key", "false"),
+
+    // The valve has no foreign key, since its corrections stay if it's removed.
+    //
+    // An older build would correct a valve without a trace, so it mustn't start.
+    db.step(
+      "create_correction",
+      """
+        create table correction (
+          substation_id bigint not null references substation,
+          revision bigint not null,
+          valve_id bigint not null,
+          supervisor_id text not null references st_member,
+          corrected_at timestamptz not null,
+          was_tag text not null,
+          was_design_kv numeric(9, 3) not null,
+          was_tolerance_permille bigint not null,
+          tag text not null,
+          design_kv numeric(9, 3) not null,
+          tolerance_permille bigint not null,
+          primary key (substation_id, revision),
+          check ((was_tag, was_design_kv, was_tolerance_permille) <> (tag, design_kv, tolerance_permille)))
+        """,
+    ).block_rollback(),
   ]
 }

@@ -14,6 +14,7 @@ import server/session_sql
 import ./access { Role }
 import ./accounts
 import ./commissioning
+import ./corrections
 import ./database
 import ./overview
 import ./record_sheet
@@ -77,6 +78,7 @@ fn add_routes(edit router: http.Router<Text>) {
   setup.add_routes(edit router)
   commissioning.add_routes(edit router)
   overview.add_routes(edit router)
+  corrections.add_routes(edit router)
   sign_offs.add_routes(edit router)
   record_sheet.add_routes(edit router)
   router.health("/healthz", () => true)

@@ -34,6 +34,7 @@ fn set_up_crew(name: Str) -> Customer {
     _ = scene.rename(supervisor, station, "{name} {confirmations}")
     _ = supervisor.delete(scene.add_valve(supervisor, station, "{name} spare"))
     valve = scene.add_valve(supervisor, station, name)
+    _ = supervisor.put(valve, scene.valve_body(name, tolerance: "101"))
     mistaken = scene.add_valve(supervisor, station, "{name} mistake")
     _ = scene.measure(technicians[0], mistaken, 900)
     _ = scene.withdraw(supervisor, mistaken)
@@ -41,7 +42,9 @@ fn set_up_crew(name: Str) -> Customer {
     next = supervisor.get("{station}/readings?limit=1").text_at("next")
     _ = supervisor.get("{station}/readings?after={next}")
     for technician in technicians[..confirmations] { _ = scene.confirm(technician, station) }
-    for path in ["record.csv", "sign-offs", "sign-offs/1/changes", "sign-offs/1/record.csv"] {
+    for path in [
+      "corrections", "record.csv", "sign-offs", "sign-offs/1/changes", "sign-offs/1/record.csv",
+    ] {
       _ = supervisor.get("{station}/{path}")
     }
   }
@@ -51,6 +54,7 @@ fn set_up_crew(name: Str) -> Customer {
     never_changes: [
       ([technicians[0]], "select id, name from substation order by id"),
       ([technicians[0]], "select * from valve order by id"),
+      ([technicians[0]], "select * from correction order by substation_id, revision"),
       ([technicians[0]], "select * from withdrawal order by valve_id"),
       ([supervisor], "select * from reading order by substation_id, revision"),
     ],

@@ -166,7 +166,9 @@ pub fn hold_up(name: Str) {
   }
 }
 
-pub fn keyed(tablet: TestClient, key: Str) -> TestClient { tablet.with_header("idempotency-key", key) }
+pub fn keyed(tablet: TestClient, key: Str) -> TestClient {
+  tablet.with_header("idempotency-key", key)
+}
 
 pub fn restart_after(span: Duration) {
   kill()

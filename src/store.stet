@@ -7,9 +7,10 @@ import server/db_group
 import server/members_sql
 import server/row
 import server/tables
-import ./kv { DerivedKv, Measurement }
+import ./kv { DerivedKv, DesignKv, Measurement, Permille }
 import ./substation {
-  Cause, Change, Confirmation, Heading, Reading, Reopening, Substation, Valve, Withdrawal,
+  Cause, Change, Confirmation, Correction, Heading, Reading, Reopening, Substation, Valve,
+  Withdrawal,
 }
 
 // Everyone who is signed in works on every substation, so no row has an owner.
@@ -29,6 +30,9 @@ LatestReadings is tables.Shared { name = "latest_reading" }
 
 type ReadingKeys {}
 ReadingKeys is tables.Shared { name = "reading_key" }
+
+type Corrections {}
+Corrections is tables.Shared { name = "correction" }
 
 type Withdrawals {}
 Withdrawals is tables.Shared { name = "withdrawal" }
@@ -196,7 +200,13 @@ pub fn log(edit tx: Tx, id: Int, wanted: db.PageRequest) -> Page<Logged> {
 pub data ReadingKey { technician_id: Text, sent: List<u8> }
 
 pub data Verdict is Json, Row { derived_kv: DerivedKv, is_within_tolerance: Bool }
-pub data KeyedReading is Row { substation_id: Int, valve_id: Int, measured: Measurement, verdict: Verdict }
+
+pub data KeyedReading is Row {
+  substation_id: Int,
+  valve_id: Int,
+  measured: Measurement,
+  verdict: Verdict,
+}
 
 // Returns the reading that was accepted under this key, and what its technician was told.
 pub fn reading_under(key: ReadingKey) -> KeyedReading? {
@@ -223,6 +233,31 @@ pub fn valves_read_since(edit tx: Tx, id: Int, revision: Int) -> Set<Int> {
     select distinct valve_id from {ReadingLog.rows()}
     where substation_id = {id} and revision > {revision}
     """))
+}
+
+pub data ListedCorrection is Row {
+  revision: Int,
+  valve_id: Int,
+  supervisor: Text,
+  corrected_at: Moment,
+  was_tag: Text,
+  was_design_kv: DesignKv,
+  was_tolerance_permille: Permille,
+  tag: Text,
+  design_kv: DesignKv,
+  tolerance_permille: Permille,
+}
+
+// Returns a page of a substation's corrections, oldest first.
+pub fn list_corrections(edit tx: Tx, id: Int, wanted: db.PageRequest) -> Page<ListedCorrection> {
+  _ = find_heading(edit tx, id)
+  rows: sql.Rows<ListedCorrection> = """
+    select revision, valve_id, member.name as supervisor, corrected_at,
+      was_tag, was_design_kv, was_tolerance_permille, tag, design_kv, tolerance_permille
+    from {Corrections.rows()} join {members_sql.member_names()} member on member.id = supervisor_id
+    where substation_id = {id}
+    """
+  tx.page<ListedCorrection>(rows, "revision", wanted)
 }
 
 pub data ListedSignOff is Row {
@@ -279,7 +314,13 @@ data ReopeningRow is Row { substation_id: Int, number: Int, reopening: Reopening
 pub fn update(edit tx: Tx, id: Int, change: Change) -> Substation {
   // main.stet lets this function write, so it has no way of its own around `apply_and_save`'s
   // closure.
-  claim never uses db.Db.write except [db_group.update, add_to_log, keep_sign_off, reopen]
+  claim never uses db.Db.write except [
+    db_group.update,
+    add_to_log,
+    keep_correction,
+    keep_sign_off,
+    reopen,
+  ]
   claim db_group.update.calls.size <= 1
 
   claim before apply_and_save(_, at, applied, dated) {
@@ -305,7 +346,7 @@ pub fn update(edit tx: Tx, id: Int, change: Change) -> Substation {
   // A change sends a sign-off to be kept just when it signs the substation off, and a reopening
   // just when it voids that. Neither is sent twice.
   claim if succeeds {
-    any apply_and_save(_, _, _, _) returned (stood, left) {
+    any apply_and_save(_, _, _, _) returned ((stood, _), left) {
       identical(left, result)
         and keep_sign_off.calls.size == if left.is_signed_off() and not stood { 1 } else { 0 }
         and reopen.calls.size == if stood and not left.is_signed_off() { 1 } else { 0 }
@@ -330,7 +371,7 @@ pub fn update(edit tx: Tx, id: Int, change: Change) -> Substation {
   }
 
   now = take_turn(edit tx, id)
-  (was_signed_off, saved) = apply_and_save(edit tx, id, change, now)
+  ((was_signed_off, correction), saved) = apply_and_save(edit tx, id, change, now)
 
   if change is :record(valve_id, measured, technician_id) {
     reading = Reading { measured, technician_id, recorded_at: now }
@@ -338,6 +379,7 @@ pub fn update(edit tx: Tx, id: Int, change: Change) -> Substation {
     add_to_log(edit tx, LogRow { substation_id: id, revision, valve_id, reading })
   }
 
+  if correction is some(made) { keep_correction(edit tx, id, saved.heading.revision, made) }
   if saved.is_signed_off() and not was_signed_off { keep_sign_off(edit tx, id, saved.heading) }
   if was_signed_off and not saved.is_signed_off() {
     (number, reopening) = (saved.heading.sign_off_count, change.as_reopening(saved, now))
@@ -347,8 +389,14 @@ pub fn update(edit tx: Tx, id: Int, change: Change) -> Substation {
   saved
 }
 
-// Returns whether the substation was signed off before the change, and what's now stored.
-fn apply_and_save(edit tx: Tx, id: Int, change: Change, now: Moment) -> (Bool, Substation) {
+// Returns whether the substation was signed off before the change, any correction that the change
+// made, and what's now stored.
+fn apply_and_save(
+  edit tx: Tx,
+  id: Int,
+  change: Change,
+  now: Moment,
+) -> ((Bool, Correction?), Substation) {
   (key, empty) = (db_group.key(["{id}"]), Substation { heading: Heading { name: "" } })
   db_group.update(edit tx, key, empty, group_tables, Substation.is_sound, station => {
     // What's saved is just what `apply` leaves, so its claims hold of that.
@@ -361,15 +409,28 @@ fn apply_and_save(edit tx: Tx, id: Int, change: Change, now: Moment) -> (Bool, S
       any Substation.apply(left, _, _) returned _ { identical(left, station) }
     }
 
-    claim if succeeds { result == (old station).is_signed_off() }
+    claim if succeeds { result.0 == (old station).is_signed_off() }
 
     was_signed_off = station.is_signed_off()
+    correction = change.as_correction(station, now)
     station.apply(change, now)
-    was_signed_off
+    (was_signed_off, correction)
   })
 }
 
 fn add_to_log(edit tx: Tx, logged: LogRow) { tx.insert(ReadingLog.rows(), logged) }
+
+fn keep_correction(edit tx: Tx, id: Int, revision: Int, made: Correction) {
+  Correction { valve_id, supervisor_id, corrected_at, was, now } = made
+  tx.execute("""
+    insert into {Corrections.rows()}
+      (substation_id, revision, valve_id, supervisor_id, corrected_at,
+        was_tag, was_design_kv, was_tolerance_permille, tag, design_kv, tolerance_permille)
+    values ({id}, {revision}, {valve_id}, {supervisor_id}, {corrected_at},
+      {was.tag}, {was.design.design_kv}, {was.design.tolerance_permille},
+      {now.tag}, {now.design.design_kv}, {now.design.tolerance_permille})
+    """)
+}
 
 fn reopen(edit tx: Tx, reopened: ReopeningRow) { tx.insert(Reopenings.rows(), reopened) }
 

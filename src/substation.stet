@@ -411,3 +411,19 @@ pub fn Change.as_reopening(self, saved: Substation, now: Moment) -> Reopening {
 
   Reopening { person_id, reopened_at: now, valve_id, cause }
 }
+
+pub data Correction {
+  valve_id: Int,
+  supervisor_id: Text,
+  corrected_at: Moment,
+  was: Valve,
+  now: Valve,
+}
+
+// Describes a change that's about to be applied, if it would alter a valve's tag or design values.
+pub fn Change.as_correction(self, before: Substation, corrected_at: Moment) -> Correction? {
+  :correct_valve(valve_id, now, supervisor_id) = self else return none
+  was = try before.valves.get(valve_id)
+  if was == now { return none }
+  Correction { valve_id, supervisor_id, corrected_at, was, now }
+}

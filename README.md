@@ -127,6 +127,7 @@ These proofs stop at the SQL and at the server library. They don't show that the
 - add a reading, or correct or withdraw a valve, while a confirmation stays, or lower a revision
 - alter or delete a withdrawal, alter or measure a withdrawn valve, or give a valve the tag of one that isn't withdrawn
 - alter or delete a logged reading, or leave a valve's latest reading different from its last in the log
+- change a valve's tag or design values without a correction at that revision that has both the old and the new, or alter or delete a correction
 - keep one technician's key for two readings, or alter or delete a kept key
 - leave a substation signed off without a sign-off that stands, with that revision and those two confirmations, or leave one standing when it isn't signed off
 - add a sign-off out of turn, or with another name, or other valves or figures, than the substation's
@@ -138,9 +139,9 @@ It doesn't stop another program from renaming an account, which would change tha
 - Locking, loading and saving, including races, crashes and retries. That what's loaded for showing is what the last change saved, and that a download which races other changes is one whole record or is refused.
 - That a reading's key is found again, and its retry gets the first reply, after races, crashes, restarts and years.
 - That a rename is refused with `name_taken` just when another substation has the name, including when it races another rename or an addition.
-- That readings, confirmations and withdrawals are dated in the order that they were saved.
+- That readings, confirmations, corrections and withdrawals are dated in the order that they were saved.
 - That a disabling which races a confirmation comes wholly before or after it, and that an upgrade voids the waiting confirmations of those who were disabled already.
 - Sign-in, roles, accounts, invitations and their ending, and the limits on sessions. A lost tablet is tried on every route that needs a session, and its readings and confirmations before, during and after its ending. A backlog of its readings doesn't put that ending off.
-- The sheet's cells, including withdrawals, the list of readings, and the people and confirmations that a substation is shown with. A plain model of the spec is compared with all of those.
+- The sheet's cells, including withdrawals, the lists of readings and corrections, and the people and confirmations that a substation is shown with. A plain model of the spec is compared with all of those.
 - That a sign-off's sheet has the bytes that the record had then, whatever is changed or renamed later, and the list of sign-offs, each `reopened` and the statuses. The model is compared with those too. A sheet is made afresh from the kept figures, so a test holds two that an earlier build gave, byte for byte, and checks them after an upgrade.
 - The largest substation, of 1,000 valves, through two real copies at once.

@@ -467,5 +467,21 @@ pub Migrations is db.Schema {
           check ((was_tag, was_design_kv, was_tolerance_permille) <> (tag, design_kv, tolerance_permille)))
         """,
     ).block_rollback(),
+    db_rules.on_update("correction_is_never_altered", "correction", "false"),
+    db_rules.on_delete("correction_is_never_deleted", "correction", "false"),
+    db_rules.on_update(
+      "valve_changes_only_by_a_correction",
+      "valve",
+      """
+        exists (
+          select from correction made
+          where made.substation_id = new.substation_id and made.valve_id = new.id
+            and made.revision = (select revision from substation where id = new.substation_id)
+            and (made.was_tag, made.was_design_kv, made.was_tolerance_permille)
+              = (old.tag, old.design_kv, old.tolerance_permille)
+            and (made.tag, made.design_kv, made.tolerance_permille)
+              = (new.tag, new.design_kv, new.tolerance_permille))
+        """,
+    ),
   ]
 }

@@ -119,6 +119,52 @@ fn keep_sign_off(number: Int = 1, name: Str = "Mill Lane") -> List<sql.Statement
   ]
 }
 
+// Keeps a correction at the present revision, for a valve that hasn't been changed yet.
+fn keep_correction(valve_id: Int, tag: Str, tolerance: Int) -> sql.Statement {
+  """
+    insert into correction
+    select 1, (select revision from substation), valve.id, st_member.id, now(),
+      tag, design_kv, tolerance_permille, {tag}, design_kv, {tolerance}
+    from valve, st_member where valve.id = {valve_id} and name = 'sue'
+    """
+}
+
+fn set_valve(valve_id: Int, tag: Str, tolerance: Int) -> sql.Statement {
+  "update valve set tag = {tag}, tolerance_permille = {tolerance} where id = {valve_id}"
+}
+
+fn correct(valve_id: Int, tag: Str, tolerance: Int = 100) -> List<sql.Statement> {
+  [next_revision(), keep_correction(valve_id, tag, tolerance), set_valve(valve_id, tag, tolerance)]
+}
+
+test "the database lets a valve change only with a correction that says how, and keeps that" {
+  with_server(() => {
+    _ = scene.site()
+    rule = "valve_changes_only_by_a_correction"
+    widen = set_valve(1, "BV-1", 800)
+    expect outcome_of([next_revision(), widen]).contains(rule)
+    for wrong in [
+      keep_correction(2, "BV-1", 800),
+      keep_correction(1, "BV-9", 800),
+      keep_correction(1, "BV-1", 101),
+    ] {
+      expect outcome_of([next_revision(), wrong, widen]).contains(rule)
+    }
+
+    expect outcome_of(correct(1, "BV-1", 800) + ["update valve set design_kv = 4.4 where id = 1"])
+      .contains(rule)
+    for tolerance in [800, 100] {
+      expect outcome_of(correct(1, "BV-1", tolerance)) == "committed"
+    }
+
+    expect outcome_of([widen]).contains(rule)  // An earlier correction doesn't serve twice.
+
+    expect outcome_of(["update correction set was_tag = 'x'"])
+      .contains("correction_is_never_altered")
+    expect outcome_of(["delete from correction"]).contains("correction_is_never_deleted")
+  })
+}
+
 fn void() -> sql.Statement { "delete from confirmation" }
 
 test "the database keeps no confirmation over no valves, an unmeasured one or one out of tolerance" {
@@ -194,8 +240,7 @@ test "the database lets no confirmation outlast the figures that it was given fo
     _ = scene.confirm(ann, station)
     expect outcome_of([next_revision(), log_reading(), set_latest()])
       .contains("reading_voids_confirmations")
-    expect outcome_of(["update valve set tolerance_permille = 200"])
-      .contains("correction_voids_confirmations")
+    expect outcome_of(correct(1, "BV-1", 200)).contains("correction_voids_confirmations")
     expect outcome_of(["update substation set revision = revision - 1"])
       .contains("revision_never_falls")
     expect outcome_of([next_revision(), log_reading(), set_latest(), void()]) == "committed"
@@ -266,12 +311,11 @@ test "the database keeps a withdrawal and its valve as they were" {
     expect outcome_of(["update withdrawal set reason = 'x'"])
       .contains("withdrawal_is_never_altered")
     expect outcome_of(["delete from withdrawal"]).contains("withdrawal_is_never_deleted")
-    expect outcome_of(["update valve set tag = 'BV-9' where id = 1"])
-      .contains("withdrawn_valve_is_never_altered")
+    expect outcome_of(correct(1, "BV-9")).contains("withdrawn_valve_is_never_altered")
     expect outcome_of([next_revision(), log_reading(), set_latest()])
       .contains("withdrawn_valve_is_never_read")
     expect outcome_of(["delete from valve where id = 1"]) != "committed"
-    expect outcome_of(["update valve set tag = 'BV-9' where id = 2"]) == "committed"
+    expect outcome_of(correct(2, "BV-9")) == "committed"
   })
 }
 
@@ -282,8 +326,7 @@ test "the database lets one valve at a time have a tag, apart from those that ar
     _ = scene.balanced_site()
     rule = "tag_is_free_when_added"
     expect outcome_of([add_bv_1(98)]).contains(rule)
-    expect outcome_of(["update valve set tag = 'BV-1' where id = 2"])
-      .contains("tag_is_free_when_corrected")
+    expect outcome_of(correct(2, "BV-1")).contains("tag_is_free_when_corrected")
 
     expect outcome_of([withdraw(1)]) == "committed"
     outcomes = simulate(only: [], () => tasks.map_index(2, i => outcome_of([add_bv_1(98 + i)])))

@@ -1,46 +1,10 @@
 #!/usr/bin/env python3
 """Commissions a substation of the largest size, through two copies of the server at once."""
-import csv, io, json, os, subprocess, time, urllib.error, urllib.request
+import csv, io
 from concurrent.futures import ThreadPoolExecutor
+from service import call, hire, log_in, serving
 
 MAX_VALVES = 1000
-PASSWORD = "a long test password"
-PORTS = [int(os.environ["PORT"]), int(os.environ["PORT"]) + 1]
-opener = urllib.request.build_opener(urllib.request.ProxyHandler({}))
-
-
-def call(status, method, path, token=None, body=None, copy=0):
-    headers = {"content-type": "application/json"}
-    if token:
-        headers["authorization"] = f"Bearer {token}"
-    data = None if body is None else json.dumps(body).encode()
-    url = f"http://127.0.0.1:{PORTS[copy % 2]}{path}"
-    try:
-        reply = opener.open(urllib.request.Request(url, data, headers, method=method), timeout=60)
-    except urllib.error.HTTPError as refusal:
-        reply = refusal
-    text = reply.read().decode("utf-8-sig")
-    assert reply.status == status, (method, path, reply.status, text)
-    return json.loads(text) if "json" in reply.headers.get("content-type", "") else text
-
-
-def wait_until_up(copy):
-    for _ in range(600):
-        try:
-            return call(200, "GET", "/healthz", copy=copy)
-        except OSError:
-            time.sleep(0.1)
-    raise SystemExit("the server didn't start")
-
-
-def log_in(name):
-    return call(200, "POST", "/login", body={"name": name, "password": PASSWORD})["token"]
-
-
-def hire(admin, name):
-    code = call(201, "POST", "/accounts", admin, {"name": name, "role": "technician"})["code"]
-    call(204, "POST", "/join", body={"code": code, "password": PASSWORD})
-    return log_in(name)
 
 
 def commission():
@@ -128,16 +92,5 @@ def commission():
     call(200, "GET", "/sessions", held, copy=1)
 
 
-servers = []
-try:
-    for copy, port in enumerate(PORTS):
-        settings = dict(os.environ, PORT=str(port), ADMIN_NAME="root", ADMIN_PASSWORD=PASSWORD)
-        with open(f"server-{copy}.log", "w") as log:
-            servers.append(subprocess.Popen([os.environ["PROGRAM"]], env=settings, stderr=log))
-        wait_until_up(copy)
+with serving(0), serving(1):
     commission()
-finally:
-    for server in servers:
-        server.terminate()
-    for server in servers:
-        server.wait()

@@ -34,6 +34,33 @@ api "$bo" /substations/1/confirmations '{"revision": 2}'
 api "$admin" /substations/1/record.csv
 ```
 
+## Backing up and restoring
+Take a backup at any time, even while the service runs. It has the hashes of people's passwords, so keep it private.
+
+```sh
+pg_dump --format=custom --file=valves.dump "$DATABASE_URL"
+```
+
+A backup still has the sessions and invitation codes that were ended after it. To restore it so that none of them works:
+
+1. Stop every copy of the service, and keep people out at the proxy until step 5 is done.
+2. Create an empty database that the service's user owns, as with `createdb --owner=user restored`, and set DATABASE_URL to it.
+3. Run both of these. The second marks the data as a copy, and has to be run after any other kind of restore too, such as from a disk's snapshot. Without it, a lost tablet gets back in.
+
+```sh
+pg_restore --single-transaction --no-owner --dbname="$DATABASE_URL" valves.dump
+psql "$DATABASE_URL" -c "update public.st_origin set is_copy = true"
+```
+
+4. Once that has printed `UPDATE 1`, start the service on the new database. That first start ends every session and every invitation code. People log in again, with the passwords that they had at the backup.
+5. Disable again everyone who was disabled after the backup, since until then they can log in.
+
+The rest of what happened after the backup is lost too, and has to be redone:
+- Whoever changed their password since has to change it again at once, because the old one works.
+- Enable again those who were enabled since, and add again any newer admin. Invite again everyone who hadn't joined at the backup.
+- Enter again the later substations, renames, valves, corrections, removals, withdrawals, readings and confirmations. A retry of a reading that was lost is a new reading.
+- Ids, revisions and sign-offs' numbers from after the backup are given out again. So have tablets drop the requests that they still hold and load each substation afresh, and set aside the sheets of later sign-offs.
+
 ## Routes
 Bodies are JSON, and the token from `/login` goes in `Authorization: Bearer`. A session lasts 12 hours, or 2 if it's idle. The roles are `technician`, `supervisor` and `admin`. An admin is a supervisor who can also disable supervisors. Admins aren't invited: to add one, start the server with a new ADMIN_NAME. Only technicians measure and confirm.
 
@@ -144,4 +171,5 @@ It doesn't stop another program from renaming an account, which would change tha
 - Sign-in, roles, accounts, invitations and their ending, and the limits on sessions. A lost tablet is tried on every route that needs a session, and its readings and confirmations before, during and after its ending. A backlog of its readings doesn't put that ending off.
 - The sheet's cells, including withdrawals, the lists of readings and corrections, and the people and confirmations that a substation is shown with. A plain model of the spec is compared with all of those.
 - That a sign-off's sheet has the bytes that the record had then, whatever is changed or renamed later, and the list of sign-offs, each `reopened` and the statuses. The model is compared with those too. A sheet is made afresh from the kept figures, so a test holds two that an earlier build gave, byte for byte, and checks them after an upgrade.
+- The commands above for a backup and a restore, which test/restore.py reads from this page and runs.
 - The largest substation, of 1,000 valves, through two real copies at once.

@@ -1,10 +1,11 @@
 #!/usr/bin/env python3
-"""Backs the database up and restores it, and checks that nobody comes back in by the backup."""
-import subprocess
+"""Backs up and restores as README.md says, and checks that nobody comes back in by the backup."""
+import pathlib, re, subprocess
 from service import PASSWORD, call, hire, log_in, serving
 
-BACK_UP = 'pg_dump --format=custom --file=valves.dump "$DATABASE_URL"'
-RESTORE = 'pg_restore --no-owner --dbname="$DATABASE_URL" valves.dump'
+README = (pathlib.Path(__file__).parent.parent / "README.md").read_text("utf-8")
+SECTION = README.split("\n## Backing up and restoring\n")[1].split("\n## ")[0]
+BACK_UP, RESTORE = re.findall(r"```sh\n(.*?)```", SECTION, re.DOTALL)
 
 
 def run(commands):

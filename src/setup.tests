@@ -80,6 +80,37 @@ test "design values and labels that make no sense are refused" {
   })
 }
 
+// Sends the text by every route that takes a name, a tag or a reason, with that field's name.
+fn send_everywhere(site: Site, text: Str) -> List<(Text, Reply)> {
+  [
+    ("name", rename(site.sue, site.station, text)),
+    ("name", site.sue.post("/substations", json.object().put("name", text).finish())),
+    ("tag", site.sue.put(site.valves[0], valve_body(text))),
+    ("reason", withdraw(site.sue, site.valves[0], text)),
+    ("tag", site.sue.post("{site.station}/valves", valve_body(text))),
+  ]
+}
+
+test "a name, a tag or a reason that only looks like another is refused, and told why" {
+  with_server(() => {
+    site = scene.balanced_site()
+    for name in ["Åsen", "åsen"] { _ = scene.add_substation(site.sue, name) }
+    for (text, fault) in [
+      ("Åsen\u{200b}", "invisible"),
+      ("\u{200b}", "invisible"),
+      ("A\u{30a}sen", "NFC"),
+      ("Mill  Lane", "two spaces"),
+      ("Mill\u{a0}Lane", "unusual space"),
+      ("Mill La\u{ad}ne", "invisible"),
+    ] {
+      for (field, reply) in send_everywhere(site, text) {
+        expect reply.status() == 400 and reply.text_at("field") == field
+        expect reply.text_at("error").contains(fault)
+      }
+    }
+  })
+}
+
 fn expect_conflict(reply: Reply, code: Str) {
   expect reply.status() == 409 and reply.text_at("code") == code
 }

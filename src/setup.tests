@@ -111,6 +111,39 @@ test "a name, a tag or a reason that only looks like another is refused, and tol
   })
 }
 
+// Pieces of text, each with the plain way to write what a person sees of it.
+table Piece           | sent: Text                 | seen: Text {
+  letter              | "x"                        | "x"
+  space               | " "                        | " "
+  composed            | "Å"                        | "Å"
+  decomposed          | "A\u{30a}"                 | "Å"
+  angstrom_sign       | "\u{212b}"                 | "Å"
+  hangul              | "한"                       | "한"
+  hangul_in_parts     | "\u{1112}\u{1161}\u{11ab}" | "한"
+  persian_with_joiner | "می\u{200c}رود"            | "می\u{200c}رود"
+  no_break_space      | "\u{a0}"                   | " "
+  thin_space          | "\u{2009}"                 | " "
+  blank_braille       | "\u{2800}"                 | " "
+  zero_width_space    | "\u{200b}"                 | ""
+  soft_hyphen         | "\u{ad}"                   | ""
+  byte_order_mark     | "\u{feff}"                 | ""
+  variation_selector  | "\u{fe0f}"                 | ""
+  hangul_filler       | "\u{3164}"                 | ""
+}
+
+type Pieces = List<Piece> where it.size <= 6
+
+test "of all the texts that look the same, just the plain one is a label" (
+  pieces: Pieces,
+  is_inside: Bool,
+) {
+  edge = if is_inside { "x" } else { "" }
+  sent = "{edge}{pieces.map(piece => piece.sent).join("")}{edge}"
+  seen = "{edge}{pieces.map(piece => piece.seen).join("")}{edge}"
+  plain = seen.words().list().join(" ")
+  expect (Label.of(sent) is not none) == (sent == plain and not plain.is_empty())
+}
+
 fn expect_conflict(reply: Reply, code: Str) {
   expect reply.status() == 409 and reply.text_at("code") == code
 }

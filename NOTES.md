@@ -1,7 +1,9 @@
 # Notes
 
 ## Open questions
-None. Those that the owner has settled are at the end.
+- Should a correction be able to keep an old tag that's no longer allowed, such as one with an invisible character? Today that's a 400, so correcting such a valve's design values means mending its tag too.
+
+Those that the owner has settled are at the end.
 
 ## Rules that must always hold
 1. A valve is within tolerance exactly when |derived Kv − design Kv| × 1000 ≤ tolerance in permille × design Kv.
@@ -39,7 +41,7 @@ None. Those that the owner has settled are at the end.
 - A rename makes no new revision and reopens nothing. The old name is free at once, even if a sign-off's sheet has it.
 - A sign-off's sheet keeps the name that the substation had at that sign-off, by rule 10, even while it stands. The record has the present name, so after a rename the two differ in that column.
 - A substation can't be deleted, and an account can't be deleted or given another role once it's in use.
-- Substations' names, and the tags within one, are unique as they're spelled, so case counts, and so do characters that can't be seen. People's names ignore case.
+- Substations' names, and the tags within one, are unique as they're spelled, so case counts. People's names ignore case.
 - Inviting someone again before they've joined replaces their code. If they were invited as a supervisor, only an admin can do that.
 - All of a supervisor's unused invitations end when they end their other sessions, change their password or are disabled.
 - A person has at most 20 sessions, and a further login ends the least recently used.

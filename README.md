@@ -100,7 +100,8 @@ Bodies are JSON, and the token from `/login` goes in `Authorization: Bearer`. A 
 - Send an `Idempotency-Key` header with a reading, so that a retry isn't a second reading, which would void confirmations again. Once a reading is accepted under a key, your retry gets the first reply and changes nothing, however late and from any of your sessions. A different reading under that key is always a 409 with `key_reused`. Keys are each person's own, and a refusal uses none up.
 - A refusal is `{"error": …}`, and a 409 has a `code`. For a confirmation that's `stale`, `already_confirmed`, `signed_off` or `not_balanced`. For a withdrawal it's `not_measured` or `withdrawn`, which a reading or a correction at a withdrawn valve gets too. For another substation's name it's `name_taken`.
 - A withdrawn valve is still shown, with `withdrawn`, which has `supervisor`, `withdrawn_at` and `reason`. It keeps its row in the record, where those are the last three columns.
-- A pressure drop is 1 to 10,000,000 Pa, and a flow 0 to 10,000,000 l/h. A design Kv is 0.001 to 100,000, with three places at most, and a tolerance 0 to 1000‰. A name, a tag or a reason has up to 100 characters, and a substation up to 1,000 valves, counting withdrawn ones.
+- A pressure drop is 1 to 10,000,000 Pa, and a flow 0 to 10,000,000 l/h. A design Kv is 0.001 to 100,000, with three places at most, and a tolerance 0 to 1000‰. A substation has up to 1,000 valves, counting withdrawn ones.
+- A substation's name, a tag or a reason has 1 to 100 characters, on one line and with no space around them. It's a 400 that says what's wrong if it has an invisible character, an unusual space such as U+00A0 or two spaces in a row, or isn't in Unicode's composed form (NFC).
 
 Kv is in m³/h at one bar: (flow in l/h ÷ 1000) ÷ √(pressure drop in Pa ÷ 100,000). It's shown to six places, with the last rounded away from the design value, so checking the printed figure by hand always gives the same verdict as the exact one.
 
@@ -112,6 +113,8 @@ Kv is in m³/h at one bar: (flow in l/h ÷ 1000) ÷ √(pressure drop in Pa ÷ 1
 - A sign-off's sheet keeps the name that it was made with, even a misspelled one. For the new name, download the record. Earlier names aren't kept anywhere else.
 - A substation that's renamed while you page through the list may be missed, or come twice.
 - A substation that was reopened before the upgrade that keeps sign-offs had lost its confirmations, so it has no sign-off from then, and is `open`.
+- Letters that look alike across alphabets, such as a Latin and a Cyrillic E, still differ, so two names or tags can look the same. So can Persian or Indic words that differ by a joiner (U+200C or U+200D), which those need.
+- Names, tags and reasons that were stored before these rules stay as they are, so one of them may look like another, or like a new one.
 - The service can't tell that two enabled accounts are one person, so supervisors are trusted. Disable the old account before you invite someone again, and don't enable it while they have the new one.
 - An admin can't be disabled or removed, so keep that account for managing supervisors, and do other work as a supervisor.
 - The record marks a tag such as 1-2 or 007 with a ' to keep it as text, but not one such as SEP-1 or MAR12, which a spreadsheet may show as a date.

@@ -597,3 +597,65 @@ test "a sheet from before the upgrade outlasts a rename, whether or not it has b
     expect root.get("/substations/2/sign-offs/1/record.csv").body == record_of_d
   })
 }
+
+// Three spellings of one name. The second is signed off, with text that can no longer be sent.
+const before_text_had_to_be_plain: List<Sql> = [
+  """
+    do $$ begin
+    insert into st_member (id, name, login_name, stamp)
+    values ('a', 'Ann  Berg', 'ann  berg', 'x'), ('c', 'cy', 'cy', 'x'), ('s', 'sue', 'sue', 'x');
+    insert into substation values (1, 'Åsen', 0), (2, 'Åsen\u{200b}', 5), (3, 'A\u{30a}sen', 0);
+    insert into valve values (1, 2, 'BV-1\u{200b}', 2.5, 100), (2, 2, 'BV-2', 2.5, 100);
+    insert into reading select 2, 2 + id, id, 10000, 800, 'a', '2027-01-04 08:00Z' from valve;
+    insert into latest_reading select 2, id, 10000, 800, 'a', '2027-01-04 08:00Z' from valve;
+    end $$
+    """,
+  "insert into withdrawal values (2, 2, 's', '2027-01-04 08:20Z', '\u{200b}')",
+  """
+    do $$ begin
+    insert into confirmation values (2, 'a', '2027-01-04 09:00Z'), (2, 'c', '2027-01-04 09:00Z');
+    insert into sign_off
+    values (2, 1, 5, 'a', '2027-01-04 09:00Z', 'c', '2027-01-04 09:00Z', 'Åsen\u{200b}');
+    insert into sign_off_valve
+    select 2, 1, id, tag, 2.5, 100, 10000, 800, 'a', '2027-01-04 08:00Z', id = 2 from valve;
+    update substation set sign_off_count = 1 where id = 2;
+    end $$
+    """,
+]
+
+fn quoted_row(cells: Str) -> Text { `"` + cells.replace(",", `","`) + "\"\r\n" }
+
+const old_figures = "2.500,100,10000,800,2.529823,Ann  Berg,2027-01-04T08:00:00.000Z,"
+  + "Ann  Berg,2027-01-04T09:00:00.000Z,cy,2027-01-04T09:00:00.000Z"
+
+// This is the record that the last build which took such text gave.
+const record_with_old_text = titles
+  + quoted_row("Åsen\u{200b},5,BV-1\u{200b},{old_figures},,,")
+  + quoted_row("Åsen\u{200b},5,BV-2,{old_figures},sue,2027-01-04T08:20:00.000Z,\u{200b}")
+
+test "names, tags and reasons from before they had to be plain stay, and keep working" {
+  after_upgrade(steps_run: 56, inserts: before_text_had_to_be_plain, () => {
+    (root, station) = (scene.signed_in("root"), "/substations/2")
+    listed = root.get("/substations")
+    expect [0, 1, 2].map(at => listed.text_at("items.{at}.name"))
+      == ["A\u{30a}sen", "Åsen", "Åsen\u{200b}"]
+    expect root.get(station).text_at("valves.1.withdrawn.reason") == "\u{200b}"
+    expect root.get("{station}/record.csv").body == record_with_old_text
+    expect root.get("{station}/corrections").int_at("items.size") == 0
+
+    // Only a hash that was made in this run can match a password.
+    expect outcome_of([
+      "update st_member set stamp = (select stamp from st_member where name = 'root') where id = 'a'",
+    ]) == "committed"
+    ann = scenarios.as_user("ann")
+      .with_login(scene.try_login("Ann  Berg", scene.password_of("root")))
+    expect measure(ann, "{station}/valves/1", 800, 10_000).status() == 201
+    expect scene.confirm(ann, station).status() == 201
+    expect scene.confirm(scene.hire(root, "bo"), station).int_at("sign_off") == 2
+
+    expect scene.rename(root, station, "Åsen North").status() == 204
+    expect root.put("{station}/valves/1", scene.valve_body("BV-7")).status() == 204
+    expect ann.get("{station}/corrections").text_at("items.0.was.tag") == "BV-1\u{200b}"
+    expect root.get("{station}/sign-offs/1/record.csv").body == record_with_old_text
+  })
+}

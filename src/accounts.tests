@@ -44,6 +44,33 @@ test "an invitation can't take over an account, or give a higher role than its m
   })
 }
 
+test "someone with a long name joins, logs in and measures under all of it" {
+  with_server(() => {
+    (site, name) = (scene.site(), "Александр Константинович Рождественский")
+    expect scene.measure(hire(site.sue, name), site.valves[0], 500).status() == 201
+    expect site.sue.get("{site.station}/readings").text_at("items.0.technician") == name
+    for longest in ["b".repeat(100), "å".repeat(100), "語".repeat(84)] {
+      expect scene.invite(site.sue, longest, :technician).status() == 201
+    }
+  })
+}
+
+test "a name that's refused is told what's wrong" {
+  with_server(() => {
+    root = signed_in("root")
+    for (name, fault) in [
+      ("b".repeat(101), "100 characters"),
+      ("語".repeat(85), "254 bytes"),
+      ("Ann Berg / Acme", "slash"),
+      ("Ann  Berg", "two spaces"),
+    ] {
+      refusal = scene.invite(root, name, :technician)
+      expect refusal.status() == 400 and refusal.text_at("code") == "bad_name"
+      expect refusal.text_at("error").contains(fault)
+    }
+  })
+}
+
 test "someone who is disabled is signed out, and stays out until they're enabled" {
   with_server(() => {
     root = signed_in("root")

@@ -71,6 +71,42 @@ test "a name that's refused is told what's wrong" {
   })
 }
 
+// A name is a letter, many times over, and then one of these.
+table Tail         | text: Text       | is_allowed: Bool {
+  nothing          | ""               | true
+  surname          | " O'Neil-Ås Jr." | true
+  dot              | "."              | true
+  dots             | ".."             | true
+  slash            | "/x"             | false
+  space            | " "              | false
+  two_spaces       | "  x"            | false
+  no_break_space   | "\u{a0}x"        | false
+  zero_width_space | "\u{200b}"       | false
+  nul              | "\u{0}"          | false
+}
+
+test "in any alphabet, a name within the limits can log in, and any other is told why not" {
+  with_server(() => {
+    // The last of these is longer in lower case, which is how names are compared.
+    (root, letter) = (signed_in("root"), each("b", "Ж", "語", "𠮷", "Ⱥ"))
+    for tail in Tail.all {
+      most = min(100 - tail.text.char_count(), (254 - tail.text.size) / letter.size)
+      for count in [0, 1, most, most + 1] {
+        name = letter.repeat(count) + tail.text
+        reply = scene.invite(root, name, :technician)
+        if tail.is_allowed and 1 <= count <= most {
+          expect reply.status() == 201
+          expect scene.join(reply.text_at("code"), password_of("ann")).status() == 204
+          expect try_login(name, password_of("ann")).text_at("name") == name
+        } else {
+          expect reply.status() == 400 and reply.text_at("code") == "bad_name"
+          expect reply.text_at("error").starts_with("A name ")
+        }
+      }
+    }
+  })
+}
+
 test "someone who is disabled is signed out, and stays out until they're enabled" {
   with_server(() => {
     root = signed_in("root")

@@ -42,6 +42,7 @@ Those that the owner has settled are at the end.
 - A sign-off's sheet keeps the name that the substation had at that sign-off, by rule 10, even while it stands. The record has the present name, so after a rename the two differ in that column.
 - A substation can't be deleted, and an account can't be deleted or given another role once it's in use.
 - Substations' names, and the tags within one, are unique as they're spelled, so case counts. People's names ignore case.
+- ADMIN_NAME follows the rule for an invited person's name, except that it may have over 100 characters, or two spaces in a row.
 - Inviting someone again before they've joined replaces their code. If they were invited as a supervisor, only an admin can do that.
 - All of a supervisor's unused invitations end when they end their other sessions, change their password or are disabled.
 - A person has at most 20 sessions, and a further login ends the least recently used.

@@ -102,6 +102,7 @@ Bodies are JSON, and the token from `/login` goes in `Authorization: Bearer`. A 
 - A withdrawn valve is still shown, with `withdrawn`, which has `supervisor`, `withdrawn_at` and `reason`. It keeps its row in the record, where those are the last three columns.
 - A pressure drop is 1 to 10,000,000 Pa, and a flow 0 to 10,000,000 l/h. A design Kv is 0.001 to 100,000, with three places at most, and a tolerance 0 to 1000‰. A substation has up to 1,000 valves, counting withdrawn ones.
 - A substation's name, a tag or a reason has 1 to 100 characters, on one line and with no space around them. It's a 400 that says what's wrong if it has an invisible character, an unusual space such as U+00A0 or two spaces in a row, or isn't in Unicode's composed form (NFC).
+- An invited person's name has 1 to 100 characters, and has to fit in 254 bytes of UTF-8, as 84 Chinese characters do. It can't have a slash, an invisible character, an unusual space, a space at either end or two in a row, or be just `.` or `..`. Each refusal is a 400 with the code `bad_name`, and says what's wrong. A name that differs from someone else's only in case, or in how its accents are composed, is the same name.
 
 Kv is in m³/h at one bar: (flow in l/h ÷ 1000) ÷ √(pressure drop in Pa ÷ 100,000). It's shown to six places, with the last rounded away from the design value, so checking the printed figure by hand always gives the same verdict as the exact one.
 

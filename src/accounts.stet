@@ -62,6 +62,22 @@ pub fn end_invitations_by(edit tx: Tx, inviter_id: Str) {
   tx.execute("delete from {OpenInvitations.rows()} where inviter_id = {inviter_id}")
 }
 
+// The library refuses most of these too, but doesn't say why.
+fn check_name(name: Str) {
+  code: error.Sentence = "bad_name"
+  error.check(1 <= name.char_count() <= 100, "A name must have 1 to 100 characters.", code)
+  error.check(name.size <= 254, "A name must fit in 254 bytes of UTF-8.", code)
+  error.check(not name.has('/'), "A name can't have a slash.", code)
+  error.check(name != "." and name != "..", "A name can't be just one or two dots.", code)
+  error.check(name.trim() == name, "A name can't begin or end with a space.", code)
+  error.check(not name.contains("  "), "A name can't have two spaces in a row.", code)
+  error.check(
+    account.is_visible_name(name),
+    "A name can't have an invisible character or an unusual space.",
+    code,
+  )
+}
+
 data Invitation is Json { name: Text, role: Role }
 
 fn invite(supervisor: Staff<Text>, edit tx: Tx, invitation: Invitation) -> Response {
@@ -69,6 +85,7 @@ fn invite(supervisor: Staff<Text>, edit tx: Tx, invitation: Invitation) -> Respo
     fail error.forbidden("An admin can only be added in the server's settings.", code: "outranked")
   }
 
+  check_name(invitation.name)
   (code, permission) = (auth.new_token(), members.as_staff(supervisor))
   member = password_reset.invite_by_hand(edit tx, invitation.name, code, permission, logins)
   members.set_role(edit tx, member.id, Int(invitation.role), permission, logins)

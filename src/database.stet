@@ -11,6 +11,7 @@ import server/session_sql
 // Tablets are shared, so a session that someone forgets to end doesn't outlast their shift.
 pub const logins = members_sql.Accounts {
   options: members.Options {
+    names: :custom,  // `accounts.check_name` has the rule.
     lifetime: 12h,
     idle_timeout: 2h,
     max_sessions_per_member: 20,

@@ -27,7 +27,7 @@ Those that the owner has settled are at the end.
 - Everyone who is signed in sees every substation. There are no teams.
 - Adding, correcting, removing or withdrawing a valve makes a new revision and voids confirmations, as a reading does. A correction that changes nothing voids nothing, and nor does a request that's refused.
 - A reading, a confirmation, a correction, a withdrawal or a reopening is dated when its turn comes to be saved, by the database's clock.
-- A retry is the same figures at the same valve, however its JSON is laid out. It gets the first verdict even if the valve has since been corrected or withdrawn.
+- Once a reading is saved, its retry is the same figures at the same valve under its key, however its JSON is laid out. It gets the first verdict even if the valve has since been corrected or withdrawn.
 - A voided confirmation is deleted. Readings and corrections have a history, but confirmations are only kept as each sign-off had them. A kept confirmation never counts towards a new sign-off.
 - Only the change that voids a sign-off is named as reopening it, even if that's then undone, or the valve that it added is removed. A refusal, a correction that changes nothing and a disabling reopen nothing.
 - The changes since a sign-off compare it with the present, and leave out what came between. But a new reading is always a difference, even with the same figures.

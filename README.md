@@ -137,6 +137,8 @@ Kv is in m³/h at one bar: (flow in l/h ÷ 1000) ÷ √(pressure drop in Pa ÷ 1
 **Proved of the routes:**
 - A change to a substation follows the rules above, with the name, figures, valve, reason or revision that the request gave, and just its result is sent to be saved. Adding a new substation is only tested.
 - A reading is never accepted without being sent to the log of readings.
+- A reading is only recorded under a key that was looked for and not found, and that key is then sent to be kept, with the reply. Taking the key from the request, and finding it again, are only tested.
+- One correction is sent to be kept just when a change alters a valve's tag or design values. It has the values before and after, the supervisor, the time and the revision that it made. Saving and listing it are only tested.
 - A reading or a confirmation is made under the account of the signed-in caller, whose role is technician. A valve is added, corrected or withdrawn under its caller's account too.
 - One sign-off is sent to be kept just when a change signs the substation off, and the reply has its number. The last sign-off is sent to be marked as reopened just when a change voids it. What's copied into a sign-off, and what a reopening says, are only tested.
 - Disabling an account always searches for its waiting confirmations, and a request only does that voiding for an account that it has disabled. That the search finds them all, and each is then voided, is only tested.
@@ -169,6 +171,7 @@ It doesn't stop another program from renaming an account, which would change tha
 **Only tested:**
 - Locking, loading and saving, including races, crashes and retries. That what's loaded for showing is what the last change saved, and that a download which races other changes is one whole record or is refused.
 - That a reading's key is found again, and its retry gets the first reply, after races, crashes, restarts and years.
+- Which names, tags and reasons are refused, and that older ones still work after an upgrade.
 - That a rename is refused with `name_taken` just when another substation has the name, including when it races another rename or an addition.
 - That readings, confirmations, corrections and withdrawals are dated in the order that they were saved.
 - That a disabling which races a confirmation comes wholly before or after it, and that an upgrade voids the waiting confirmations of those who were disabled already.

@@ -29,6 +29,18 @@ const reading_route = http.plan<http.Writes, Text, http.SignedIn<Text>>(
 // another request may take one, so it isn't asked about a key that's kept here. It still sees to a
 // retry that races the first try, and to keys from before they were kept.
 fn record_once(call: http.Call<http.SignedIn<Text>>) -> http.Response {
+  // It's the request's own figures that are recorded, at the valve that it named.
+  claim before record(_, _, id, valve_id, measured, _) {
+    any inputs_of(_) returned sent { sent == SentReading { id, valve_id, measured } }
+  }
+
+  // A reading is only recorded under a key once that has been looked for, and not found.
+  claim before record(_, _, _, _, _, used) {
+    if used is some(fresh) {
+      any store.reading_under(sought) returned found { sought == fresh and found is none }
+    }
+  }
+
   day_key = repeats.key_sent(call)
   key = call.request.header_bytes("idempotency-key")
     .map(sent => ReadingKey { technician_id: call.by.id, sent })
@@ -40,7 +52,7 @@ fn record_once(call: http.Call<http.SignedIn<Text>>) -> http.Response {
       if earlier is none { day_key } else { none },
       :optional,
       (technician, tx) => {
-        sent = call.inputs<SentReading>()
+        sent = inputs_of(call)
         if earlier is some(first) { return repeat(first, sent) }
         record(technician, edit tx, sent.id, sent.valve_id, sent.measured, key)
       },
@@ -48,6 +60,8 @@ fn record_once(call: http.Call<http.SignedIn<Text>>) -> http.Response {
 
   if earlier is none { response } else { response.as_repeat() }
 }
+
+fn inputs_of(call: http.Call<http.SignedIn<Text>>) -> SentReading { call.inputs<SentReading>() }
 
 fn repeat(first: KeyedReading, sent: SentReading) -> Created<Verdict> {
   if (first.substation_id, first.valve_id, first.measured)
@@ -81,6 +95,15 @@ fn record(
       saved.valves.get(valve_id) is some(valve)
         and result.value.is_within_tolerance == kv.is_exactly_within(measured, valve.design)
         and result.value.derived_kv == kv.derive(measured, valve.design)
+    }
+  }
+
+  // Its key is always sent to be kept, with the revision that it made and the reply that it got.
+  claim if succeeds and key is some(used) {
+    any store.update(_, _, _) returned saved {
+      any store.keep_key(_, kept, at, revision, verdict) returned _ {
+        kept == used and at == id and revision == saved.heading.revision and verdict == result.value
+      }
     }
   }
 

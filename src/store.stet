@@ -343,6 +343,19 @@ pub fn update(edit tx: Tx, id: Int, change: Change) -> Substation {
     }
   }
 
+  // A change's correction is sent to be kept just once, under the revision that it made.
+  claim if succeeds {
+    any apply_and_save(_, _, _, _) returned ((_, correction), _) {
+      if correction is some(made) {
+        keep_correction.calls.size == 1 and any keep_correction(_, at, revision, kept) returned _ {
+          at == id and revision == result.heading.revision and kept == made
+        }
+      } else {
+        keep_correction.calls.size == 0
+      }
+    }
+  }
+
   // A change sends a sign-off to be kept just when it signs the substation off, and a reopening
   // just when it voids that. Neither is sent twice.
   claim if succeeds {
@@ -410,6 +423,26 @@ fn apply_and_save(
     }
 
     claim if succeeds { result.0 == (old station).is_signed_off() }
+
+    // Whatever the change is, no valve's tag or design values differ without a correction.
+    claim every valve_id: Int {
+      if succeeds
+          and (old station).valves.get(valve_id) is some(was)
+          and station.valves.get(valve_id) is some(left)
+          and was != left {
+        result.1 is some(made) and made.valve_id == valve_id
+      }
+    }
+
+    // A correction says truly who changed what, and when.
+    claim if succeeds and result.1 is some(made) {
+      (old station).valves.get(made.valve_id) == some(made.was)
+        and station.valves.get(made.valve_id) == some(made.now)
+        and made.was != made.now
+        and made.corrected_at == now
+        and change is :correct_valve(_, _, supervisor_id)
+        and made.supervisor_id == supervisor_id
+    }
 
     was_signed_off = station.is_signed_off()
     correction = change.as_correction(station, now)

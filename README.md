@@ -179,4 +179,4 @@ It doesn't stop another program from renaming an account, which would change tha
 - The sheet's cells, including withdrawals, the lists of readings and corrections, and the people and confirmations that a substation is shown with. A plain model of the spec is compared with all of those.
 - That a sign-off's sheet has the bytes that the record had then, whatever is changed or renamed later, and the list of sign-offs, each `reopened` and the statuses. The model is compared with those too. A sheet is made afresh from the kept figures, so a test holds two that an earlier build gave, byte for byte, and checks them after an upgrade.
 - The commands above for a backup and a restore, which test/restore.py reads from this page and runs.
-- The largest substation, of 1,000 valves, through two real copies at once.
+- The largest substation, of 1,000 valves, through two real copies at once. slow/largest_substation.sh also corrects and withdraws all of them but one.

@@ -1,10 +1,13 @@
 #!/usr/bin/env python3
 """Commissions a substation of the largest size, through two copies of the server at once."""
-import csv, io
+import csv, io, os
 from concurrent.futures import ThreadPoolExecutor
 from service import call, hire, log_in, serving
 
 MAX_VALVES = 1000
+
+# These valves are corrected, and later withdrawn. slow/largest_substation.sh makes it all but one.
+MISTAKEN = range(MAX_VALVES - int(os.environ.get("MISTAKES", 101)), MAX_VALVES)
 
 
 def commission():
@@ -15,20 +18,34 @@ def commission():
     def valve(number):
         return {"tag": f"{number:🔧>100}", "design_kv": 100000, "tolerance_permille": 0}
 
-    def add_and_measure(number):
-        added = call(201, "POST", f"{station}/valves", admin, valve(number), number)
-        path = f"{station}/valves/{added['id']}/readings"
+    def measure(id, copy):
         reading = {"pressure_drop_pa": 1000, "flow_lph": 10_000_000}
-        assert call(201, "POST", path, technicians[number % 2], reading, number)["is_within_tolerance"]
-        return added["id"]
+        path, key = f"{station}/valves/{id}/readings", f"{id:k>30000}"
+        assert call(201, "POST", path, technicians[id % 2], reading, copy, key)["is_within_tolerance"]
+
+    def add_and_measure(number):
+        entered = dict(valve(number), tag=f"{number:🔩>100}") if number in MISTAKEN else valve(number)
+        id = call(201, "POST", f"{station}/valves", admin, entered, number)["id"]
+        if number in MISTAKEN:
+            call(204, "PUT", f"{station}/valves/{id}", admin, valve(number), number + 1)
+        measure(id, number)
+        return id
 
     with ThreadPoolExecutor(4) as pool:
         ids = list(pool.map(add_and_measure, range(MAX_VALVES)))
     assert call(409, "POST", f"{station}/valves", admin, valve(MAX_VALVES))["code"] == "full"
 
-    # No change was lost between the copies.
+    # Each reading is retried at the other copy, and no change was lost or repeated between them.
+    for number, id in enumerate(ids):
+        measure(id, number + 1)
     seen = {"revision": call(200, "GET", station, technicians[0])["revision"]}
-    assert seen["revision"] == 2 * MAX_VALVES
+    assert seen["revision"] == 2 * MAX_VALVES + len(MISTAKEN)
+
+    pages = [call(200, "GET", f"{station}/corrections", technicians[0])]
+    while pages[-1].get("next"):
+        pages.append(call(200, "GET", f"{station}/corrections?after={pages[-1]['next']}", admin))
+    corrected = [(item["valve_id"], item["now"]) for page in pages for item in page["items"]]
+    assert sorted(corrected) == sorted((ids[number], valve(number)) for number in MISTAKEN)
 
     def confirm(copy):
         return call(201, "POST", f"{station}/confirmations", technicians[copy], seen, copy)
@@ -51,16 +68,18 @@ def commission():
         assert row["Derived Kv (m³/h)"] == "100000.000000"
         assert {row["First confirmed by"], row["Second confirmed by"]} == {"ann", "bo"}
 
-    # All but one are withdrawn, and still count towards the limit.
+    # Those that are withdrawn still count towards the limit.
+    withdrawn = [ids[number] for number in MISTAKEN]
+
     def withdraw(id):
         call(204, "POST", f"{station}/valves/{id}/withdraw", admin, {"reason": f"{id:🔧>100}"}, id)
 
     with ThreadPoolExecutor(4) as pool:
-        list(pool.map(withdraw, ids[1:]))
+        list(pool.map(withdraw, withdrawn))
     assert call(409, "POST", f"{station}/valves", admin, valve(1))["code"] == "full"
 
     # Bo's confirmation is voided at one copy, and so Ann's at the other isn't the second.
-    seen = {"revision": 3 * MAX_VALVES - 1}
+    seen = {"revision": 2 * MAX_VALVES + 2 * len(MISTAKEN)}
     confirm(1)
     bo = next(one for one in call(200, "GET", "/accounts", admin)["items"] if one["name"] == "bo")
     for verb in ["disable", "enable"]:
@@ -68,12 +87,12 @@ def commission():
     technicians[1] = log_in("bo")
     assert [confirm(copy)["is_signed_off"] for copy in [0, 1]] == [False, True]
 
-    reasons = ["" if id == ids[0] else f"{id:🔧>100}" for id in sorted(ids)]
+    reasons = [f"{id:🔧>100}" if id in withdrawn else "" for id in sorted(ids)]
     assert [row["Withdrawn because"] for row in record()] == reasons
 
     # The first sign-off is as it was, and every withdrawal is a change since.
     assert sheet(1) == first_sheet and sheet(2) == call(200, "GET", f"{station}/record.csv", admin)
-    assert [change["now"]["id"] for change in changes(1)] == sorted(ids[1:])
+    assert [change["now"]["id"] for change in changes(1)] == sorted(withdrawn)
     assert changes(2) == []
     first, second = call(200, "GET", f"{station}/sign-offs", admin)["items"]
     assert first["reopened"]["cause"] == "withdrawal" and "reopened" not in second

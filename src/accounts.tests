@@ -1,6 +1,6 @@
 import keys
 import tasks
-import server/scenarios { TestClient, anonymous, as_user, day, kill, start, wait }
+import server/scenarios { TestClient, anonymous, as_user, day, wait }
 import server/test_db
 import ./scene {
   confirm_revision, confirmers, hire, password_of, signed_in, try_login, with_server,
@@ -24,9 +24,7 @@ test "an invitation works once, and gives its role" {
 test "an invitation expires after a week" {
   with_server(() => {
     code = scene.invite(signed_in("root"), "ann", :technician).text_at("code")
-    kill()
-    wait(day * 7 + 1m)
-    start([])
+    scene.restart_after(day * 7 + 1m)
     expect scene.join(code, password_of("ann")).status() == 403
   })
 }
@@ -113,14 +111,14 @@ test "someone who is disabled is signed out, and stays out until they're enabled
     sue = hire(root, "sue", :supervisor)
     listed = sue.get("/accounts")
     (root_id, sue_id) = (listed.text_at("items.0.id"), listed.text_at("items.1.id"))
-    expect sue.post("/accounts/{root_id}/disable", "").status() == 403
+    expect scene.disable(sue, root_id).status() == 403
 
-    expect root.post("/accounts/{sue_id}/disable", "").status() == 204
+    expect scene.disable(root, sue_id).status() == 204
     expect root.get("/accounts").json_at("items.1.is_disabled") == "true"
     expect sue.get("/accounts").status() == 401
     expect try_login("sue", password_of("sue")).status() == 403
 
-    expect root.post("/accounts/{sue_id}/enable", "").status() == 204
+    expect scene.enable(root, sue_id).status() == 204
     expect sue.get("/accounts").status() == 401
     expect signed_in("sue").get("/accounts").status() == 200
   })
@@ -136,7 +134,7 @@ test "a disabled supervisor's unused invitations end, and their staff stay signe
     renewed_by_root = scene.invite(root, "bo", :technician).text_at("code")
 
     sue_id = root.get("/accounts").text_at("items.1.id")
-    expect root.post("/accounts/{sue_id}/disable", "").status() == 204
+    expect scene.disable(root, sue_id).status() == 204
     expect scene.join(kept_by_sue, password_of("eve")).status() == 403
     expect scene.join(renewed_by_root, password_of("bo")).status() == 204
     expect ann.get("/sessions").status() == 200
@@ -164,12 +162,12 @@ fn end_tablet(ending: Ending, lost: TestClient) -> TestClient {
       expect held.delete("/sessions/others").status() == 204
     }
     :new_password => {
-      body = json.object().put("old_password", password_of("sue")).put("password", "a new phrase")
-      return as_user("sue").with_login(held.post("/password", body.finish()))
+      return as_user("sue").with_login(scene.change_password(held, password_of("sue")))
     }
     :disable => {
-      (root, account) = (signed_in("root"), "/accounts/{scene.id_of("sue")}")
-      for verb in ["disable", "enable"] { expect root.post("{account}/{verb}", "").status() == 204 }
+      (root, sue_id) = (signed_in("root"), scene.id_of("sue"))
+      expect scene.disable(root, sue_id).status() == 204
+      expect scene.enable(root, sue_id).status() == 204
       return signed_in("sue")
     }
   }
@@ -246,7 +244,7 @@ test "an admin can renew any invitation, and shut out anyone who joins by one" {
 
     eve = hire(root, "eve", role)
     expect scene.join(invited.text_at("code"), "someone else's password").status() == 403
-    expect root.post("/accounts/{invited.text_at("id")}/disable", "").status() == 204
+    expect scene.disable(root, invited.text_at("id")).status() == 204
     expect eve.get("/sessions").status() == 401
   })
 }
@@ -254,7 +252,7 @@ test "an admin can renew any invitation, and shut out anyone who joins by one" {
 test "someone who is disabled and invited again can't sign a substation off alone" {
   with_server(() => {
     site = scene.site()
-    (sue, station) = (site.sue, scene.add_ready(site, "A"))
+    (sue, station) = (site.sue, scene.add_ready(site, "A").station)
     expect confirm_revision(site.ann, station, 2).status() == 201
     expect scene.disable(sue, scene.id_of("ann")).status() == 204
 
@@ -274,7 +272,8 @@ test "disabling voids just that technician's waiting confirmations, and enabling
   with_server(() => {
     site = scene.site()
     (sue, ann_id) = (site.sue, scene.id_of("ann"))
-    [a, b, c, d] = ["A", "B", "C", "D"].map(name => scene.add_ready(site, name)) else panic("four")
+    [a, b, c, d] =
+      ["A", "B", "C", "D"].map(name => scene.add_ready(site, name).station) else panic("four")
     for station in [a, b, d] {
       expect confirm_revision(site.ann, station, 2).status() == 201
     }
@@ -299,7 +298,7 @@ test "disabling voids just that technician's waiting confirmations, and enabling
 test "whatever fails, an account is disabled together with its waiting confirmations, or not at all" {
   with_server(() => {
     site = scene.site()
-    (station, ann_id) = (scene.add_ready(site, "A"), scene.id_of("ann"))
+    (station, ann_id) = (scene.add_ready(site, "A").station, scene.id_of("ann"))
     expect confirm_revision(site.ann, station, 2).status() == 201
     reply = simulate(() => scene.disable(site.sue, ann_id))
 
@@ -326,7 +325,7 @@ test "however a confirmation races a disabling, a sign-off is finished before it
     var winners = Set<Bool>()
     for lag in 0..24 {
       ann = signed_in("ann")
-      station = scene.add_ready(scene.Site { ..copy site, ann }, "Lane {lag}")
+      station = scene.add_ready(scene.Site { ..copy site, ann }, "Lane {lag}").station
       tablets = Map.of_pairs([("ann", copy ann), ("bo", copy site.bo)])
       for name in race.earlier {
         expect confirm_revision(tablets[name], station, 2).status() == 201

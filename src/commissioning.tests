@@ -1,10 +1,9 @@
 import keys
 import tasks
 import time
-import server/db
-import server/scenarios { Reply, TestClient, day, kill, move_clock, start, wait }
+import server/scenarios { Reply, TestClient, day, move_clock, wait }
 import server/test_db
-import ./scene { Site, measure, with_server }
+import ./scene { OneValve, Site, measure, outcome_of, with_server }
 
 with scenarios
 with Keys, keys.KeyChecks = scene.database_keys()
@@ -17,8 +16,7 @@ test "a reading gives its valve's Kv, and the latest one counts" {
     expect first.body == `{"derived_kv":2.755000,"is_within_tolerance":false}`
     expect measure(bo, valves[0], 550).json_at("is_within_tolerance") == "true"
 
-    kill()
-    start([])
+    scene.restart()
     shown = ann.get(station)
     expect shown.text_at("valves.0.reading.derived_kv") == "2.750000"
     expect shown.text_at("valves.0.reading.technician") == "bo"
@@ -69,7 +67,7 @@ test "readings that are sent at once are all kept, and the last in the log count
 test "whatever fails, a reading that's sent again under its key is recorded once" {
   with_server(() => {
     Site { ann, station, valves, .. } = scene.site()
-    keyed = ann.with_header("idempotency-key", "k")
+    keyed = scene.keyed(ann, "k")
     reply = simulate(() => measure(keyed, valves[0], 500))
     if reply.end is :status(201) {
       expect ann.get("{station}/readings").int_at("items.size") == 1
@@ -87,14 +85,14 @@ fn expect_repeat(retry: Reply, first: Reply) {
 }
 
 fn expect_key_reused(refusal: Reply) {
-  expect refusal.status() == 409 and refusal.text_at("code") == "key_reused"
+  scene.expect_conflict(refusal, "key_reused")
   expect refusal.header("x-key-conflict") == "key_reused"
 }
 
 test "a late retry gets the first reply, and doesn't hide a failing reading" {
   with_server(() => {
     Site { sue, ann, bo, .. } = scene.site()
-    (station, valve) = scene.add_unmeasured(sue, "A")
+    OneValve { station, valve, .. } = scene.add_unmeasured(sue, "A")
     first = measure(scene.keyed(ann, "k1"), valve, 800, 10_000)
     expect first.body == `{"derived_kv":2.529823,"is_within_tolerance":true}`
     expect measure(bo, valve, 1400, 10_000).json_at("is_within_tolerance") == "false"
@@ -115,7 +113,7 @@ test "a late retry gets the first reply, and doesn't hide a failing reading" {
 test "late retries at once reopen nothing, and a key stays with its reading and its technician" {
   with_server(() => {
     site = scene.site()
-    (station, valve) = scene.add_unmeasured(site.sue, "A")
+    OneValve { station, valve, .. } = scene.add_unmeasured(site.sue, "A")
     first = measure(scene.keyed(site.ann, "k1"), valve, 800, 10_000)
     expect scene.sign_off(site, station) == 1
 
@@ -135,7 +133,7 @@ test "late retries at once reopen nothing, and a key stays with its reading and 
 test "a retry is known by its figures, even once a confirmation has taken its key" {
   with_server(() => {
     Site { sue, ann, .. } = scene.site()
-    (station, valve) = scene.add_unmeasured(sue, "A")
+    OneValve { station, valve, .. } = scene.add_unmeasured(sue, "A")
     key = List.filled_by(2000, i => "{i * i}").join("")
     first = measure(scene.keyed(ann, key), valve, 500)
     respelled = `{ "flow_lph": 500, "pressure_drop_pa": 4000 }`
@@ -155,7 +153,7 @@ test "a retry is known by its figures, even once a confirmation has taken its ke
 test "when two tablets send readings under one key at once, just one is recorded" {
   with_server(() => {
     Site { sue, ann, valves, .. } = scene.site()
-    (_, elsewhere) = scene.add_unmeasured(sue, "A")
+    elsewhere = scene.add_unmeasured(sue, "A").valve
     (tablets, is_same) = ([ann, scene.signed_in("ann")], each(true, false))
     replies = simulate(only: [], () => tasks.map_index(2, i => {
       measure(
@@ -180,11 +178,8 @@ test "a reading can't be altered or deleted, even with its valve" {
     Site { sue, ann, station, valves, .. } = scene.site()
     _ = measure(ann, valves[0], 900)
     expect sue.delete(valves[0]).text_at("code") == "measured"
-    with db.Pool = db.new_pool(), db.Db = test_db.of_scene() {
-      expect db.transaction(tx => tx.execute("update reading set flow_lph = 500")) fails _
-      expect db.transaction(tx => tx.execute("delete from reading")) fails _
-    }
-
+    expect outcome_of(["update reading set flow_lph = 500"]) != "committed"
+    expect outcome_of(["delete from reading"]) != "committed"
     expect ann.get("{station}/readings").int_at("items.0.flow_lph") == 900
   })
 }
@@ -239,7 +234,7 @@ test "any reading voids the confirmations before it, even the same figures after
 test "a change to the valves voids confirmations, and a request that changes nothing doesn't" {
   with_server(() => {
     Site { sue, ann, bo, station, valves } = scene.balanced_site()
-    keyed = ann.with_header("idempotency-key", "k")
+    keyed = scene.keyed(ann, "k")
     _ = measure(keyed, valves[0], 500)
     for technician in [ann, bo] { _ = scene.confirm(technician, station) }
 
@@ -274,12 +269,12 @@ test "when confirmations race a reading, none of them outlasts it" {
     seen = ann.get(station).int_at("revision")
     replies = simulate(only: [:lost_reply], () => tasks.map_index(3, i => match i {
       0 => scene.confirm_revision(ann, station, seen)
-      1 => measure(bo.with_header("idempotency-key", "k"), valves[0], 510)
+      1 => measure(scene.keyed(bo, "k"), valves[0], 510)
       else => scene.confirm_revision(bo, station, seen)
     }))
 
     if replies[1].end is not :status(201) {
-      expect measure(bo.with_header("idempotency-key", "k"), valves[0], 510).status() == 201
+      expect measure(scene.keyed(bo, "k"), valves[0], 510).status() == 201
     }
 
     expect ann.get(station).int_at("confirmations.size") == 0

@@ -1,6 +1,5 @@
 // No route can break the database's own rules, so these tests send it plain statements, as a
 // faulty route or another program might.
-import json
 import keys
 import sql
 import tasks
@@ -8,23 +7,10 @@ import server/scenarios { anonymous, becomes_true }
 import server/test_db
 import ./kv
 import ./main
-import ./scene { Site, measure, with_server }
+import ./scene { Site, measure, outcome_of, with_server }
 
 with scenarios
 with Keys, keys.KeyChecks = scene.database_keys()
-
-// Runs the statements as one transaction. Returns "committed", or else why it wasn't.
-fn outcome_of(statements: [sql.Statement]) -> Text {
-  with db.Pool = db.new_pool(), db.Db = test_db.of_scene() {
-    db.transaction(tx => {
-      for statement in statements { tx.execute(statement) }
-    }) catch e {
-      return "{e}"
-    }
-  }
-
-  "committed"
-}
 
 fn next_revision() -> sql.Statement { "update substation set revision = revision + 1" }
 
@@ -206,8 +192,8 @@ test "the database's verdict is the program's, at both edges of any tolerance" (
       exact = F64(design.design_kv) * F64(permille) * (F64(pressure_drop_pa) / 100_000.0).sqrt()
       edge = exact.to_int_clamped(1, 9_999_999)
       for flow_lph in edge - 1..=edge + 1 {
-        body = json.encode(kv.Measurement { pressure_drop_pa, flow_lph })
-        if ann.post("{valves[0]}/readings", body).json_at("is_within_tolerance") == "true" {
+        reply = measure(ann, valves[0], flow_lph, pressure_drop_pa)
+        if reply.json_at("is_within_tolerance") == "true" {
           expect scene.confirm(ann, station).status() == 201
         } else {
           expect outcome_of([confirm_as("ann")]).contains("confirmed_only_when_balanced_in_use")
@@ -430,12 +416,11 @@ test "the database keeps a sign-off only with the substation's name, which then 
 
 // On the simulated network, a long upgrade takes more than the 10 s that `autostart` allows.
 fn after_upgrade(steps_run: Int, inserts: [Sql], play: fn()) {
-  admin = ["ADMIN_NAME=root", "ADMIN_PASSWORD={scene.password_of("root")}"]
   test_db.run(
     main.main,
     Migrations.steps[..steps_run],
     autostart: false,
-    settings: admin,
+    settings: scene.admin_settings("root"),
     inserts: inserts,
     () => {
       scenarios.start([])

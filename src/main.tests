@@ -13,14 +13,8 @@ with Keys, keys.KeyChecks = scene.database_keys()
 // No route makes an admin, and each crew needs its own.
 fn add_admin(name: Str) -> TestClient {
   _ = scene.hire(scene.signed_in("root"), name, :supervisor)
-  with db.Pool = db.new_pool(), db.Db = test_db.of_scene() {
-    db.transaction(tx => {
-      tx.execute("update st_member set role = {Int(Role.admin)} where name = {name}")
-    }) catch e {
-      panic("the set-up couldn't make an admin: {e}")
-    }
-  }
-
+  expect scene.outcome_of(["update st_member set role = {Int(Role.admin)} where name = {name}"])
+    == "committed"
   scene.signed_in(name)
 }
 

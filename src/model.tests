@@ -3,8 +3,8 @@ import csv
 import json { Json }
 import keys
 import time
-import server/scenarios { Reply, TestClient, day, kill, start }
-import ./scene { Site, with_server }
+import server/scenarios { Reply, TestClient, day }
+import ./scene { expect_conflict, with_server }
 
 with scenarios
 with Keys, keys.KeyChecks = scene.database_keys()
@@ -176,10 +176,9 @@ fn Run.count_change(edit self, began: Moment, by: Str, valve_id: Int, cause: Str
 
 fn Run.measure(edit self, person: Person, valve_id: Int, flow: Flow, key: KeyName? = none) {
   began = Clock.now()
-  body = json.object().put("pressure_drop_pa", flow.pa).put("flow_lph", flow.lph).finish()
   var tablet = @tablets[Int(person)]
   if key is some(sent) { tablet = scene.keyed(tablet, sent.name) }
-  reply = tablet.post("{@station}/valves/{valve_id}/readings", body)
+  reply = scene.measure(tablet, "{@station}/valves/{valve_id}", flow.lph, flow.pa)
   if @model.disabled.has(person) { return expect_signed_out(reply) }
   if key is some(sent) and @model.reading_under(person, sent) is some(first) {
     if first.valve_id != valve_id or first.flow != flow {
@@ -315,10 +314,6 @@ fn expect_signed_out(reply: Reply) { expect reply.status() == 401 }
 
 fn expect_not_found(reply: Reply) { expect reply.status() == 404 }
 
-fn expect_conflict(reply: Reply, code: Str) {
-  expect reply.status() == 409 and reply.text_at("code") == code
-}
-
 fn Run.perform(edit self, action: Action) {
   match action {
     :rename(name) => @rename(name)
@@ -340,10 +335,7 @@ fn Run.perform(edit self, action: Action) {
     }
     :disable(person) => @disable(person)
     :enable(person) => @enable(person)
-    :crash => {
-      kill()
-      start([])
-    }
+    :crash => scene.restart()
     :pause(pause) => @pause(pause)
   }
 }

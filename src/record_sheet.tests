@@ -86,7 +86,7 @@ test "a disabled technician's confirmation stays in the record" {
   with_server(() => {
     Site { sue, ann, bo, station, .. } = scene.balanced_site()
     for technician in [ann, bo] { _ = scene.confirm(technician, station) }
-    expect sue.post("/accounts/{scene.id_of("ann")}/disable", "").status() == 204
+    expect scene.disable(sue, scene.id_of("ann")).status() == 204
     expect rows_in(sue.get("{station}/record.csv"))[1][10] == "ann"
   })
 }
@@ -206,7 +206,7 @@ test "only a supervisor gets a sign-off's sheet, which stays as the record was" 
     expect sue.get(path).bytes() == record.bytes()
 
     expect ann.get(path).status() == 403 and anonymous().get(path).status() == 401
-    expect sue.get(path.replace(station, scene.add_ready(site, "A"))).status() == 404
+    expect sue.get(path.replace(station, scene.add_ready(site, "A").station)).status() == 404
     for number in ["0", "3", "-1", "9999999999", "one"] {
       expect sue.get("{station}/sign-offs/{number}/record.csv").status() == 404
     }

@@ -3,6 +3,7 @@
 import csv
 import json
 import keys { FakeKeys }
+import sql
 import server/db { Schema }
 import server/scenarios { Reply, TestClient, anonymous, as_user, kill, start, wait }
 import server/test_db
@@ -15,9 +16,33 @@ pub fn database_keys() -> FakeKeys { FakeKeys.with_keys([("DATABASE_URL", "".byt
 
 pub fn password_of(name: Str) -> Text { "{name} turns valves" }
 
+pub fn admin_settings(name: Str) -> List<Text> {
+  ["ADMIN_NAME={name}", "ADMIN_PASSWORD={password_of(name)}"]
+}
+
 pub fn with_server(settings: [Str] = [], scene: fn()) {
-  admin: List<Text> = ["ADMIN_NAME=root", "ADMIN_PASSWORD={password_of("root")}"]
+  admin = admin_settings("root")
   test_db.run(main.main, database.Migrations.steps, settings: admin + settings, scene)
+}
+
+// Kills the server, and starts it again.
+pub fn restart() {
+  kill()
+  start([])
+}
+
+pub fn restart_after(span: Duration) {
+  kill()
+  wait(span)
+  start([])
+}
+
+pub fn expect_conflict(reply: Reply, code: Str) {
+  expect reply.status() == 409 and reply.text_at("code") == code
+}
+
+pub fn keyed(tablet: TestClient, key: Str) -> TestClient {
+  tablet.with_header("idempotency-key", key)
 }
 
 pub fn try_login(name: Str, password: Str) -> Reply {
@@ -29,6 +54,13 @@ pub fn signed_in(name: Str) -> TestClient {
 }
 
 pub fn id_of(name: Str) -> Text { try_login(name, password_of(name)).text_at("id") }
+
+pub const new_password = "a new phrase"
+
+pub fn change_password(tablet: TestClient, old_password: Str) -> Reply {
+  body = json.object().put("old_password", old_password).put("password", new_password).finish()
+  tablet.post("/password", body)
+}
 
 pub fn invite(by: TestClient, name: Str, role: Role) -> Reply {
   by.post("/accounts", json.object().put("name", name).put("role", role.name).finish())
@@ -48,9 +80,13 @@ pub fn disable(by: TestClient, id: Str) -> Reply { by.post("/accounts/{id}/disab
 
 pub fn enable(by: TestClient, id: Str) -> Reply { by.post("/accounts/{id}/enable", "") }
 
+pub fn try_add_substation(by: TestClient, name: Str) -> Reply {
+  by.post("/substations", json.object().put("name", name).finish())
+}
+
 // Returns the new substation's path.
 pub fn add_substation(by: TestClient, name: Str) -> Text {
-  "/substations/{by.post("/substations", json.object().put("name", name).finish()).int_at("id")}"
+  "/substations/{try_add_substation(by, name).int_at("id")}"
 }
 
 pub fn rename(by: TestClient, station: Str, name: Str) -> Reply {
@@ -99,19 +135,21 @@ pub fn balanced_site() -> Site {
   made
 }
 
-// Adds a substation with one valve, BV-1, so it's at revision 1. Returns the paths of both.
-pub fn add_unmeasured(by: TestClient, name: Str) -> (Text, Text) {
+// The paths of a substation and of its one valve, BV-1, with that valve's id.
+pub data OneValve { station: Text, valve: Text, valve_id: Int }
+
+// Adds a substation with one valve, so it's at revision 1.
+pub fn add_unmeasured(by: TestClient, name: Str) -> OneValve {
   station = add_substation(by, name)
-  valve = add_valve(by, station, "BV-1")
-  (station, valve)
+  valve_id = by.post("{station}/valves", valve_body("BV-1")).int_at("id")
+  OneValve { valve: "{station}/valves/{valve_id}", station, valve_id }
 }
 
-// Adds a substation whose one valve, BV-1, Ann has found within tolerance, so it's at revision 2.
-// Returns its path.
-pub fn add_ready(made: Site, name: Str) -> Text {
-  (station, valve) = add_unmeasured(made.sue, name)
-  expect measure(made.ann, valve, 800, 10_000).status() == 201
-  station
+// Adds a substation whose one valve Ann has found within tolerance, so it's at revision 2.
+pub fn add_ready(made: Site, name: Str) -> OneValve {
+  added = add_unmeasured(made.sue, name)
+  expect measure(made.ann, added.valve, 800, 10_000).status() == 201
+  added
 }
 
 pub fn confirm_revision(by: TestClient, station: Str, revision: Int) -> Reply {
@@ -154,6 +192,23 @@ pub fn rows_in(record: Reply) -> List<List<Text>> {
   csv.rows(record.body.trim_prefix("\u{feff}"), ',')
 }
 
+// Runs the statements as one transaction, behind the server's back. Returns "committed", or else
+// why it wasn't.
+//
+// A test that calls the store has to open the database itself, since a helper's `with` doesn't
+// reach into its caller's closure.
+pub fn outcome_of(statements: [sql.Statement]) -> Text {
+  with db.Pool = db.new_pool(), db.Db = test_db.of_scene() {
+    db.transaction(tx => {
+      for statement in statements { tx.execute(statement) }
+    }) catch e {
+      return "{e}"
+    }
+  }
+
+  "committed"
+}
+
 // Keeps someone's writes waiting in the database for half a second, as a busy one might.
 pub fn hold_up(name: Str) {
   with db.Pool = db.new_pool(), db.Db = test_db.of_scene() {
@@ -164,14 +219,4 @@ pub fn hold_up(name: Str) {
       }
     })
   }
-}
-
-pub fn keyed(tablet: TestClient, key: Str) -> TestClient {
-  tablet.with_header("idempotency-key", key)
-}
-
-pub fn restart_after(span: Duration) {
-  kill()
-  wait(span)
-  start([])
 }

@@ -1,6 +1,6 @@
 import keys
 import tasks
-import server/scenarios { Reply, TestClient, as_user, kill, start, wait }
+import server/scenarios { Reply, TestClient, as_user, wait }
 import server/test_db
 import ./scene { Site, hire, password_of, signed_in, try_login, with_server }
 
@@ -33,13 +33,11 @@ test "a technician ends every other session of theirs, and nobody else's" {
     expect not is_signed_in(lost) and not is_signed_in(also_lost)
     expect lost.delete("/sessions/others").status() == 401
     expect lost.post("/logout", "").status() == 401
-    body = json.object().put("old_password", password_of("ann")).put("password", "a new phrase")
-    expect lost.post("/password", body.finish()).status() == 401
+    expect scene.change_password(lost, password_of("ann")).status() == 401
     expect held.get("/sessions").int_at("items.size") == 1
     expect is_signed_in(bo) and is_signed_in(root)
 
-    kill()
-    start([])
+    scene.restart()
     expect is_signed_in(held) and not is_signed_in(lost)
   })
 }
@@ -96,7 +94,7 @@ test "a lost tablet can't record or confirm once it's ended, and the one in hand
 test "what a lost tablet sent before it was ended stands, but it can't have the reply again" {
   with_server(() => {
     (site, work) = (scene.balanced_site(), each(Work.all))
-    (lost, held) = (site.ann.with_header("idempotency-key", "k"), signed_in("ann"))
+    (lost, held) = (scene.keyed(site.ann, "k"), signed_in("ann"))
     expect send(work, lost, site).status() == 201
     before = seen_by(held, site)
     expect held.delete("/sessions/others").status() == 204
@@ -202,9 +200,7 @@ test "a session ends after two idle hours, or twelve in all" {
   with_server(() => {
     (idle, busy) = (signed_in("root"), signed_in("root"))
     for turn in 1..=7 {
-      kill()
-      wait(110m)
-      start([])
+      scene.restart_after(110m)
       expect is_signed_in(busy) == (turn < 7)
       if turn == 2 { expect not is_signed_in(idle) }
     }
@@ -214,14 +210,12 @@ test "a session ends after two idle hours, or twelve in all" {
 test "a new password needs the old one, and ends the sessions that it began" {
   with_server(() => {
     (held, lost) = (signed_in("root"), signed_in("root"))
-    guess = `{"old_password":"a wrong guess","password":"a thief's password"}`
-    expect lost.post("/password", guess).status() == 403
+    expect scene.change_password(lost, "a wrong guess").status() == 403
 
-    body = json.object().put("old_password", password_of("root")).put("password", "a new phrase")
-    renewed = as_user("root").with_login(held.post("/password", body.finish()))
+    renewed = as_user("root").with_login(scene.change_password(held, password_of("root")))
     expect is_signed_in(renewed) and not is_signed_in(lost)
     expect try_login("root", password_of("root")).status() == 401
-    expect try_login("root", "a new phrase").status() == 200
+    expect try_login("root", scene.new_password).status() == 200
   })
 }
 
@@ -247,15 +241,13 @@ test "whatever another tablet sends goes ahead of most of a lost one's backlog" 
   with_server(settings: ["SQL_POOL=4"], () => {
     (site, urgent) = (scene.balanced_site(), each(Urgent.all))
     (lost, held, ann_id) = (site.ann, signed_in("ann"), scene.id_of("ann"))
-    passwords =
-      json.object().put("old_password", password_of("ann")).put("password", "a new phrase").finish()
     (answered_at, backlog) = tasks.all(
       () => {
         wait(200ms)
         reply = match urgent {
           :end_others => held.delete("/sessions/others")
-          :new_password => held.post("/password", passwords)
-          :disable => site.sue.post("/accounts/{ann_id}/disable", "")
+          :new_password => scene.change_password(held, password_of("ann"))
+          :disable => scene.disable(site.sue, ann_id)
           :own_reading => send(:reading, held, site)
           :other_reading => send(:reading, site.bo, site)
         }

@@ -1,10 +1,10 @@
-import json
 import keys
 import tasks
 import time
-import server/scenarios { Reply, TestClient, anonymous, kill, start, wait }
+import server/scenarios { Reply, TestClient, anonymous, wait }
 import ./scene {
-  Site, confirm_revision, hire, measure, rename, signed_in, valve_body, with_server, withdraw,
+  OneValve, Site, confirm_revision, expect_conflict, hire, measure, rename, signed_in, valve_body,
+  with_server, withdraw,
 }
 
 with scenarios
@@ -25,7 +25,7 @@ test "technicians pick from the substations that supervisors enter" {
     expect ann.get(station).text_at("valves.0.design_kv") == "2.500"
     expect anonymous().get(station).status() == 401
 
-    expect ann.post("/substations", `{"name":"Ann's"}`).status() == 403
+    expect scene.try_add_substation(ann, "Ann's").status() == 403
     expect ann.put(valve, valve_body("BV-1", tolerance: "1000")).status() == 403
     expect ann.delete(valve).status() == 403
   })
@@ -52,7 +52,7 @@ test "names and tags aren't used twice, even by requests at once" {
   with_server(() => {
     root = signed_in("root")
     station = scene.add_substation(root, "A")
-    expect root.post("/substations", `{"name":"A"}`).text_at("code") == "name_taken"
+    expect scene.try_add_substation(root, "A").text_at("code") == "name_taken"
 
     statuses = tasks.map_index(2, _ => root.post("{station}/valves", valve_body("BV-1")).status())
     expect statuses.sorted() == [201, 409]
@@ -75,7 +75,7 @@ test "design values and labels that make no sense are refused" {
 
     for label in ["", " ", "BV-1 ", "a\nb", "a\rb", "a\u{0}b", "x".repeat(101)] {
       expect root.post(valves, valve_body(label)).status() == 400
-      expect root.post("/substations", json.object().put("name", label).finish()).status() == 400
+      expect scene.try_add_substation(root, label).status() == 400
     }
   })
 }
@@ -84,7 +84,7 @@ test "design values and labels that make no sense are refused" {
 fn send_everywhere(site: Site, text: Str) -> List<(Text, Reply)> {
   [
     ("name", rename(site.sue, site.station, text)),
-    ("name", site.sue.post("/substations", json.object().put("name", text).finish())),
+    ("name", scene.try_add_substation(site.sue, text)),
     ("tag", site.sue.put(site.valves[0], valve_body(text))),
     ("reason", withdraw(site.sue, site.valves[0], text)),
     ("tag", site.sue.post("{site.station}/valves", valve_body(text))),
@@ -144,14 +144,10 @@ test "of all the texts that look the same, just the plain one is a label" (
   expect (Label.of(sent) is not none) == (sent == plain and not plain.is_empty())
 }
 
-fn expect_conflict(reply: Reply, code: Str) {
-  expect reply.status() == 409 and reply.text_at("code") == code
-}
-
 // Adds a substation whose BV-9 fails, withdraws that, and has it signed off at revision 5. Returns
 // the paths of the substation and of BV-9.
 fn sign_off_around_a_mistake(site: Site) -> (Text, Text) {
-  station = scene.add_ready(site, "A")
+  station = scene.add_ready(site, "A").station
   mistaken = scene.add_valve(site.sue, station, "BV-9")
   expect measure(site.ann, mistaken, 1400, 10_000).status() == 201
   expect_conflict(confirm_revision(site.ann, station, 4), "not_balanced")
@@ -213,13 +209,13 @@ test "a withdrawal is final, and frees its valve's tag" {
 test "withdrawing the only valve voids the sign-off, and leaves nothing to confirm" {
   with_server(() => {
     site = scene.site()
-    (sue, station) = (site.sue, scene.add_ready(site, "A"))
+    sue = site.sue
+    OneValve { station, valve, .. } = scene.add_ready(site, "A")
     for tablet in [site.ann, site.bo] {
       expect confirm_revision(tablet, station, 2).status() == 201
     }
 
-    expect withdraw(sue, "{station}/valves/{sue.get(station).int_at("valves.0.id")}").status()
-      == 204
+    expect withdraw(sue, valve).status() == 204
 
     shown = sue.get(station)
     expect shown.int_at("revision") == 3 and shown.int_at("confirmations.size") == 0
@@ -284,17 +280,13 @@ test "when withdrawals race a reading and a confirmation, one is kept and nothin
 test "a rename changes the name and nothing else, and outlasts a restart" {
   with_server(() => {
     site = scene.site()
-    (ann, station) = (site.ann, scene.add_ready(site, "Mil Lane"))
+    (ann, station) = (site.ann, scene.add_ready(site, "Mil Lane").station)
     expect rename(site.sue, site.station, "Harbour").status() == 204  // That one was Mill Lane.
     (shown, log) = (ann.get(station).body, ann.get("{station}/readings").body)
 
     expect rename(site.sue, station, "Mill Lane").status() == 204
     for is_restarted in [false, true] {
-      if is_restarted {
-        kill()
-        start([])
-      }
-
+      if is_restarted { scene.restart() }
       expect ann.get(station).text_at("name") == "Mill Lane"
       expect ann.get(station).int_at("revision") == 2
       expect ann.get(station).body == shown.replace("Mil Lane", "Mill Lane")
@@ -319,9 +311,9 @@ test "a renamed substation is listed by its new name, and its old one is free" {
       expect names_listed(ann, query) == ["Ash Road", "Harbour", "Mill Lane"]
     }
 
-    added = sue.post("/substations", `{"name":"Plot 7"}`)
+    added = scene.try_add_substation(sue, "Plot 7")
     expect added.status() == 201 and "/substations/{added.int_at("id")}" != plot
-    expect_conflict(sue.post("/substations", `{"name":"Ash Road"}`), "name_taken")
+    expect_conflict(scene.try_add_substation(sue, "Ash Road"), "name_taken")
 
     expect rename(sue, harbour, "Quay").status() == 204
     expect rename(sue, plot, "Harbour").status() == 204
@@ -335,7 +327,7 @@ test "a rename can't take another's name, as it's spelled, but may keep its own"
     before = [sue.get(station).body, sue.get(harbour).body]
     refusal = rename(sue, station, "Harbour")
     expect_conflict(refusal, "name_taken")
-    expect refusal.body == sue.post("/substations", `{"name":"Harbour"}`).body
+    expect refusal.body == scene.try_add_substation(sue, "Harbour").body
     expect [sue.get(station).body, sue.get(harbour).body] == before
 
     expect rename(sue, station, "Mill Lane").status() == 204
@@ -372,7 +364,7 @@ test "a rename needs a good name, a supervisor and a substation" {
 test "a rename voids no confirmation, and the record has the new name" {
   with_server(() => {
     site = scene.site()
-    (sue, station) = (site.sue, scene.add_ready(site, "Plot 7"))
+    (sue, station) = (site.sue, scene.add_ready(site, "Plot 7").station)
     expect confirm_revision(site.ann, station, 2).status() == 201
     waiting = sue.get(station).json_at("confirmations")
     wait(1m)
@@ -395,7 +387,7 @@ test "when a rename races another, or an addition, just one gets the name" {
       if i == 0 {
         rename(sue, station, "Harbour")
       } else if is_adding {
-        root.post("/substations", `{"name":"Harbour"}`)
+        scene.try_add_substation(root, "Harbour")
       } else {
         rename(root, plot, "Harbour")
       }
@@ -432,9 +424,10 @@ test "two substations that ask for each other's names at once both keep their ow
 test "a rename and a reading that race are both kept" {
   with_server(() => {
     site = scene.site()
-    (sue, station) = (site.sue, scene.add_ready(site, "Mil Lane"))
+    sue = site.sue
+    OneValve { station, valve, .. } = scene.add_ready(site, "Mil Lane")
     expect rename(sue, site.station, "Harbour").status() == 204  // That one was Mill Lane.
-    (valve, late) = ("{station}/valves/{sue.get(station).int_at("valves.0.id")}", each(0..3))
+    late = each(0..3)
     replies = simulate(only: [], () => tasks.map_index(2, i => {
       if i == late { wait(20ms) }
       if i == 0 { rename(sue, station, "Mill Lane") } else { measure(site.bo, valve, 1400, 10_000) }
@@ -457,7 +450,7 @@ fn expect_correction(listed: Reply, at: Int, revision: Int, was: Str, now: Str) 
 test "a failing valve that's made to pass shows who changed what" {
   with_server(() => {
     site = scene.site()
-    (station, valve) = scene.add_unmeasured(site.sue, "A")
+    OneValve { station, valve, .. } = scene.add_unmeasured(site.sue, "A")
     expect measure(site.ann, valve, 1400, 10_000).json_at("is_within_tolerance") == "false"
     (widened, resized) = (valve_body("BV-1", "2.500", "800"), valve_body("BV-9", "4.400"))
     for body in [widened, widened, resized] { expect site.sue.put(valve, body).status() == 204 }
@@ -477,7 +470,7 @@ test "a failing valve that's made to pass shows who changed what" {
 test "only real corrections are listed, a hundred at a time, and they outlast their valves" {
   with_server(() => {
     Site { sue, ann, .. } = scene.site()
-    (station, first) = scene.add_unmeasured(sue, "A")
+    OneValve { station, valve: first, .. } = scene.add_unmeasured(sue, "A")
     path = "{station}/corrections"
     expect ann.get(path).int_at("items.size") == 0
     second = scene.add_valve(sue, station, "BV-2")
@@ -537,7 +530,7 @@ test "corrections that race are each kept, and each begins where the last one en
 test "whatever fails, a valve changes together with its one correction, or not at all" {
   with_server(() => {
     root = signed_in("root")
-    (station, valve) = scene.add_unmeasured(root, "A")
+    OneValve { station, valve, .. } = scene.add_unmeasured(root, "A")
     reply = simulate(() => root.put(valve, valve_body("BV-9")))
     is_changed = root.get(station).text_at("valves.0.tag") == "BV-9"
     if reply.end is :status(204) { expect is_changed }

@@ -1,31 +1,23 @@
 import keys
 import tasks
 import time
-import server/scenarios { Reply, TestClient, anonymous, kill, start, wait }
-import server/test_db
-import ./scene { Site, confirm_revision, measure, rows_in, status_of, valve_body, with_server }
+import server/scenarios { Reply, TestClient, anonymous, wait }
+import ./scene {
+  OneValve, Site, confirm_revision, measure, rows_in, status_of, valve_body, with_server,
+}
 
 with scenarios
 with Keys, keys.KeyChecks = scene.database_keys()
 
-// A ready substation, and the path and the id of its one valve.
-data Ready { station: Text, valve: Text, valve_id: Int }
-
-fn add_ready(site: Site) -> Ready {
-  station = scene.add_ready(site, "A")
-  valve_id = site.sue.get(station).int_at("valves.0.id")
-  Ready { valve: "{station}/valves/{valve_id}", station, valve_id }
-}
-
 test "the second confirmation keeps a sign-off, once however often it's sent" {
   with_server(() => {
     site = scene.site()
-    (ann, station) = (site.ann, scene.add_ready(site, "A"))
+    (ann, station) = (site.ann, scene.add_ready(site, "A").station)
     expect confirm_revision(ann, station, 2).body == `{"is_signed_off":false}`
     expect ann.get("{station}/sign-offs").int_at("items.size") == 0
     expect status_of(ann, station) == "open"
 
-    keyed = site.bo.with_header("idempotency-key", "k")
+    keyed = scene.keyed(site.bo, "k")
     for _ in 0..2 {
       expect confirm_revision(keyed, station, 2).body == `{"is_signed_off":true,"sign_off":1}`
     }
@@ -44,7 +36,7 @@ test "the second confirmation keeps a sign-off, once however often it's sent" {
 test "each substation numbers its own sign-offs, which are listed oldest first, 100 at a time" {
   with_server(() => {
     site = scene.balanced_site()
-    Ready { station, valve, .. } = add_ready(site)
+    OneValve { station, valve, .. } = scene.add_ready(site, "A")
     expect scene.sign_off(site, site.station) == 1
     for number in 1..=101 {
       expect scene.sign_off(site, station) == number
@@ -93,7 +85,7 @@ test "a reading reopens a sign-off, which stays as it was beside the next" {
   with_server(() => {
     site = scene.site()
     Site { sue, ann, bo, .. } = copy site
-    Ready { station, valve, valve_id } = add_ready(site)
+    OneValve { station, valve, valve_id } = scene.add_ready(site, "A")
     expect scene.sign_off(site, station) == 1
     first = sheet(sue, station, 1)
     expect first.status() == 200 and first.bytes() == sue.get("{station}/record.csv").bytes()
@@ -146,7 +138,7 @@ test "only a change reopens a sign-off, and undoing that doesn't bring it back" 
   with_server(() => {
     site = scene.site()
     Site { sue, bo, .. } = copy site
-    Ready { station, valve, .. } = add_ready(site)
+    OneValve { station, valve, .. } = scene.add_ready(site, "A")
     expect scene.sign_off(site, station) == 1
     expect sue.put(valve, valve_body("BV-1")).status() == 204
     expect sue.delete(valve).status() == 409
@@ -180,21 +172,20 @@ test "a new reading is a difference, even by the same technician with the same f
     site = scene.balanced_site()
     expect scene.sign_off(site, site.station) == 1
     expect measure(site.ann, site.valves[1], 500).status() == 201
-    with db.Pool = db.new_pool(), db.Db = test_db.of_scene() {
-      // This is the reading of revision 4 again, as if the clock had been set back.
-      db.transaction(tx => {
-        tx.execute("update substation set revision = 6")
-        tx.execute("""
-          insert into reading
-          select 1, 6, valve_id, pressure_drop_pa, flow_lph, technician_id, recorded_at
-          from reading where revision = 4
-          """)
-        tx.execute("""
-          update latest_reading set recorded_at = (select recorded_at from reading where revision = 4)
-          where valve_id = 2
-          """)
-      })
-    }
+
+    // This is the reading of revision 4 again, as if the clock had been set back.
+    expect scene.outcome_of([
+      "update substation set revision = 6",
+      """
+        insert into reading
+        select 1, 6, valve_id, pressure_drop_pa, flow_lph, technician_id, recorded_at
+        from reading where revision = 4
+        """,
+      """
+        update latest_reading set recorded_at = (select recorded_at from reading where revision = 4)
+        where valve_id = 2
+        """,
+    ]) == "committed"
 
     since = changes(site.bo, site.station, 1)
     expect since.int_at("valves.size") == 1
@@ -229,8 +220,7 @@ test "a withdrawal and a correction each reopen a sign-off, and a sheet shows ne
 
     expect reopened(ann, station, 2) == reopening("sue", at, 1, "correction")
 
-    kill()
-    start([])
+    scene.restart()
     for i, before in sheets { expect sheet(sue, station, i + 1).bytes() == before.bytes() }
   })
 }
@@ -239,7 +229,7 @@ test "a rename reopens nothing, and the record has the new name while each sheet
   with_server(() => {
     site = scene.site()
     Site { sue, ann, .. } = copy site
-    station = scene.add_ready(site, "Plot 7")
+    station = scene.add_ready(site, "Plot 7").station
     expect scene.sign_off(site, station) == 1
     (first, listed) = (sheet(sue, station, 1).body, ann.get("{station}/sign-offs").body)
     expect first.contains("Plot 7")
@@ -249,7 +239,7 @@ test "a rename reopens nothing, and the record has the new name while each sheet
     expect sue.get("{station}/record.csv").body == first.replace("Plot 7", "Ash Road")
     expect status_of(ann, station) == "signed_off" and ann.get("{station}/sign-offs").body == listed
     expect changes(ann, station, 1).body == `{"revision":2,"valves":[]}`
-    expect sue.post("/substations", `{"name":"Plot 7"}`).status() == 201
+    expect scene.try_add_substation(sue, "Plot 7").status() == 201
 
     added = scene.add_valve(sue, station, "BV-2")
     expect scene.rename(sue, station, "Elm Road").status() == 204
@@ -281,11 +271,11 @@ test "substations are listed by status, still by name and 100 to a page" {
     (sue, ann) = (site.sue, site.ann)
     names = List.filled_by(270, i => "Lane {(i * 37 % 271).zero_pad(3)}")
     for name in names[..120] {
-      expect scene.sign_off(site, scene.add_ready(site, name)) == 1
+      expect scene.sign_off(site, scene.add_ready(site, name).station) == 1
     }
 
     for name in names[120..269] { _ = scene.add_substation(sue, name) }
-    station = scene.add_ready(site, names[269])
+    station = scene.add_ready(site, names[269]).station
     expect scene.sign_off(site, station) == 1
     _ = scene.add_valve(sue, station, "BV-2")
 
@@ -313,7 +303,7 @@ test "substations are listed by status, still by name and 100 to a page" {
 test "of two second confirmations at once, one signs off" {
   with_server(() => {
     site = scene.site()
-    (station, tablets) = (scene.add_ready(site, "A"), [site.bo, scene.hire(site.sue, "cy")])
+    (station, tablets) = (scene.add_ready(site, "A").station, [site.bo, scene.hire(site.sue, "cy")])
     expect confirm_revision(site.ann, station, 2).status() == 201
     replies =
       simulate(only: [], () => tasks.map_index(2, i => confirm_revision(tablets[i], station, 2)))
@@ -331,7 +321,7 @@ test "a confirmation that races a reading is stale, or its sign-off is kept and 
   with_server(() => {
     site = scene.site()
     cy = scene.hire(site.sue, "cy")
-    Ready { station, valve, .. } = add_ready(site)
+    OneValve { station, valve, .. } = scene.add_ready(site, "A")
     expect confirm_revision(site.ann, station, 2).status() == 201
     late = each(0..3)
     replies = simulate(only: [], () => tasks.map_index(2, i => {
@@ -355,7 +345,7 @@ test "a confirmation that races a reading is stale, or its sign-off is kept and 
 test "a sign-off that races a rename stands, and its sheet has the name of when it was made" {
   with_server(() => {
     site = scene.site()
-    (sue, station) = (site.sue, scene.add_ready(site, "Plot 7"))
+    (sue, station) = (site.sue, scene.add_ready(site, "Plot 7").station)
     expect confirm_revision(site.ann, station, 2).status() == 201
     late = each(0..3)
     (confirmed, renamed) = simulate(
@@ -386,8 +376,8 @@ test "a sign-off that races a rename stands, and its sheet has the name of when 
 test "whatever fails, a sign-off is kept and reopened along with its change, and once" {
   with_server(() => {
     site = scene.site()
-    Ready { station, valve, .. } = add_ready(site)
-    (ann, keyed) = (site.ann, site.bo.with_header("idempotency-key", "k"))
+    OneValve { station, valve, .. } = scene.add_ready(site, "A")
+    (ann, keyed) = (site.ann, scene.keyed(site.bo, "k"))
     expect confirm_revision(ann, station, 2).status() == 201
     is_reopening = each(false, true)
     if is_reopening { expect confirm_revision(site.bo, station, 2).status() == 201 }
@@ -422,7 +412,7 @@ test "whatever fails, a sign-off is kept and reopened along with its change, and
 test "a sign-off doesn't wait for the account of whoever measured or confirmed before" {
   with_server(() => {
     site = scene.site()
-    station = scene.add_ready(site, "A")
+    station = scene.add_ready(site, "A").station
     expect confirm_revision(site.ann, station, 2).status() == 201
     (released_at, answered_at) = tasks.all(
       () => {

@@ -6,8 +6,9 @@ import server/db { Tx }
 import server/http { Created, Staff }
 import server/verbs { Verbs }
 import ./kv { Design, DesignKv, Permille }
+import ./label { Label }
 import ./store
-import ./substation { Label, Valve }
+import ./substation { Valve }
 
 pub fn add_routes(edit router: http.Router<Text>) {
   claim before http.Router.adds(_, route, _) { route.entry is :staff }

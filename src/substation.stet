@@ -3,26 +3,9 @@ import error
 import json { Json }
 import maps
 import sql { Row }
-import unicode
-import server/account
 import ./kv { Design, Measurement }
 
 const max_valves = 1000
-
-// A name, a tag or a reason as it may be sent. People pick by these, so two mustn't differ unseen.
-// One that's stored is plain Text, since it may be older than some of the rules.
-pub type Label = Text
-  where is_short_line(it),
-    "must have 1 to 100 characters, on one line and with no space around them",
-    account.is_visible_name(it), "can't have an invisible character or an unusual space",
-    not it.contains("  "), "can't have two spaces in a row",
-    unicode.nfc(it) == it, "must be in Unicode's composed form (NFC)"
-
-fn is_short_line(text: Str) -> Bool {
-  1 <= text.char_count() <= 100
-    and unicode.trim(text) == text
-    and not text.chars.any(char => char.is_unsafe_to_print() or char is '\n' | '\t')
-}
 
 // The revision goes up by one with each reading, and each change to the valves. Sign-offs are
 // numbered from 1, so their count is also the number of the last.

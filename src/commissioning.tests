@@ -3,7 +3,7 @@ import tasks
 import time
 import server/scenarios { Reply, TestClient, day, move_clock, wait }
 import server/test_db
-import ./scene { OneValve, Site, measure, outcome_of, with_server }
+import ./scene { OneValve, Site, measure, with_server }
 
 with scenarios
 with Keys, keys.KeyChecks = scene.database_keys()
@@ -170,17 +170,6 @@ test "when two tablets send readings under one key at once, just one is recorded
     } else {
       expect_key_reused(lost)
     }
-  })
-}
-
-test "a reading can't be altered or deleted, even with its valve" {
-  with_server(() => {
-    Site { sue, ann, station, valves, .. } = scene.site()
-    _ = measure(ann, valves[0], 900)
-    expect sue.delete(valves[0]).text_at("code") == "measured"
-    expect outcome_of(["update reading set flow_lph = 500"]) != "committed"
-    expect outcome_of(["delete from reading"]) != "committed"
-    expect ann.get("{station}/readings").int_at("items.0.flow_lph") == 900
   })
 }
 

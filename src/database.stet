@@ -1,4 +1,4 @@
-// The tables, and the settings of the accounts that are kept in them.
+// The tables, the rules that the database checks at each commit, and the settings of the accounts.
 import server/db
 import server/db_group
 import server/db_rules
@@ -32,6 +32,9 @@ pub type Migrations {}
 
 // At startup the server runs any of these that it hasn't run before. To change a table, add a step
 // at the end, and never edit one that has run.
+//
+// So this list is a history. Each rule in it is in force unless its comment says "No longer in
+// force". A build that lacks a step with `block_rollback` can't start once that step has run.
 pub Migrations is db.Schema {
   steps = [
     db.app_id("995a10f64277e20c"),
@@ -41,6 +44,8 @@ pub Migrations is db.Schema {
     jobs_sql.create_calls_table,  // Invitations need these two.
     members_sql.create_reset_table,
     db_group.create_table,
+
+    // No longer in force: `unique (substation_id, tag)`, which the two `tag_is_free` rules replace.
     db.step(
       "create_substation",
       """
@@ -110,7 +115,8 @@ pub Migrations is db.Schema {
         """,
     ),
 
-    // Older builds keep the rules below too, so a deploy may go back past them.
+    // These rules are `ignorable` because the builds before them kept them too. Later steps have
+    // since shut those builds out.
     db_rules.always(
       "latest_reading_is_last_in_log",
       "valve",
@@ -124,8 +130,7 @@ pub Migrations is db.Schema {
         """,
     ).ignorable(),
 
-    // This is the tolerance rule, squared so that it's exact, and worked out apart from
-    // src/kv.stet.
+    // No longer in force: `confirmed_only_when_balanced_in_use` replaces this rule.
     db_rules.always(
       "confirmed_only_when_balanced",
       "substation",
@@ -221,7 +226,8 @@ pub Migrations is db.Schema {
     db_rules.on_update("tag_is_free_when_corrected", "valve", tag_is_free),
     db.step("drop_unique_tag", "alter table valve drop constraint valve_substation_id_tag_key"),
 
-    // This is the tolerance rule again, for the valves that aren't withdrawn.
+    // This is the tolerance rule, for the valves that aren't withdrawn. It's squared so that it's
+    // exact, and worked out apart from src/kv.stet.
     db_rules.always(
       "confirmed_only_when_balanced_in_use",
       "substation",
@@ -391,7 +397,10 @@ pub Migrations is db.Schema {
           select from withdrawal where substation_id = new.substation_id and valve_id = new.valve_id)
         """,
     ),
+
+    // No longer in force: `named_sign_off_is_never_altered` replaces this rule.
     db_rules.on_update("sign_off_is_never_altered", "sign_off", "false"),
+
     db_rules.on_delete("sign_off_is_never_deleted", "sign_off", "false"),
     db_rules.on_update("sign_off_valve_is_never_altered", "sign_off_valve", "false"),
     db_rules.on_delete("sign_off_valve_is_never_deleted", "sign_off_valve", "false"),

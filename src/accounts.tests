@@ -1,6 +1,6 @@
 import keys
 import tasks
-import server/scenarios { TestClient, anonymous, as_user, day, wait }
+import server/scenarios { Reply, TestClient, anonymous, as_user, day, wait }
 import server/test_db
 import ./scene {
   confirm_revision, confirmers, hire, password_of, signed_in, try_login, with_server,
@@ -39,6 +39,47 @@ test "an invitation can't take over an account, or give a higher role than its m
     expect scene.invite(anonymous(), "eve", :technician).status() == 401
     expect sue.get("/accounts").int_at("items.size") == 3
     expect ann.get("/accounts").status() == 403
+  })
+}
+
+fn expect_outranked(reply: Reply) {
+  expect reply.status() == 403 and reply.text_at("code") == "outranked"
+}
+
+test "a supervisor can invite another, but can't renew that invitation or disable them" {
+  with_server(() => {
+    sue = hire(signed_in("root"), "sue", :supervisor)
+    invited = scene.invite(sue, "cy", :supervisor)
+    expect sue.get("/accounts").text_at("items.2.name") == "cy"
+    expect sue.get("/accounts").json_at("items.2.is_invited") == "true"
+    for role in [Role.technician, :supervisor] { expect_outranked(scene.invite(sue, "cy", role)) }
+
+    expect scene.join(invited.text_at("code"), password_of("cy")).status() == 204
+    expect sue.get("/accounts").json_at("items.2.is_invited") == "false"
+    expect_outranked(scene.disable(sue, invited.text_at("id")))
+  })
+}
+
+test "a new ADMIN_NAME adds an admin, and neither can disable the other" {
+  with_server(() => {
+    scenarios.start(scene.admin_settings("Di"))
+    for (name, other) in [("root", "Di"), ("Di", "root")] {
+      expect try_login(name, password_of(name)).text_at("role") == "admin"
+      expect_outranked(scene.disable(signed_in(name), scene.id_of(other)))
+    }
+  })
+}
+
+test "a name is the same whatever its case, and however its accents are composed" {
+  with_server(() => {
+    sue = hire(signed_in("root"), "sue", :supervisor)
+    _ = hire(sue, "Åsa")
+    for spelling in ["åSA", "A\u{30a}sa"] {
+      scene.expect_conflict(scene.invite(sue, spelling, :technician), "taken")
+      expect try_login(spelling, password_of("Åsa")).text_at("name") == "Åsa"
+    }
+
+    expect scene.invite(sue, "Asa", :technician).status() == 201
   })
 }
 

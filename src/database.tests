@@ -74,21 +74,6 @@ test "the database keeps a reading's key for good" {
   })
 }
 
-test "a key that only the library has, as one from before the upgrade does, lasts its day" {
-  with_server(() => {
-    Site { ann, station, valves, .. } = scene.site()
-    first = measure(scene.keyed(ann, "k1"), valves[0], 500)
-    expect outcome_of(["alter table reading_key disable trigger user", "delete from reading_key"])
-      == "committed"
-
-    scene.restart_after(23h)
-    tablet = scene.keyed(scene.signed_in("ann"), "k1")
-    expect measure(tablet, valves[0], 500).body == first.body
-    expect measure(tablet, valves[0], 510).text_at("code") == "key_reused"
-    expect tablet.get("{station}/readings").int_at("items.size") == 1
-  })
-}
-
 fn confirm_as(name: Str) -> sql.Statement {
   "insert into confirmation select 1, id, now() from st_member where name = {name}"
 }

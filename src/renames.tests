@@ -172,3 +172,20 @@ test "a rename and a reading that race are both kept" {
     expect shown.int_at("valves.0.reading.flow_lph") == 1400
   })
 }
+
+test "a refused rename uses no key up, and an accepted one isn't made again" {
+  with_server(() => {
+    sue = scene.site().sue
+    station = scene.add_unmeasured(sue, "A").station
+    (other, k3) = (scene.add_substation(sue, "Harbour"), scene.keyed(sue, "k3"))
+    expect_conflict(rename(k3, station, "Harbour"), "name_taken")
+    expect rename(sue, other, "Quay").status() == 204
+    expect rename(k3, station, "Harbour").status() == 204
+    expect sue.get(station).text_at("name") == "Harbour"
+
+    expect rename(sue, station, "Ash Road").status() == 204
+    expect rename(k3, station, "Harbour").status() == 204
+    shown = sue.get(station)
+    expect shown.text_at("name") == "Ash Road" and shown.int_at("revision") == 1
+  })
+}

@@ -1,7 +1,7 @@
 import keys
 import tasks
 import server/scenarios { anonymous }
-import ./scene { hire, signed_in, valve_body, with_server }
+import ./scene { OneValve, hire, signed_in, valve_body, with_server }
 
 with scenarios
 with Keys, keys.KeyChecks = scene.database_keys()
@@ -73,5 +73,27 @@ test "design values and labels that make no sense are refused" {
       expect root.post(valves, valve_body(label)).status() == 400
       expect scene.try_add_substation(root, label).status() == 400
     }
+  })
+}
+
+test "an addition or a correction that's retried under its key isn't made again" {
+  with_server(() => {
+    sue = hire(signed_in("root"), "sue", :supervisor)
+    OneValve { station, valve, .. } = scene.add_unmeasured(sue, "A")
+    (k1, k2) = (scene.keyed(sue, "k1"), scene.keyed(sue, "k2"))
+    first = k1.post("{station}/valves", valve_body("BV-2"))
+    retry = k1.post("{station}/valves", valve_body("BV-2"))
+    expect first.status() == 201 and retry.status() == 201
+    expect retry.int_at("id") == first.int_at("id")
+    scene.expect_conflict(k1.post("{station}/valves", valve_body("BV-3")), "key_reused")
+
+    for (tablet, tolerance) in [(k2, "150"), (sue, "50"), (k2, "150")] {
+      expect tablet.put(valve, valve_body("BV-1", "2.5", tolerance)).status() == 204
+    }
+
+    shown = sue.get(station)
+    expect shown.int_at("revision") == 4 and shown.int_at("valves.size") == 2
+    expect shown.int_at("valves.0.tolerance_permille") == 50
+    expect sue.get("{station}/corrections").int_at("items.size") == 2
   })
 }

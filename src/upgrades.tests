@@ -250,3 +250,30 @@ test "names, tags and reasons from before they had to be plain stay, and keep wo
     expect root.get("{station}/sign-offs/1/record.csv").body == record_with_old_text
   })
 }
+
+const signed_off_with_two_spaces: Sql = """
+  insert into st_member (id, name, login_name, stamp) values ('a', 'ann', 'ann', 'x'), ('b', 'bo', 'bo', 'x');
+  insert into substation values (1, 'Mill Lane', 2);
+  insert into valve values (1, 1, 'BV  1', 2.5, 100);
+  with logged as (insert into reading values (1, 2, 1, 10000, 800, 'a', now()))
+  insert into latest_reading values (1, 1, 10000, 800, 'a', now());
+  insert into confirmation values (1, 'a', now()), (1, 'b', now())
+  """
+
+test "a correction has to mend an old tag that's no longer allowed" {
+  after_upgrade(:before_kept_sign_offs, [signed_off_with_two_spaces], () => {
+    sue = scene.hire(scene.signed_in("root"), "sue", :supervisor)
+    (station, valve) = ("/substations/1", "/substations/1/valves/1")
+    for tolerance in ["100", "120"] {
+      refusal = sue.put(valve, scene.valve_body("BV  1", "2.5", tolerance))
+      expect refusal.status() == 400 and refusal.text_at("field") == "tag"
+      expect scene.status_of(sue, station) == "signed_off"
+    }
+
+    expect sue.put(valve, scene.valve_body("BV 1", "2.5", "120")).status() == 204
+    listed = sue.get("{station}/corrections")
+    expect listed.int_at("items.size") == 1
+    expect listed.json_at("items.0.was") == scene.valve_body("BV  1", "2.500", "100")
+    expect listed.json_at("items.0.now") == scene.valve_body("BV 1", "2.500", "120")
+  })
+}

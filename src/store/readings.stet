@@ -1,0 +1,34 @@
+// The log of every reading.
+part of store
+
+data LogRow is Row { substation_id: Int, revision: Int, valve_id: Int, reading: Reading }
+
+fn add_to_log(edit tx: Tx, logged: LogRow) { tx.insert(ReadingLog.rows(), logged) }
+
+pub data Logged is Json, Row {
+  revision: Int,
+  valve_id: Int,
+  pressure_drop_pa: Int,
+  flow_lph: Int,
+  technician: Text,
+  recorded_at: Moment,
+}
+
+// Returns a page of all the readings at a substation, oldest first.
+pub fn log(edit tx: Tx, id: Int, wanted: db.PageRequest) -> Page<Logged> {
+  _ = find_heading(edit tx, id)
+  rows: sql.Rows<Logged> = """
+    select revision, valve_id, pressure_drop_pa, flow_lph, member.name as technician, recorded_at
+    from {ReadingLog.rows()} join {members_sql.member_names()} member on member.id = technician_id
+    where substation_id = {id}
+    """
+  tx.page<Logged>(rows, "revision", wanted)
+}
+
+// Returns the ids of the valves that have been read since a revision.
+pub fn valves_read_since(edit tx: Tx, id: Int, revision: Int) -> Set<Int> {
+  Set.of(tx.all<Int>("""
+    select distinct valve_id from {ReadingLog.rows()}
+    where substation_id = {id} and revision > {revision}
+    """))
+}

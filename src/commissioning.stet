@@ -93,8 +93,8 @@ fn record(
   claim if succeeds {
     any store.update(_, _, _) returned saved {
       saved.valves.get(valve_id) is some(valve)
-        and result.value.is_within_tolerance == kv.is_exactly_within(measured, valve.design)
-        and result.value.derived_kv == kv.derive(measured, valve.design)
+        and result.value.is_within_tolerance == kv.is_exactly_within(measured, valve.design())
+        and result.value.derived_kv == kv.derive(measured, valve.design())
     }
   }
 
@@ -110,8 +110,8 @@ fn record(
   saved = store.update(edit tx, id, :record(valve_id, measured, technician.id))
   valve = saved.valves.get(valve_id) else panic("a reading is only recorded at a valve")
   verdict = Verdict {
-    derived_kv: kv.derive(measured, valve.design),
-    is_within_tolerance: kv.is_within_tolerance(measured, valve.design),
+    derived_kv: kv.derive(measured, valve.design()),
+    is_within_tolerance: kv.is_within_tolerance(measured, valve.design()),
   }
 
   if key is some(used) {

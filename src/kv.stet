@@ -20,7 +20,7 @@ pub type Permille = Int where 0 <= it <= 1000
 pub type DerivedKv = Decimal(6)
 
 pub data Measurement is Json, Row { pressure_drop_pa: Pascals, flow_lph: LitresPerHour }
-pub data Design is Row { design_kv: DesignKv, tolerance_permille: Permille }
+pub data Design { design_kv: DesignKv, tolerance_permille: Permille }
 
 // The spec's rule for the exact Kv, which is seldom a fraction. The rule says that
 // design × (1000 − tolerance) ≤ 1000 × Kv ≤ design × (1000 + tolerance). No side is negative, so

@@ -84,14 +84,14 @@ spec fn shows(view: Overview, station: Substation) -> Bool {
 spec fn shows_valve(view: ValveView, id: Int, valve: Valve, latest: Reading?) -> Bool {
   view.id == id
     and view.tag == valve.tag
-    and view.design_kv == valve.design.design_kv
-    and view.tolerance_permille == valve.design.tolerance_permille
+    and view.design_kv == valve.design_kv
+    and view.tolerance_permille == valve.tolerance_permille
     and if latest is some(reading) {
-      view.is_within_tolerance == kv.is_exactly_within(reading.measured, valve.design)
+      view.is_within_tolerance == kv.is_exactly_within(reading.measured, valve.design())
         and view.reading is some(shown)
         and shown.pressure_drop_pa == reading.measured.pressure_drop_pa
         and shown.flow_lph == reading.measured.flow_lph
-        and shown.derived_kv == kv.derive(reading.measured, valve.design)
+        and shown.derived_kv == kv.derive(reading.measured, valve.design())
         and shown.recorded_at == reading.recorded_at
     } else {
       not view.is_within_tolerance and view.reading is none
@@ -140,10 +140,11 @@ fn overview_of(id: Int, station: Substation, names: Names) -> Overview {
     valves: station.valves.map((valve_id, valve) => ValveView {
       id: valve_id,
       tag: valve.tag,
-      design_kv: valve.design.design_kv,
-      tolerance_permille: valve.design.tolerance_permille,
+      design_kv: valve.design_kv,
+      tolerance_permille: valve.tolerance_permille,
       is_within_tolerance: station.passes(valve_id, valve),
-      reading: station.readings.get(valve_id).map(reading => view_of(reading, valve.design, names)),
+      reading: station.readings.get(valve_id)
+        .map(reading => view_of(reading, valve.design(), names)),
       withdrawn: station.withdrawals.get(valve_id).map(withdrawal => WithdrawalView {
         supervisor: names.of(withdrawal.supervisor_id),
         withdrawn_at: withdrawal.withdrawn_at,

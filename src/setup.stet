@@ -5,7 +5,7 @@ import maps
 import server/db { Tx }
 import server/http { Created, Staff }
 import server/verbs { Verbs }
-import ./kv { Design, DesignKv, Permille }
+import ./kv { DesignKv, Permille }
 import ./label { Label }
 import ./store
 import ./substation { Valve }
@@ -35,19 +35,17 @@ fn rename_substation(_: Staff<Text>, edit tx: Tx, id: Int, sent: SentSubstation)
   store.rename(edit tx, id, sent.name)
 }
 
+// A request can't be read as a `Valve`, since its tag has to be a label and a stored one needn't.
 data SentValve is Json { tag: Label, design_kv: DesignKv, tolerance_permille: Permille }
 
 fn SentValve.valve(self) -> Valve {
-  Valve {
-    tag: @tag,
-    design: Design { design_kv: @design_kv, tolerance_permille: @tolerance_permille },
-  }
+  Valve { tag: @tag, design_kv: @design_kv, tolerance_permille: @tolerance_permille }
 }
 
 spec fn is_as_sent(valve: Valve, sent: SentValve) -> Bool {
   valve.tag == sent.tag
-    and valve.design.design_kv == sent.design_kv
-    and valve.design.tolerance_permille == sent.tolerance_permille
+    and valve.design_kv == sent.design_kv
+    and valve.tolerance_permille == sent.tolerance_permille
 }
 
 fn add_valve(supervisor: Staff<Text>, edit tx: Tx, id: Int, sent: SentValve) -> Created<Added> {

@@ -7,6 +7,10 @@ import ./scene
 with scenarios
 with Keys, keys.KeyChecks = scene.database_keys()
 
+fn valve_of(tag: Str, design: Design) -> Valve {
+  Valve { tag, design_kv: design.design_kv, tolerance_permille: design.tolerance_permille }
+}
+
 // The claims are about what `update` loads, and people are shown what `load` does.
 test "a substation is shown just as its last change saved it, or as it was signed off" (
   design: Design,
@@ -19,7 +23,7 @@ test "a substation is shown just as its last change saved it, or as it was signe
     with db.Pool = db.new_pool(), db.Db = test_db.of_scene() {
       other = db.transaction(tx => add(edit tx, "Harbour"))
       changes: List<(Int, Change)> = [
-        (other, :add_valve(Valve { tag: "BV-1", design }, sue)),
+        (other, :add_valve(valve_of("BV-1", design), sue)),
         (other, :record(3, measured, bo)),
         (1, :record(2, measured, ann)),
         (1, :record(2, good, bo)),
@@ -27,11 +31,11 @@ test "a substation is shown just as its last change saved it, or as it was signe
         (1, :confirm(ann, 5)),
         (1, :void_unless_signed_off(ann)),
         (1, :confirm(bo, 5)),
-        (other, :add_valve(Valve { tag: "BV-2", design }, sue)),
+        (other, :add_valve(valve_of("BV-2", design), sue)),
         (1, :confirm(ann, 5)),
         (other, :remove_valve(4)),
         (other, :withdraw_valve(3, sue, "Belongs to Mill Lane")),
-        (1, :correct_valve(1, Valve { tag: "BV-9", design }, sue)),
+        (1, :correct_valve(1, valve_of("BV-9", design), sue)),
       ]
 
       var saved = Map<Int, Substation>()

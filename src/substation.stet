@@ -3,14 +3,20 @@ import error
 import json { Json }
 import maps
 import sql { Row }
-import ./kv { Design, Measurement }
+import ./kv { Design, DesignKv, Measurement, Permille }
 
 const max_valves = 1000
 
 // The revision goes up by one with each reading, and each change to the valves. Sign-offs are
 // numbered from 1, so their count is also the number of the last.
 pub data Heading is Row { name: Text, revision: Int = 0, sign_off_count: Int = 0 }
-pub data Valve is Row { tag: Text, design: Design }
+
+pub data Valve is Json, Row { tag: Text, design_kv: DesignKv, tolerance_permille: Permille }
+
+pub fn Valve.design(self) -> Design {
+  Design { design_kv: @design_kv, tolerance_permille: @tolerance_permille }
+}
+
 pub data Reading is Row { measured: Measurement, technician_id: Text, recorded_at: Moment }
 pub data Confirmation is Row { confirmed_at: Moment }
 pub data Withdrawal is Row { supervisor_id: Text, withdrawn_at: Moment, reason: Text }
@@ -37,7 +43,7 @@ spec fn is_exactly_balanced(station: Substation) -> Bool {
     and every id, valve in station.valves {
       station.withdrawals.has(id)
         or (station.readings.get(id) is some(reading)
-          and kv.is_exactly_within(reading.measured, valve.design))
+          and kv.is_exactly_within(reading.measured, valve.design()))
     }
 }
 
@@ -58,7 +64,7 @@ pub fn Substation.is_sound(self) -> Bool {
 
 // Whether the valve has been measured, and its latest reading is within tolerance.
 pub fn Substation.passes(self, id: Int, valve: Valve) -> Bool {
-  @readings.get(id) is some(reading) and kv.is_within_tolerance(reading.measured, valve.design)
+  @readings.get(id) is some(reading) and kv.is_within_tolerance(reading.measured, valve.design())
 }
 
 pub type Change =

@@ -8,22 +8,28 @@ fn keep_correction(edit tx: Tx, id: Int, revision: Int, made: Correction) {
       (substation_id, revision, valve_id, supervisor_id, corrected_at,
         was_tag, was_design_kv, was_tolerance_permille, tag, design_kv, tolerance_permille)
     values ({id}, {revision}, {valve_id}, {supervisor_id}, {corrected_at},
-      {was.tag}, {was.design.design_kv}, {was.design.tolerance_permille},
-      {now.tag}, {now.design.design_kv}, {now.design.tolerance_permille})
+      {was.tag}, {was.design_kv}, {was.tolerance_permille},
+      {now.tag}, {now.design_kv}, {now.tolerance_permille})
     """)
 }
 
-pub data ListedCorrection is Row {
+// A `Valve` under other columns' names, since a row can't hold one type twice. Selecting it as JSON
+// would avoid that, but makes the list a third slower.
+pub data FormerValve { tag: Text, design_kv: DesignKv, tolerance_permille: Permille }
+
+pub FormerValve is Row {
+  tag as "was_tag"
+  design_kv as "was_design_kv"
+  tolerance_permille as "was_tolerance_permille"
+}
+
+pub data ListedCorrection is Json, Row {
   revision: Int,
   valve_id: Int,
   supervisor: Text,
   corrected_at: Moment,
-  was_tag: Text,
-  was_design_kv: DesignKv,
-  was_tolerance_permille: Permille,
-  tag: Text,
-  design_kv: DesignKv,
-  tolerance_permille: Permille,
+  was: FormerValve,
+  now: Valve,
 }
 
 // Returns a page of a substation's corrections, oldest first.

@@ -3,7 +3,8 @@ import server/db { Page, Tx }
 import server/http { SignedIn }
 import server/verbs { Verbs }
 import ./overview { Paging }
-import ./store { ListedCorrection }
+import ./store
+import ./views { ListedCorrection }
 
 pub fn add_routes(edit router: http.Router<Text>) {
   router.query("GET /substations/:id/corrections", list)

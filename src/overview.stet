@@ -1,12 +1,15 @@
 // What anyone who is signed in sees of the substations.
-import json { Json }
 import server/db { Page, Tx }
 import server/http { SignedIn }
 import server/owned
 import server/verbs { Verbs }
-import ./kv { DerivedKv, Design, DesignKv, LitresPerHour, Pascals, Permille }
+import ./kv { Design }
 import ./store { Names }
 import ./substation { Reading, Substation, Valve, Withdrawal }
+import ./views {
+  ConfirmationView, ListedReading, ListedSubstation, Overview, ReadingView, Status, ValveView,
+  WithdrawalView,
+}
 
 pub fn add_routes(edit router: http.Router<Text>) {
   router.query("GET /substations", list_substations)
@@ -19,7 +22,7 @@ pub fn add_routes(edit router: http.Router<Text>) {
 
 pub type Paging = owned.Wanted<100>
 
-data Filter { status: store.Status? }
+data Filter { status: Status? }
 Filter is http.Query { null_is_none = false }
 
 fn list_substations(
@@ -27,46 +30,13 @@ fn list_substations(
   edit tx: Tx,
   filter: Filter,
   paging: Paging,
-) -> Page<store.Listed> {
-  store.list(edit tx, filter.status, paging.page())
+) -> Page<ListedSubstation> {
+  store.list_substations(edit tx, filter.status, paging.page())
 }
 
-fn list_readings(_: SignedIn<Text>, edit tx: Tx, id: Int, paging: Paging) -> Page<store.Logged> {
-  store.log(edit tx, id, paging.page())
+fn list_readings(_: SignedIn<Text>, edit tx: Tx, id: Int, paging: Paging) -> Page<ListedReading> {
+  store.list_readings(edit tx, id, paging.page())
 }
-
-pub data Overview {
-  id: Int,
-  name: Text,
-  revision: Int,
-  is_signed_off: Bool,
-  confirmations: List<ConfirmationView>,
-  valves: List<ValveView>,
-}
-
-pub Overview is Json
-
-pub data ConfirmationView { technician: Text, confirmed_at: Moment }
-
-pub data ValveView {
-  id: Int,
-  tag: Text,
-  design_kv: DesignKv,
-  tolerance_permille: Permille,
-  is_within_tolerance: Bool,
-  reading: ReadingView?,
-  withdrawn: WithdrawalView?,
-}
-
-pub data ReadingView {
-  pressure_drop_pa: Pascals,
-  flow_lph: LitresPerHour,
-  derived_kv: DerivedKv,
-  technician: Text,
-  recorded_at: Moment,
-}
-
-pub data WithdrawalView { supervisor: Text, withdrawn_at: Moment, reason: Text }
 
 // Whether this is the substation's own name, revision and sign-off, with each of its valves.
 spec fn shows(view: Overview, station: Substation) -> Bool {

@@ -5,7 +5,8 @@ import server/db { Tx }
 import server/http { Response, Staff }
 import server/sheets
 import server/verbs { Verbs }
-import ./overview { Overview }
+import ./overview
+import ./views { Overview }
 
 pub fn add_routes(edit router: http.Router<Text>) {
   claim before http.Router.adds(_, route, _) { route.entry is :staff }

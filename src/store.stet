@@ -11,10 +11,13 @@ import server/db_group
 import server/members_sql
 import server/row
 import server/tables
-import ./kv { DerivedKv, DesignKv, Measurement, Permille }
+import ./kv { DerivedKv, Measurement }
 import ./substation {
   Cause, Change, Confirmation, Correction, Heading, Reading, Reopening, Substation, Valve,
   Withdrawal,
+}
+import ./views {
+  ConfirmationView, ListedCorrection, ListedReading, ListedSignOff, ListedSubstation, Status,
 }
 
 // Everyone who is signed in works on every substation, so no row has an owner.

@@ -391,11 +391,17 @@ fn Substation.revise(edit self) {
 pub type Cause = reading | addition | correction | withdrawal
 pub Cause is Json, Row
 
-pub data Reopening is Row { person_id: Text, reopened_at: Moment, valve_id: Int, cause: Cause }
+// `by` is an account's id. The list of sign-offs puts that person's name in its place.
+pub data Reopening is Json { by: Text, at: Moment, valve_id: Int, cause: Cause }
+
+pub Reopening is Row {
+  by as "person_id"
+  at as "reopened_at"
+}
 
 // Describes a change that has voided a sign-off. A new valve only has its id once it's saved.
 pub fn Change.as_reopening(self, saved: Substation, now: Moment) -> Reopening {
-  (person_id, valve_id, cause) = match self {
+  (by, valve_id, cause) = match self {
     :record(id, _, technician_id) => (technician_id, id, Cause.reading)
     :add_valve(_, supervisor_id) => (supervisor_id, maps.last_key(saved.valves), Cause.addition)
     :correct_valve(id, _, supervisor_id) => (supervisor_id, id, Cause.correction)
@@ -405,7 +411,7 @@ pub fn Change.as_reopening(self, saved: Substation, now: Moment) -> Reopening {
     }
   }
 
-  Reopening { person_id, reopened_at: now, valve_id, cause }
+  Reopening { by, at: now, valve_id, cause }
 }
 
 pub data Correction {

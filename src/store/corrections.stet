@@ -13,25 +13,6 @@ fn keep_correction(edit tx: Tx, id: Int, revision: Int, made: Correction) {
     """)
 }
 
-// A `Valve` under other columns' names, since a row can't hold one type twice. Selecting it as JSON
-// would avoid that, but makes the list a third slower.
-pub data FormerValve { tag: Text, design_kv: DesignKv, tolerance_permille: Permille }
-
-pub FormerValve is Row {
-  tag as "was_tag"
-  design_kv as "was_design_kv"
-  tolerance_permille as "was_tolerance_permille"
-}
-
-pub data ListedCorrection is Json, Row {
-  revision: Int,
-  valve_id: Int,
-  supervisor: Text,
-  corrected_at: Moment,
-  was: FormerValve,
-  now: Valve,
-}
-
 // Returns a page of a substation's corrections, oldest first.
 pub fn list_corrections(edit tx: Tx, id: Int, wanted: db.PageRequest) -> Page<ListedCorrection> {
   _ = find_heading(edit tx, id)

@@ -5,24 +5,15 @@ data LogRow is Row { substation_id: Int, revision: Int, valve_id: Int, reading: 
 
 fn add_to_log(edit tx: Tx, logged: LogRow) { tx.insert(ReadingLog.rows(), logged) }
 
-pub data Logged is Json, Row {
-  revision: Int,
-  valve_id: Int,
-  pressure_drop_pa: Int,
-  flow_lph: Int,
-  technician: Text,
-  recorded_at: Moment,
-}
-
 // Returns a page of all the readings at a substation, oldest first.
-pub fn log(edit tx: Tx, id: Int, wanted: db.PageRequest) -> Page<Logged> {
+pub fn list_readings(edit tx: Tx, id: Int, wanted: db.PageRequest) -> Page<ListedReading> {
   _ = find_heading(edit tx, id)
-  rows: sql.Rows<Logged> = """
+  rows: sql.Rows<ListedReading> = """
     select revision, valve_id, pressure_drop_pa, flow_lph, member.name as technician, recorded_at
     from {ReadingLog.rows()} join {members_sql.member_names()} member on member.id = technician_id
     where substation_id = {id}
     """
-  tx.page<Logged>(rows, "revision", wanted)
+  tx.page<ListedReading>(rows, "revision", wanted)
 }
 
 // Returns the ids of the valves that have been read since a revision.

@@ -68,32 +68,46 @@ pub fn load_at_sign_off(edit tx: Tx, id: Int, number: Int) -> Substation {
   }
 }
 
-pub data ListedSignOff is Row {
+// This is how a row holds a `Reopening?`, since a record in a row can't be optional.
+data JoinedReopening is Row { by: Text?, at: Moment?, valve_id: Int?, cause: Cause? }
+  where [by is none, at is none, valve_id is none] == [cause is none; 3]
+
+fn JoinedReopening.found(self) -> Reopening? {
+  Reopening { by: try @by, at: try @at, valve_id: try @valve_id, cause: try @cause }
+}
+
+data JoinedSignOff is Row {
   number: Int,
   revision: Int,
   first_name: Text,
   first_at: Moment,
   second_name: Text,
   second_at: Moment,
-
-  // These four are none while it stands.
-  reopened_by: Text?,
-  reopened_at: Moment?,
-  valve_id: Int?,
-  cause: Cause?,
+  reopening: JoinedReopening,
 }
 
 // Returns a page of a substation's sign-offs, oldest first.
 pub fn list_sign_offs(edit tx: Tx, id: Int, wanted: db.PageRequest) -> Page<ListedSignOff> {
   _ = find_heading(edit tx, id)
-  rows: sql.Rows<ListedSignOff> = """
+  rows: sql.Rows<JoinedSignOff> = """
     select number, revision, first.name as first_name, first_at, second.name as second_name, second_at,
-      person.name as reopened_by, reopened_at, valve_id, cause
+      person.name as by, reopened_at as at, valve_id, cause
     from {SignOffs.rows()} left join {Reopenings.rows()} using (substation_id, number)
       join {members_sql.member_names()} first on first.id = first_id
       join {members_sql.member_names()} second on second.id = second_id
       left join {members_sql.member_names()} person on person.id = person_id
     where substation_id = {id}
     """
-  tx.page<ListedSignOff>(rows, "number", wanted)
+  page = tx.page<JoinedSignOff>(rows, "number", wanted)
+  items = page.items.map(kept => ListedSignOff {
+    number: kept.number,
+    revision: kept.revision,
+    confirmations: [
+      ConfirmationView { technician: kept.first_name, confirmed_at: kept.first_at },
+      ConfirmationView { technician: kept.second_name, confirmed_at: kept.second_at },
+    ],
+    reopened: kept.reopening.found(),
+  })
+
+  Page { items, next: page.next }
 }

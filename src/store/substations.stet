@@ -26,13 +26,13 @@ fn name_taken() -> error.Error {
   error.conflict("Another substation has that name.", code: "name_taken")
 }
 
-pub type Status = open | signed_off | reopened
-pub Status is Json, Row
-
-pub data Listed is Json, Row { id: Int, name: Text, status: Status }
-
-pub fn list(edit tx: Tx, only: Status?, wanted: db.PageRequest) -> Page<Listed> {
-  var rows: sql.Rows<Listed> = """
+// Returns a page of the substations, by name.
+pub fn list_substations(
+  edit tx: Tx,
+  only: Status?,
+  wanted: db.PageRequest,
+) -> Page<ListedSubstation> {
+  var rows: sql.Rows<ListedSubstation> = """
     select id, name,
       case when sign_off_count = 0 then 'open' when number is null then 'signed_off' else 'reopened' end
         as status
@@ -40,7 +40,7 @@ pub fn list(edit tx: Tx, only: Status?, wanted: db.PageRequest) -> Page<Listed> 
       left join {Reopenings.rows()} on substation_id = id and number = sign_off_count
     """
   if only is some(status) { rows = rows.where("status = {status}") }
-  tx.page<Listed>(rows, "name", wanted)
+  tx.page<ListedSubstation>(rows, "name", wanted)
 }
 
 data ValveRow is Row { id: Int, valve: Valve }

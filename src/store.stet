@@ -12,10 +12,8 @@ import server/members_sql
 import server/row
 import server/tables
 import ./kv { DerivedKv, Measurement }
-import ./substation {
-  Cause, Change, Confirmation, Correction, Heading, Reading, Reopening, Substation, Valve,
-  Withdrawal,
-}
+import ./substation { Change, Confirmation, Heading, Reading, Substation, Valve, Withdrawal }
+import ./trails { Cause, Correction, Reopening, Trail, ValveReading }
 import ./views {
   ConfirmationView, ListedCorrection, ListedReading, ListedSignOff, ListedSubstation, Status,
 }

@@ -250,7 +250,7 @@ pub fn Substation.apply(edit self, change: Change, now: Moment) {
     == old @heading.sign_off_count
       + if @is_signed_off() and not (old self).is_signed_off() { 1 } else { 0 }
 
-  // A sign-off is only lost to a change that has a `Cause`. The database sees to it that a
+  // A sign-off is only lost to a change that has a `trails.Cause`. The database sees to it that a
   // withdrawn valve has a reading.
   claim if (old self).is_signed_off() and not @is_signed_off() and (old self).is_sound() {
     match change {
@@ -386,46 +386,4 @@ fn Substation.check_tag_is_free(self, tag: Str, except_at: Int?) {
 fn Substation.revise(edit self) {
   @heading.revision += 1
   @confirmations = Map()
-}
-
-pub type Cause = reading | addition | correction | withdrawal
-pub Cause is Json, Row
-
-// `by` is an account's id. The list of sign-offs puts that person's name in its place.
-pub data Reopening is Json { by: Text, at: Moment, valve_id: Int, cause: Cause }
-
-pub Reopening is Row {
-  by as "person_id"
-  at as "reopened_at"
-}
-
-// Describes a change that has voided a sign-off. A new valve only has its id once it's saved.
-pub fn Change.as_reopening(self, saved: Substation, now: Moment) -> Reopening {
-  (by, valve_id, cause) = match self {
-    :record(id, _, technician_id) => (technician_id, id, Cause.reading)
-    :add_valve(_, supervisor_id) => (supervisor_id, maps.last_key(saved.valves), Cause.addition)
-    :correct_valve(id, _, supervisor_id) => (supervisor_id, id, Cause.correction)
-    :withdraw_valve(id, supervisor_id, _) => (supervisor_id, id, Cause.withdrawal)
-    :rename(_) | :remove_valve(_) | :confirm(_, _) | :void_unless_signed_off(_) => {
-      panic("`apply` claims that these never void a sign-off")
-    }
-  }
-
-  Reopening { by, at: now, valve_id, cause }
-}
-
-pub data Correction {
-  valve_id: Int,
-  supervisor_id: Text,
-  corrected_at: Moment,
-  was: Valve,
-  now: Valve,
-}
-
-// Describes a change that's about to be applied, if it would alter a valve's tag or design values.
-pub fn Change.as_correction(self, before: Substation, corrected_at: Moment) -> Correction? {
-  :correct_valve(valve_id, now, supervisor_id) = self else return none
-  was = try before.valves.get(valve_id)
-  if was == now { return none }
-  Correction { valve_id, supervisor_id, corrected_at, was, now }
 }

@@ -3,7 +3,8 @@
 import json { Json }
 import sql { Row }
 import ./kv { DerivedKv, DesignKv, LitresPerHour, Pascals, Permille }
-import ./substation { Reopening, Valve }
+import ./substation { Valve }
+import ./trails { Reopening }
 
 pub data Overview {
   id: Int,

@@ -2,14 +2,14 @@
 part of store
 
 fn keep_correction(edit tx: Tx, id: Int, revision: Int, made: Correction) {
-  Correction { valve_id, supervisor_id, corrected_at, was, now } = made
+  Correction { valve_id, supervisor_id, corrected_at, before, after } = made
   tx.execute("""
     insert into {Corrections.rows()}
       (substation_id, revision, valve_id, supervisor_id, corrected_at,
         was_tag, was_design_kv, was_tolerance_permille, tag, design_kv, tolerance_permille)
     values ({id}, {revision}, {valve_id}, {supervisor_id}, {corrected_at},
-      {was.tag}, {was.design_kv}, {was.tolerance_permille},
-      {now.tag}, {now.design_kv}, {now.tolerance_permille})
+      {before.tag}, {before.design_kv}, {before.tolerance_permille},
+      {after.tag}, {after.design_kv}, {after.tolerance_permille})
     """)
 }
 

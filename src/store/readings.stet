@@ -1,9 +1,11 @@
 // The log of every reading.
 part of store
 
-data LogRow is Row { substation_id: Int, revision: Int, valve_id: Int, reading: Reading }
+data LogRow is Row { substation_id: Int, revision: Int, made: ValveReading }
 
-fn add_to_log(edit tx: Tx, logged: LogRow) { tx.insert(ReadingLog.rows(), logged) }
+fn keep_reading(edit tx: Tx, id: Int, revision: Int, made: ValveReading) {
+  tx.insert(ReadingLog.rows(), LogRow { substation_id: id, revision, made })
+}
 
 // Returns a page of all the readings at a substation, oldest first.
 pub fn list_readings(edit tx: Tx, id: Int, wanted: db.PageRequest) -> Page<ListedReading> {

@@ -27,7 +27,9 @@ fn keep_sign_off(edit tx: Tx, id: Int, heading: Heading) {
 
 data ReopeningRow is Row { substation_id: Int, number: Int, reopening: Reopening }
 
-fn reopen(edit tx: Tx, reopened: ReopeningRow) { tx.insert(Reopenings.rows(), reopened) }
+fn keep_reopening(edit tx: Tx, id: Int, number: Int, reopening: Reopening) {
+  tx.insert(Reopenings.rows(), ReopeningRow { substation_id: id, number, reopening })
+}
 
 data SignOffRow is Row {
   name: Text,

@@ -44,7 +44,6 @@ pub fn list_substations(
 }
 
 data ValveRow is Row { id: Int, valve: Valve }
-data ReadingRow is Row { valve_id: Int, reading: Reading }
 data WithdrawalRow is Row { valve_id: Int, withdrawal: Withdrawal }
 data ConfirmationRow is Row { technician_id: Text, confirmation: Confirmation }
 
@@ -52,7 +51,8 @@ data ConfirmationRow is Row { technician_id: Text, confirmation: Confirmation }
 pub fn load(edit tx: Tx, id: Int) -> Substation {
   heading = find_heading(edit tx, id)
   valves = tx.all<ValveRow>("select * from {Valves.rows()} where substation_id = {id} order by id")
-  readings = tx.all<ReadingRow>("select * from {LatestReadings.rows()} where substation_id = {id}")
+  readings =
+    tx.all<ValveReading>("select * from {LatestReadings.rows()} where substation_id = {id}")
   withdrawals =
     tx.all<WithdrawalRow>("select * from {Withdrawals.rows()} where substation_id = {id}")
   confirmations = tx.all<ConfirmationRow>("""

@@ -22,6 +22,15 @@ pub type DerivedKv = Decimal(6)
 pub data Measurement is Json, Row { pressure_drop_pa: Pascals, flow_lph: LitresPerHour }
 pub data Design { design_kv: DesignKv, tolerance_permille: Permille }
 
+pub data Verdict is Json, Row { derived_kv: DerivedKv, is_within_tolerance: Bool }
+
+pub fn judge(measured: Measurement, design: Design) -> Verdict {
+  Verdict {
+    derived_kv: derive(measured, design),
+    is_within_tolerance: is_within_tolerance(measured, design),
+  }
+}
+
 // The spec's rule for the exact Kv, which is seldom a fraction. The rule says that
 // design × (1000 − tolerance) ≤ 1000 × Kv ≤ design × (1000 + tolerance). No side is negative, so
 // this compares their squares, with Kv in litres per hour, where Kv² = flow² × 100,000 / pascals.

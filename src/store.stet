@@ -4,14 +4,13 @@ part store/substations, store/changes, store/readings, store/reading_keys, store
 part store/sign_offs, store/names
 
 import error
-import json { Json }
 import sql { Row }
 import server/db { Page, Tx }
 import server/db_group
 import server/members_sql
 import server/row
 import server/tables
-import ./kv { DerivedKv, Measurement }
+import ./kv { Measurement, Verdict }
 import ./substation { Change, Confirmation, Heading, Reading, Substation, Valve, Withdrawal }
 import ./trails { Cause, Correction, Reopening, Trail, ValveReading }
 import ./views {

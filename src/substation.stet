@@ -14,6 +14,9 @@ pub data Heading is Row { name: Text, revision: Int = 0, sign_off_count: Int = 0
 pub data Valve is Json, Row { tag: Text, design_kv: DesignKv, tolerance_permille: Permille }
 
 pub fn Valve.design(self) -> Design {
+  // The spec functions call this too, so a slip here would otherwise go unseen.
+  claim result.design_kv == @design_kv and result.tolerance_permille == @tolerance_permille
+
   Design { design_kv: @design_kv, tolerance_permille: @tolerance_permille }
 }
 

@@ -1,68 +1,88 @@
 # Valve Commissioning Log
 
-An HTTP service on Postgres. Technicians record the pressure drop and flow at each balancing valve of a district heating substation, and the service derives the valve's Kv and compares it with the design value. Once two different technicians have confirmed that every valve is within tolerance, apart from any that a supervisor has withdrawn, the substation is signed off, and supervisors can download its record as CSV. Every sign-off is kept, with its sheet, even once a change has reopened it. NOTES.md has the rules that must always hold, and the smaller ones.
+This is an HTTP service for the people who balance district heating substations. It keeps its data in Postgres.
+
+A supervisor enters each substation's balancing valves, with their design values. Technicians record the pressure drop and flow at each valve, and the service derives its flow coefficient, Kv, and compares that with the design value. Once two different technicians have confirmed that every valve is within tolerance, apart from any that a supervisor has withdrawn, the substation is signed off. Supervisors can then download its record as a CSV sheet. A later reading or change to the valves reopens the substation, but every sign-off is kept, with its sheet.
 
 ## Running it
-`stet build` writes the program to tmp/main. It needs Postgres 14 or later, and creates its own tables.
+You need Postgres 14 or later, and a database in which the service can create its tables. These commands build it and start it, with an account for its first admin:
 
+    stet build
     export ADMIN_NAME=root ADMIN_PASSWORD='choose a long one'
     DATABASE_URL=postgres://user:password@localhost/valves tmp/main
 
 It listens on 127.0.0.1:8080, unless HOST and PORT say otherwise. When you deploy it, put it behind a proxy with TLS, list its names in HOSTS, and set `STET_BEHIND_PROXY=https`. Without that, all clients count as one, so a stranger's wrong passwords can keep someone from logging in. Any number of copies can share a database.
 
-When you upgrade, stop all copies of the older build first. One that's still serving could make the upgrade fail, take a late retry for a new reading, or put a new name on an old sheet, and may get a 500 for a sign-off. It can't start on the upgraded database. If it didn't keep sign-offs, a substation that's signed off at the upgrade gets sign-off 1.
+## Commissioning a substation
+Run this example on an empty database, from another shell with the same two `ADMIN_` settings. It needs Python 3, and curl 7.82 or later. What each step prints is shown below it, though your times will differ.
 
-This commissions a substation, from another shell with the same two `ADMIN_` settings:
+First the admin logs in and invites two technicians, who choose their passwords and log in too. This prints nothing.
 
 ```sh
-api() { curl -s "127.0.0.1:8080$2" -H "Authorization: Bearer $1" ${3:+--json "$3"}; }
+api() { curl -s -w '\n' "127.0.0.1:${PORT:-8080}$2" -H "Authorization: Bearer $1" ${3:+--json "$3"}; }
 field() { python3 -c "import json, sys; print(json.load(sys.stdin)['$1'])"; }
 log_in() { api '' /login "{\"name\": \"$1\", \"password\": \"$2\"}" | field token; }
 hire() {
   code=$(api "$admin" /accounts "{\"name\": \"$1\", \"role\": \"technician\"}" | field code)
-  api '' /join "{\"code\": \"$code\", \"password\": \"$2\"}" && log_in "$1" "$2"
+  api '' /join "{\"code\": \"$code\", \"password\": \"$2\"}" > /dev/null && log_in "$1" "$2"
 }
 
 admin=$(log_in "$ADMIN_NAME" "$ADMIN_PASSWORD")
 ann=$(hire ann 'only Ann knows this') bo=$(hire bo 'only Bo knows this')
+```
+
+The admin, who is also a supervisor, enters a substation with one valve. Its Kv may be up to 100‰, or 10%, from 2.5.
+
+```sh
 api "$admin" /substations '{"name": "Mill Lane"}'
 api "$admin" /substations/1/valves '{"tag": "BV-1", "design_kv": 2.5, "tolerance_permille": 100}'
+```
+```text
+{"id":1}
+{"id":1}
+```
+
+Ann measures the valve, and looks the substation over.
+
+```sh
 api "$ann" /substations/1/valves/1/readings '{"pressure_drop_pa": 10000, "flow_lph": 800}'
 api "$ann" /substations/1
+```
+```text
+{"derived_kv":2.529823,"is_within_tolerance":true}
+{"id":1,"name":"Mill Lane","revision":2,"is_signed_off":false,"confirmations":[],"valves":[{"id":1,"tag":"BV-1","design_kv":2.500,"tolerance_permille":100,"is_within_tolerance":true,"reading":{"pressure_drop_pa":10000,"flow_lph":800,"derived_kv":2.529823,"technician":"ann","recorded_at":"2027-01-07T09:00:12.482913Z"}}]}
+```
+
+The `revision` goes up with each reading and each change to the valves. Ann and Bo each confirm the one that they were shown, and the second confirmation is the sign-off.
+
+```sh
 api "$ann" /substations/1/confirmations '{"revision": 2}'
 api "$bo" /substations/1/confirmations '{"revision": 2}'
+```
+```text
+{"is_signed_off":false}
+{"is_signed_off":true,"sign_off":1}
+```
+
+The admin downloads the record.
+
+```sh
 api "$admin" /substations/1/record.csv
 ```
-
-## Backing up and restoring
-Take a backup at any time, even while the service runs. It has the hashes of people's passwords, so keep it private.
-
-```sh
-pg_dump --format=custom --file=valves.dump "$DATABASE_URL"
+```text
+Substation,Revision,Valve,Design Kv (m³/h),Tolerance (‰),Pressure drop (Pa),Flow (l/h),Derived Kv (m³/h),Measured by,Measured at,First confirmed by,First confirmed at,Second confirmed by,Second confirmed at,Withdrawn by,Withdrawn at,Withdrawn because
+Mill Lane,2,BV-1,2.500,100,10000,800,2.529823,ann,2027-01-07T09:00:12.482913Z,ann,2027-01-07T09:01:30.107254Z,bo,2027-01-07T09:02:05.931846Z,,,
 ```
 
-A backup still has the sessions and invitation codes that were ended after it. To restore it so that none of them works:
+Kv is in m³/h at one bar: (flow in l/h ÷ 1000) ÷ √(pressure drop in Pa ÷ 100,000). It's shown to six places, with the last rounded away from the design value, so checking the printed figure by hand always gives the same verdict as the exact one.
 
-1. Stop every copy of the service, and keep people out at the proxy until step 5 is done.
-2. Create an empty database that the service's user owns, as with `createdb --owner=user restored`, and set DATABASE_URL to it.
-3. Run both of these. The second marks the data as a copy, and has to be run after any other kind of restore too, such as from a disk's snapshot. Without it, a lost tablet gets back in.
+## If you lose a tablet
+Log in on another, and send `DELETE /sessions/others`. The lost tablet can then do nothing more, but whatever it had already saved stands.
 
-```sh
-pg_restore --single-transaction --no-owner --dbname="$DATABASE_URL" valves.dump
-psql "$DATABASE_URL" -c "update public.st_origin set is_copy = true"
-```
-
-4. Once that has printed `UPDATE 1`, start the service on the new database. That first start ends every session and every invitation code. People log in again, with the passwords that they had at the backup.
-5. Disable again everyone who was disabled after the backup, since until then they can log in.
-
-The rest of what happened after the backup is lost too, and has to be redone:
-- Whoever changed their password since has to change it again at once, because the old one works.
-- Enable again those who were enabled since, and add again any newer admin. Invite again everyone who hadn't joined at the backup.
-- Enter again the later substations, renames, valves, corrections, removals, withdrawals, readings and confirmations. A retry of a reading that was lost is a new reading.
-- Ids, revisions and sign-offs' numbers from after the backup are given out again. So have tablets drop the requests that they still hold and load each substation afresh, and set aside the sheets of later sign-offs.
+If you're a supervisor, check `GET /accounts` afterwards. Your unused invitations have ended, but whoever had the tablet may have invited someone who has already joined. Have any account that you don't know disabled. You can disable a technician's yourself, and a supervisor's takes an admin.
 
 ## Routes
-Bodies are JSON, and the token from `/login` goes in `Authorization: Bearer`. A session lasts 12 hours, or 2 if it's idle. The roles are `technician`, `supervisor` and `admin`. An admin is a supervisor who can also disable supervisors. Admins aren't invited: to add one, start the server with a new ADMIN_NAME. Only technicians measure and confirm.
+Bodies are JSON, and the token from `/login` goes in `Authorization: Bearer`. A session lasts 12 hours, or 2 if it's idle. The roles are `technician`, `supervisor` and `admin`. An admin is a supervisor who can also disable supervisors. Admins aren't invited: to add one, start the server with a new ADMIN_NAME. Only technicians measure and confirm. There are no teams, so everyone who is signed in sees every substation.
 
 | Route | Who | Body | What it does |
 |-|-|-|-|
@@ -93,7 +113,7 @@ Bodies are JSON, and the token from `/login` goes in `Authorization: Bearer`. A 
 | `POST /accounts/:id/disable`, `/enable` | Supervisor | | Shuts out someone of a lower role, or lets them back in. Disabling voids their confirmations that are waiting for a second |
 | `GET /healthz` | Anyone | | Says that the server is up |
 
-- The lists of substations, readings, corrections and sign-offs come 100 at a time. Pass a page's `next` as `?after=`.
+- The lists of substations, readings, corrections and sign-offs come 100 at a time, or fewer if you give a `?limit=` from 1 to 100. To get the following page, pass this one's `next` as `?after=`. The last page has no `next`.
 - A `status` is `open` if the substation has no kept sign-off, `signed_off` if its last one stands, and otherwise `reopened`.
 - The change that voids a sign-off gives it `reopened`, which has `by`, `at`, `valve_id` and a `cause`: `reading`, `addition`, `correction` or `withdrawal`.
 - A correction has the `revision` that it made, `valve_id`, `supervisor`, `corrected_at`, and `was` and `now`, which both have `tag`, `design_kv` and `tolerance_permille`. It stays if its valve is removed or withdrawn. A refusal, or a correction that changes nothing, isn't listed.
@@ -104,79 +124,134 @@ Bodies are JSON, and the token from `/login` goes in `Authorization: Bearer`. A 
 - A substation's name, a tag or a reason has 1 to 100 characters, on one line and with no space around them. It's a 400 that says what's wrong if it has an invisible character, an unusual space such as U+00A0 or two spaces in a row, or isn't in Unicode's composed form (NFC).
 - An invited person's name has 1 to 100 characters, and has to fit in 254 bytes of UTF-8, as 84 Chinese characters do. It can't have a slash, an invisible character, an unusual space, a space at either end or two in a row, or be just `.` or `..`. Each refusal is a 400 with the code `bad_name`, and says what's wrong. A name that differs from someone else's only in case, or in how its accents are composed, is the same name.
 
-Kv is in m³/h at one bar: (flow in l/h ÷ 1000) ÷ √(pressure drop in Pa ÷ 100,000). It's shown to six places, with the last rounded away from the design value, so checking the printed figure by hand always gives the same verdict as the exact one.
+NOTES.md has the rules that must always hold, and the smaller ones that this page leaves out.
 
 ## Limits
-- Only a reading's key is kept for good. A key on another route lasts a day, and so does one that was used before the upgrade that keeps them. A later retry under such a key is a new request.
+- Only a reading's key is kept for good. A key on another route lasts a day, and a later retry under it is a new request.
 - A reading whose first arrival is late is dated then, and not when it was measured. So it becomes its valve's latest, even if someone has measured since.
-- Corrections from before the upgrade that keeps them aren't known, so they aren't listed. No sheet shows corrections.
+- No sheet shows corrections.
 - A sheet doesn't say whether it still stands. Only the list of sign-offs tells that.
 - A sign-off's sheet keeps the name that it was made with, even a misspelled one. For the new name, download the record. Earlier names aren't kept anywhere else.
 - A substation that's renamed while you page through the list may be missed, or come twice.
-- A substation that was reopened before the upgrade that keeps sign-offs had lost its confirmations, so it has no sign-off from then, and is `open`.
 - Letters that look alike across alphabets, such as a Latin and a Cyrillic E, still differ, so two names or tags can look the same. So can Persian or Indic words that differ by a joiner (U+200C or U+200D), which those need.
-- Names, tags and reasons that were stored before these rules stay as they are, so one of them may look like another, or like a new one.
 - The service can't tell that two enabled accounts are one person, so supervisors are trusted. Disable the old account before you invite someone again, and don't enable it while they have the new one.
 - An admin can't be disabled or removed, so keep that account for managing supervisors, and do other work as a supervisor.
 - The record marks a tag such as 1-2 or 007 with a ' to keep it as text, but not one such as SEP-1 or MAR12, which a spreadsheet may show as a date.
 
-## What's proved, and what's tested
-**Proved of the rules that change a substation,** for every input:
-- The tolerance verdict is the spec's rule applied to the exact Kv, and the Kv that's shown is less than a millionth from the exact one.
-- A substation counts as signed off just when two different technicians' confirmations stand.
-- A substation is balanced when it has valves that aren't withdrawn, and each of those is measured and within tolerance. No change leaves a confirmation standing on one that isn't balanced.
-- A confirmation is accepted just when the substation is balanced, the revision is the current one, and it's the first confirmation or another technician's second. It adds that technician's name and no other.
-- A reading is accepted just when its valve is there and isn't withdrawn, and becomes that valve's latest. Neither a reading nor a confirmation changes any design value.
-- A valve is added just when there's room and its tag is free, corrected just when it exists, isn't withdrawn and isn't given another's tag, and removed just when it exists and has never been measured. What was sent is what's kept, and no other valve changes. A withdrawn valve's tag counts as free.
-- A valve is withdrawn just when it exists, has been measured and isn't withdrawn already. No other change withdraws one, and none alters a withdrawal, or that valve's design values or reading.
-- A rename leaves the name that was sent, and changes nothing else: no valve, reading, withdrawal, confirmation or revision. No other change alters the name.
-- Every reading, withdrawal and other change to the valves makes a new revision and voids all confirmations. Nothing else makes a revision, and a refusal changes nothing.
-- The only other way to lose a confirmation is the voiding that's done when its technician is disabled. That removes it if it's still waiting for a second, leaves a sign-off as it was, and touches nothing else.
-- The count of sign-offs, which numbers them, goes up by one just when the substation becomes signed off.
+## Backing up and restoring
+Take a backup at any time, even while the service runs. It has the hashes of people's passwords, so keep it private.
 
-**Proved of the routes:**
-- A change to a substation follows the rules above, with the name, figures, valve, reason or revision that the request gave, and just its result is sent to be saved. Adding a new substation is only tested.
-- A reading is never accepted without being sent to the log of readings.
-- A reading is only recorded under a key that was looked for and not found, and that key is then sent to be kept, with the reply. Taking the key from the request, and finding it again, are only tested.
-- One correction is sent to be kept just when a change alters a valve's tag or design values. It has the values before and after, the supervisor, the time and the revision that it made. Saving and listing it are only tested.
-- A reading or a confirmation is made under the account of the signed-in caller, whose role is technician. A valve is added, corrected or withdrawn under its caller's account too.
-- One sign-off is sent to be kept just when a change signs the substation off, and the reply has its number. The last sign-off is sent to be marked as reopened just when a change voids it. What's copied into a sign-off, and what a reopening says, are only tested.
-- Disabling an account always searches for its waiting confirmations, and a request only does that voiding for an account that it has disabled. That the search finds them all, and each is then voided, is only tested.
-- Only routes that ask for a supervisor can rename a substation, change a valve or make a sheet.
-- The record is given just when the substation is signed off, and a sign-off's sheet is made from the sign-off that was asked for. What's in their cells is only tested.
-- The changes since a sign-off list each valve that's shown differently now, or that was found to have been read since, and no other. Finding those readings, and the entries' order, are only tested.
-- No route sets anyone's role to admin.
-- A substation that's shown is loaded from one snapshot of the database. It's shown with its name, its revision and whether it's signed off, and each valve with its design values, latest figures, derived Kv, exact verdict and any withdrawal's reason.
+```sh
+pg_dump --format=custom --file=valves.dump "$DATABASE_URL"
+```
 
-Who is shown as having measured, confirmed or withdrawn, and when a confirmation is shown as made, are only tested.
+A backup still has the sessions and invitation codes that were ended after it. To restore it so that none of them works:
 
-These proofs stop at the SQL and at the server library. They don't show that the database saves and loads the right rows, that its locks and snapshots work, that sign-in found the right person and role, which roles the library counts as a supervisor's, or how a reply is written out. The compiler checks that the program's own writes to the database, apart from the library's, are all in the functions that src/main.stet lists.
+1. Stop every copy of the service, and keep people out at the proxy until step 5 is done.
+2. Create an empty database that the service's user owns, as with `createdb --owner=user restored`, and set DATABASE_URL to it.
+3. Run both of these. The second marks the data as a copy, and has to be run after any other kind of restore too, such as from a disk's snapshot. Without it, a lost tablet gets back in.
 
-**Checked as it runs.** The program saves no substation with a confirmation unless all its valves pass or are withdrawn. The database also refuses any commit, even another program's, that would:
-- give two substations the same name
-- leave a confirmation over no valves, an unmeasured one or one out of tolerance, which it works out for itself, leaving out those that are withdrawn
-- leave a disabled technician's confirmation waiting, or add a confirmation when either technician is disabled
-- leave more than two confirmations or two in one name, or alter one
-- add a reading, or correct or withdraw a valve, while a confirmation stays, or lower a revision
-- alter or delete a withdrawal, alter or measure a withdrawn valve, or give a valve the tag of one that isn't withdrawn
-- alter or delete a logged reading, or leave a valve's latest reading different from its last in the log
-- change a valve's tag or design values without a correction at that revision that has both the old and the new, or alter or delete a correction
-- keep one technician's key for two readings, or alter or delete a kept key
-- leave a substation signed off without a sign-off that stands, with that revision and those two confirmations, or leave one standing when it isn't signed off
-- add a sign-off out of turn, or with another name, or other valves or figures, than the substation's
-- alter or delete a sign-off or a reopening, or delete the account of someone who signed.
+```sh
+pg_restore --single-transaction --no-owner --dbname="$DATABASE_URL" valves.dump
+psql "$DATABASE_URL" -c "update public.st_origin set is_copy = true"
+```
 
-It doesn't stop another program from renaming an account, which would change that person's name on every kept sheet.
+4. Once that has printed `UPDATE 1`, start the service on the new database. That first start ends every session and every invitation code. People log in again, with the passwords that they had at the backup.
+5. Disable again everyone who was disabled after the backup, since until then they can log in.
 
-**Only tested:**
-- Locking, loading and saving, including races, crashes and retries. That what's loaded for showing is what the last change saved, and that a download which races other changes is one whole record or is refused.
-- That a reading's key is found again, and its retry gets the first reply, after races, crashes, restarts and years.
-- Which names, tags and reasons are refused, and that older ones still work after an upgrade.
-- That a rename is refused with `name_taken` just when another substation has the name, including when it races another rename or an addition.
-- That readings, confirmations, corrections and withdrawals are dated in the order that they were saved.
-- That a disabling which races a confirmation comes wholly before or after it, and that an upgrade voids the waiting confirmations of those who were disabled already.
-- Sign-in, roles, accounts, invitations and their ending, and the limits on sessions. A lost tablet is tried on every route that needs a session, and its readings and confirmations before, during and after its ending. A backlog of its readings doesn't put that ending off.
-- The sheet's cells, including withdrawals, the lists of readings and corrections, and the people and confirmations that a substation is shown with. A plain model of the spec is compared with all of those.
-- That a sign-off's sheet has the bytes that the record had then, whatever is changed or renamed later, and the list of sign-offs, each `reopened` and the statuses. The model is compared with those too. A sheet is made afresh from the kept figures, so a test holds two that an earlier build gave, byte for byte, and checks them after an upgrade.
-- The commands above for a backup and a restore, which test/restore.py reads from this page and runs.
-- The largest substation, of 1,000 valves, through two real copies at once. slow/largest_substation.sh also corrects and withdraws all of them but one.
+The rest of what happened after the backup is lost too, and has to be redone:
+- Whoever changed their password since has to change it again at once, because the old one works.
+- Enable again those who were enabled since, and add again any newer admin. Invite again everyone who hadn't joined at the backup.
+- Enter again the later substations, renames, valves, corrections, removals, withdrawals, readings and confirmations. A retry of a reading that was lost is a new reading.
+- Ids, revisions and sign-offs' numbers from after the backup are given out again. So have tablets drop the requests that they still hold and load each substation afresh, and set aside the sheets of later sign-offs.
+
+## Upgrading
+Stop every copy of the older build, and then start the new one, which brings the tables up to date. An old copy that's still serving could make the upgrade fail, take a late retry for a new reading, or put a new name on an old sheet, and may get a 500 for a sign-off. Don't count on going back, since a build that kept less than this one can't start on the upgraded database.
+
+Earlier builds kept less and refused less, so you may notice these things in a database that one of them wrote. None applies to a new database.
+- If the old build didn't keep sign-offs, a substation that's signed off at the upgrade gets sign-off 1. One that had been reopened has no sign-off from then, and is `open`.
+- If it didn't keep corrections, those that it made aren't known, so they aren't listed.
+- If it didn't keep readings' keys for good, each key that it took lasts a day. A later retry under such a key is a new reading.
+- If it left disabled technicians' confirmations waiting for a second, the upgrade voids those.
+- If it took names, tags or reasons that would now be refused, they stay as they are. So one of them may look like another, or like a new one.
+
+## What's proved, and what's only tested
+What's *proved* holds for every input. What's *checked* is tested again at each commit by the database, which refuses even another program's write. What's *only tested* is tried on chosen and generated cases.
+
+It's proved that every change to a substation follows the rules below, with the values that its request gave, and that just the result is sent to be saved. The compiler checks that the program's own writes are all in the functions that src/main.stet lists.
+
+The proofs stop at the SQL and at the server library. They don't show that the database saves and loads the right rows, that its locks and snapshots work, that sign-in found the right person and role, which roles the library counts as a supervisor's, or how a reply is written out. Those are only tested, including under races, crashes and retries.
+
+### A valve passes just when it's within tolerance
+It's proved that the verdict is the spec's rule applied to the exact Kv, and that the Kv that's shown is less than a millionth from the exact one.
+
+### A sign-off takes two technicians, and valves that pass
+It's proved that a substation counts as signed off just when two different technicians' confirmations stand. A confirmation is accepted just when it's of the current revision, it's the first or another technician's second, and the substation is balanced. That means that it has valves that aren't withdrawn, and each of those is measured and within tolerance. A confirmation adds its own technician's name and no other, and no change leaves one standing on a substation that isn't balanced.
+
+The database checks that there are at most two confirmations, in different names, and that none is altered. It works out for itself whether the substation is balanced, and the program checks that again at each save.
+
+### Your name never stands under figures that you weren't shown
+It's proved that every reading, withdrawal and other change to the valves makes a new revision and voids all confirmations. Nothing else makes a revision, and a change that's refused leaves the substation as it was.
+
+It's also proved that a substation is loaded for showing from one snapshot. It's shown with its name, its revision and whether it's signed off, and each valve with its design values, latest figures, derived Kv, exact verdict and any withdrawal's reason.
+
+The database checks that no confirmation outlasts a reading, a correction or a withdrawal, and that a revision never falls.
+
+Who is shown as having measured, confirmed or withdrawn is only tested, and so is a confirmation's time. So is the rule that changes are dated in the order that they were saved.
+
+### A reading is never lost, and a retry isn't a second reading
+It's proved that a new reading is accepted just when its valve is there and isn't withdrawn. It becomes that valve's latest, with the figures that were sent, and is always sent to the log of readings. It's only recorded under a key that was looked for and not found, and that key is then sent to be kept, with the reply.
+
+The database checks that no logged reading or kept key is altered or deleted, that a valve's latest reading is its last in the log, and that a technician's key never serves two readings.
+
+Taking the key from the request, finding it again and giving a retry the first reply are only tested, after races, crashes, restarts and years. So is the list of readings.
+
+### A valve's design values never change without a trace
+It's proved that a valve is added just when there's room and its tag is free, and removed just when it exists and has never been measured. It's corrected just when it exists, isn't withdrawn and isn't given another's tag. A withdrawn valve's tag counts as free. The valve gets the values that were sent, and no other changes. Neither a reading nor a confirmation changes a design value.
+
+It's also proved that one correction is sent to be kept just when a change alters a valve's tag or design values. It has the values before and after, the supervisor, the time and the revision that it made.
+
+The database checks that no two valves in use at a substation have one tag, that a valve only changes with a correction that has both the old and the new values, and that no correction is altered or deleted.
+
+The list of corrections is only tested.
+
+### A withdrawal hides nothing
+It's proved that a valve is withdrawn just when it exists, has been measured and isn't withdrawn already, and with the reason that was sent. No other change withdraws one, and none alters a withdrawal, or that valve's design values or reading.
+
+The database checks that no withdrawal is altered or deleted, and that a withdrawn valve is neither altered nor measured.
+
+How a sheet shows a withdrawal is only tested.
+
+### Every sign-off is kept, with its sheet
+It's proved that one sign-off, with the next number, is sent to be kept just when a change signs the substation off. The last one is sent to be marked as reopened just when a change voids it. The reply and the kept sign-off take their number from the saved substation, and the program checks on every change that this is signed off just when the change left it so.
+
+It's also proved that the record is given just when the substation is signed off, and that a sign-off's sheet is made from the sign-off that was asked for. The changes since a sign-off list each valve that's shown differently now, or that was found to have been read since, and no other.
+
+The database checks that a substation is signed off just while its last sign-off stands, with that revision and those two confirmations. A new sign-off has to be the next in turn, with the substation's own name, valves and figures. No sign-off or reopening can be altered or deleted, and nor can a signer's account be deleted. But another program could rename an account, which would change that person's name on every kept sheet.
+
+What's copied into a sign-off, what a reopening says, the list of sign-offs and the statuses are only tested. So are finding the readings since a sign-off, the order of the changes, and a sheet's cells. The tests see that a download which races other changes is one whole record or is refused, and that a sign-off's sheet keeps its bytes through later changes, renames and upgrades.
+
+### A rename changes only the name
+It's proved that a rename leaves the name that was sent, and changes no valve, reading, withdrawal, confirmation or revision. No other change alters the name.
+
+The database checks that no two substations have the same name.
+
+Adding a substation, the refusal `name_taken`, and which names, tags and reasons are refused are only tested.
+
+### People act only in their own name and role
+It's proved that a reading or a confirmation is made under the account of the signed-in caller, whose role is technician. A valve is added, corrected or withdrawn under its caller's account too. Only routes that ask for a supervisor can rename a substation, change a valve or make a sheet, and no route sets anyone's role to admin.
+
+Sign-in, accounts, invitations and the limits on sessions are only tested.
+
+### A disabled technician's confirmation doesn't wait for a second
+It's proved that disabling an account always searches for its waiting confirmations, and that a request only voids one in this way for an account that it has disabled. That voiding removes a confirmation that's still waiting, leaves a sign-off as it was, and touches nothing else. It's the only way to lose a confirmation without a new revision.
+
+The database checks that no disabled technician's confirmation is left waiting, and that none is added while either technician is disabled.
+
+That the search finds them all and each is voided, even when a confirmation races it, is only tested.
+
+### A lost tablet can do nothing once it's ended
+This is only tested. A lost tablet is tried on every route that needs a session, and its readings and confirmations are tried before, during and after its ending. A backlog of its readings doesn't put that ending off.
+
+### Running the proofs and tests
+Run `stet prove --thorough`, and then `stet test --thorough --scripts`. Besides the cases above, the tests compare the whole server with a plain model of the spec, and upgrade databases from earlier builds. The scripts in test/ run this page's example and its commands for a backup and a restore, and take a substation of 1,000 valves through two real copies at once. Run slow/largest_substation.sh to correct and withdraw all but one of those valves too.

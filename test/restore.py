@@ -1,11 +1,9 @@
 #!/usr/bin/env python3
 """Backs up and restores as README.md says, and checks that nobody comes back in by the backup."""
-import pathlib, re, subprocess
-from service import PASSWORD, call, hire, log_in, serving
+import subprocess
+from service import PASSWORD, blocks_in_readme, call, hire, log_in, serving
 
-README = (pathlib.Path(__file__).parent.parent / "README.md").read_text("utf-8")
-SECTION = README.split("\n## Backing up and restoring\n")[1].split("\n## ")[0]
-BACK_UP, RESTORE = re.findall(r"```sh\n(.*?)```", SECTION, re.DOTALL)
+BACK_UP, RESTORE = blocks_in_readme("Backing up and restoring", "sh")
 
 
 def run(commands):

@@ -1,9 +1,16 @@
 """Runs and calls the built server, for the scripts beside this file."""
-import contextlib, json, os, subprocess, time, urllib.error, urllib.request
+import contextlib, json, os, pathlib, re, subprocess, time, urllib.error, urllib.request
 
 PASSWORD = "a long test password"
+ADMIN = {"ADMIN_NAME": "root", "ADMIN_PASSWORD": PASSWORD}
 PORTS = [int(os.environ["PORT"]), int(os.environ["PORT"]) + 1]
 opener = urllib.request.build_opener(urllib.request.ProxyHandler({}))
+
+
+def blocks_in_readme(section, language):
+    readme = (pathlib.Path(__file__).parent.parent / "README.md").read_text("utf-8")
+    text = readme.split(f"\n## {section}\n")[1].split("\n## ")[0]
+    return re.findall(rf"```{language}\n(.*?)```", text, re.DOTALL)
 
 
 def call(status, method, path, token=None, body=None, copy=0, key=None):
@@ -44,7 +51,7 @@ def hire(admin, name):
 
 @contextlib.contextmanager
 def serving(copy=0):
-    settings = dict(os.environ, PORT=str(PORTS[copy]), ADMIN_NAME="root", ADMIN_PASSWORD=PASSWORD)
+    settings = dict(os.environ, PORT=str(PORTS[copy]), **ADMIN)
     with open(f"server-{copy}.log", "a") as log:
         server = subprocess.Popen([os.environ["PROGRAM"]], env=settings, stderr=log)
     try:

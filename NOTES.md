@@ -1,7 +1,5 @@
 # Notes
 
-There are no open questions about the spec.
-
 ## Rules that must always hold
 1. A valve is within tolerance exactly when |derived Kv − design Kv| × 1000 ≤ tolerance in permille × design Kv. That's the exact Kv, which isn't rounded first.
 2. A substation is never signed off until two different technicians have confirmed it, each in their own name. Both accounts are enabled at that moment, however the requests race, and disabling one later never undoes it.
